@@ -22,6 +22,11 @@ pub fn Stretch.unwound(self, moment: Int) -> Int {
   @arc_start + (moment - @start) * @arc_length / (@end - @start)
 }
 
+// Returns the first moment that's at least this far around the clock.
+pub fn Stretch.first_moment_at(self, unwound: Int) -> Int {
+  @start + ((unwound - @arc_start) * (@end - @start)).ceil_div(@arc_length)
+}
+
 // Each date's sunrise and sunset, and the `anchors` at which all of them are drawn.
 pub data Almanac { dates: Map<time.Date, Daylight>, anchors: Daylight }
 

@@ -1,0 +1,98 @@
+// Works out when each camera was working, and how long each part of the clock was watched.
+import ./local_time { LocalTime, day, minute }
+import ./sun { Almanac, Stretch, SunTime }
+
+// The clock is divided into slots, in which visits and watching time are both counted.
+pub const slot_length = 5 * minute
+pub const slot_count = day / slot_length
+pub type Slot = Int where 0 <= it < slot_count
+
+pub fn slot_of(sun_time: SunTime) -> Slot { sun_time / slot_length }
+
+// A time in which a camera worked. It includes its start, and not its end.
+pub data Period { start: LocalTime, end: LocalTime }
+  where start < end, "the end has to come after the start"
+
+pub spec fn covers(periods: [Period], moment: Int) -> Bool {
+  any period in periods { period.start <= moment < period.end }
+}
+
+spec fn are_apart(periods: [Period]) -> Bool {
+  every j in 0..periods.size {
+    every i in 0..j { periods[i].end < periods[j].start }
+  }
+}
+
+// One camera's working hours.
+pub type Schedule { pub readonly periods: List<Period> }
+  // No second is in two periods, so none is counted twice.
+  claim are_apart(@periods)
+
+// Joins the periods that overlap or touch.
+pub fn Schedule.new(listed: [Period]) -> Schedule {
+  claim every moment: Int { covers(result.periods, moment) == covers(listed, moment) }
+
+  in_order = listed.sorted_by(period => period.start)
+  var periods = List<Period>()
+  for at, period in in_order {
+    invariant are_apart(periods)
+    invariant every moment: Int { covers(periods, moment) == covers(in_order[..at], moment) }
+    invariant if periods.size > 0 {
+      at > 0 and periods[periods.size - 1].start <= in_order[at - 1].start
+    }
+
+    if periods.last() is some(last) and period.start <= last.end {
+      periods[periods.size - 1] = Period { start: last.start, end: max(last.end, period.end) }
+    } else {
+      periods.push(period)
+    }
+  }
+
+  Schedule { periods }
+}
+
+pub fn Schedule.is_working(self, moment: LocalTime) -> Bool {
+  claim result == covers(@periods, moment)
+
+  at = @periods.partition_point(period => period.end <= moment)
+  at < @periods.size and @periods[at].start <= moment
+}
+
+// The real seconds for which each slot was watched, added up over all cameras and dates.
+pub data Effort { seconds: [Int; slot_count] = [0; slot_count] }
+
+pub fn Effort.total(self) -> Int { @seconds.sum() }
+
+pub fn Effort.is_watched(self, slot: Slot) -> Bool { @seconds[slot] > 0 }
+
+// Adds each second of the period to the slot in which a visit at that second would be counted.
+pub fn Effort.add(edit self, period: Period, almanac: Almanac) {
+  // Stretching neither makes nor loses watching time.
+  claim @seconds.sum() == (old @seconds).sum() + period.end - period.start
+
+  var moment: Int = period.start
+  while moment < period.end {
+    invariant moment <= period.end
+    invariant @seconds.sum() == (old @seconds).sum() + moment - period.start
+
+    stretch = almanac.stretch_at(moment)
+    until = min(stretch.end, period.end)
+    @add_within(stretch, moment, until)
+    moment = until
+  }
+}
+
+fn Effort.add_within(edit self, stretch: Stretch, start: Int, end: Int) {
+  require stretch.start <= start <= end <= stretch.end
+  claim @seconds.sum() == (old @seconds).sum() + end - start
+
+  var moment = start
+  while moment < end {
+    invariant moment <= end and @seconds.sum() == (old @seconds).sum() + moment - start
+
+    slots_passed = stretch.unwound(moment) / slot_length
+    until = min(stretch.first_moment_at((slots_passed + 1) * slot_length), end)
+    @seconds[slots_passed % slot_count] += until - moment
+    moment = until
+  }
+}
