@@ -1,7 +1,9 @@
-// Shorthand for the tests' dates and times.
+// Shorthand for the tests' times and surveys.
 import time
+import ./activity { Findings, Settings }
 import ./local_time { LocalTime, TimeOfDay }
 import ./sun { Almanac, Daylight }
+import ./survey
 
 pub fn at(text: Str) -> LocalTime { local_time.parse(text) else panic("that's a time") }
 
@@ -18,4 +20,36 @@ pub fn june(times: [(Str, Str)]) -> Almanac {
   }
 
   Almanac { anchors: sun.average(dates.values()), dates }
+}
+
+// The text of a sun file for June 2026, in which the sun rises `shift` minutes earlier each day and
+// sets as much later, starting from 06:00 and 18:00.
+pub fn june_sun(shift: Int = 0) -> Text {
+  var text = "date,sunrise,sunset\n"
+  for index in 0..30 {
+    sunrise = local_time.hours_and_minutes((6 * 60 - index * shift) * 60)
+    sunset = local_time.hours_and_minutes((18 * 60 + index * shift) * 60)
+    text.add("2026-06-{(index + 1).zero_pad(2)},{sunrise},{sunset}\n")
+  }
+
+  text
+}
+
+pub const all_june = "camera,start,end\nNorth,2026-06-01 00:00,2026-07-01 00:00\n"
+
+// Rows of sightings at the North camera, at one time on each of June's first days.
+pub fn daily(species: Str, time_of_day: Str, days: Int) -> Text {
+  List
+    .filled_by(days, index => "North,{species},2026-06-{(index + 1).zero_pad(2)} {time_of_day}\n")
+    .join("")
+}
+
+pub fn findings_of(
+  sightings: Str,
+  cameras: Str = all_june,
+  shift: Int = 0,
+  settings: Settings = Settings {},
+) -> Findings {
+  source = survey.read_csv("camera,species,time\n{sightings}", june_sun(shift), cameras)
+  activity.analyze(source, settings)
 }

@@ -1,0 +1,92 @@
+// Turns a survey into each species' visits and curve.
+import time
+import unicode
+import ./bursts { Picture }
+import ./curves { Curve, Smoothing }
+import ./effort { Effort, Schedule }
+import ./local_time { minute }
+import ./sun { Daylight, SunTime }
+import ./survey { Survey }
+
+pub type GapMinutes = u32
+pub type MinVisits = Int where it >= 1
+
+pub data Settings { gap: GapMinutes = 30, smoothing: Smoothing = 45, min_visits: MinVisits = 20 }
+
+// One species' clock.
+pub type Activity {
+  pub readonly name: Text,
+  pub readonly visits: List<SunTime>,
+  pub readonly curve: Curve?,
+}
+
+pub fn Activity.new(
+  name: Str,
+  take visits: List<SunTime>,
+  watched: Effort,
+  settings: Settings,
+) -> Activity {
+  // A species keeps all its visits for tick marks, and has a curve exactly when they're enough.
+  claim result.visits == old visits
+  claim (result.curve is none) == (result.visits.size < settings.min_visits)
+
+  if visits.size < settings.min_visits { return Activity { name, visits, curve: none } }
+  curve = curves.smooth(visits, watched, settings.smoothing)
+  Activity { name, visits, curve }
+}
+
+pub data Findings {
+  settings: Settings,
+  first_date: time.Date,
+  last_date: time.Date,
+  camera_count: Size,
+  picture_count: Size,
+  left_out: Int,  // This counts the pictures from outside their camera's working hours.
+  anchors: Daylight,
+  watched: Effort,
+  species: List<Activity>,  // The most frequent visitors come first.
+}
+
+pub fn analyze(source: Survey, settings: Settings) -> Findings {
+  var watched = Effort {}
+  for schedule in source.schedules {
+    for period in schedule.periods { watched.add(period, source.almanac) }
+  }
+
+  counted = while_working(source.pictures, source.schedules)
+  names = source.species.spellings
+  var visits = List.filled(names.size, List<SunTime>())
+  for visit in bursts.visits(counted, Int(settings.gap) * minute) {
+    visits[visit.species].push(source.almanac.sun_time(visit.time))
+  }
+
+  var species = List<Activity>()
+  for index, name in names {
+    species.push(Activity(name, visits[index].sorted(), watched, settings))
+  }
+
+  species.sort_by(one => (-one.visits.size, unicode.name_key(one.name)))
+
+  Findings {
+    settings,
+    first_date: source.dates.first() else panic("some camera worked"),
+    last_date: source.dates.last() else panic("some camera worked"),
+    camera_count: source.schedules.size,
+    picture_count: source.pictures.size,
+    left_out: source.pictures.size - counted.size,
+    anchors: source.almanac.anchors,
+    watched,
+    species,
+  }
+}
+
+// A picture from outside its camera's hours has no watching time to be set against, so counting it
+// would make that hour look busier than it was.
+fn while_working(pictures: [Picture], schedules: [Schedule]) -> List<Picture> {
+  require every picture in pictures { picture.camera < schedules.size }
+  claim every picture in pictures {
+    result.has(picture) == effort.covers(schedules[picture.camera].periods, picture.time)
+  }
+
+  pictures.filter(picture => schedules[picture.camera].is_working(picture.time))
+}

@@ -1,0 +1,62 @@
+import ./helpers { all_june, clock, daily, findings_of }
+import ./local_time { hour }
+
+fn Findings.only_curve(self) -> Curve { @species[0].curve else panic("it has enough visits") }
+
+test "a curve needs enough visits, however many pictures there are" {
+  findings = findings_of(daily("Zebra", "10:00", 20) + daily("Lion", "22:00", 19).repeat(5))
+  expect findings.species.map(one => (one.name, one.visits.size, one.curve is not none))
+    == [("Zebra", 20, true), ("Lion", 19, false)]
+}
+
+test "a picture from outside working hours is left out, and doesn't swallow the next visit" {
+  findings = findings_of(
+    "North,Lion,2026-06-01 09:59\nNorth,Lion,2026-06-01 10:01\nNorth,Ranger,2026-06-01 12:00",
+    "camera,start,end\nNorth,2026-06-01 10:00,2026-06-01 12:00",
+  )
+  expect findings.left_out == 2
+  expect findings.species.map(one => one.visits) == [[clock("10:01")], []]
+}
+
+test "an animal that comes at sunrise is always at the sunrise mark" {
+  var sightings = ""
+  for index in 0..30 {
+    sunrise = local_time.hours_and_minutes(6 * hour - index * 4 * minute)
+    sightings.add("North,Dove,2026-06-{(index + 1).zero_pad(2)} {sunrise}\n")
+  }
+
+  expect findings_of(sightings, shift: 4).species[0].visits == List.filled(30, clock("05:02"))
+}
+
+test "a camera that's listed twice isn't counted twice" {
+  findings = findings_of("", all_june + "north,2026-06-10 00:00,2026-06-20 00:00\n")
+  expect (findings.camera_count, findings.watched.total()) == (1, 30 * 24 * hour)
+}
+
+// A night camera runs all month, and a day camera for the first `days`. Both see an animal that
+// comes every ten minutes.
+fn steady_animal(days: Int) -> Findings {
+  var sightings = "", cameras = "camera,start,end\n"
+  for index in 0..30 {
+    date = "2026-06-{(index + 1).zero_pad(2)}"
+    cameras.add("Night,{date} 00:00,{date} 06:00\nNight,{date} 18:00,{date} 23:59:59\n")
+    if index < days { cameras.add("Day,{date} 06:00,{date} 18:00\n") }
+    for moment in 0..24 * hour by 10 * minute {
+      camera = if 6 * hour <= moment < 18 * hour { "Day" } else { "Night" }
+      if camera == "Night" or index < days {
+        sightings.add("{camera},Hare,{date} {local_time.hours_and_minutes(moment)}\n")
+      }
+    }
+  }
+
+  findings_of(sightings, cameras, settings: Settings { gap: 5 })
+}
+
+test "hours with fewer cameras, or none, don't look quieter" {
+  days = each(0, 10, 30)
+  rates = steady_animal(days).only_curve().known_values()
+  expect rates.size == if days == 0 { 144 } else { 288 }
+
+  // Visits fall in every other slot, which leaves a ripple where the watching changes.
+  expect rates.all(rate => rate.is_near(6.0, 0.3))
+}
