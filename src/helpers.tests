@@ -53,3 +53,21 @@ pub fn findings_of(
   source = survey.read_csv("camera,species,time\n{sightings}", june_sun(shift), cameras)
   activity.analyze(source, settings)
 }
+
+// The area inside an SVG path that's made of polygons, by the shoelace formula.
+pub fn area_of(path: Str) -> F64 {
+  var twice = 0.0
+  for polygon in path.replace("Z", "").split('M') {
+    corners = polygon.words().map(word => {
+      (x, some(y)) = word.cut(',') else panic("a corner has two numbers")
+      (x.to_float() else panic("x is a number"), y.to_float() else panic("y is a number"))
+    })
+
+    for index, (x, y) in corners {
+      next = corners[(index + 1) % corners.size]
+      twice += x * next.1 - next.0 * y
+    }
+  }
+
+  twice / 2.0
+}
