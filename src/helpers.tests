@@ -71,3 +71,9 @@ pub fn area_of(path: Str) -> F64 {
 
   twice / 2.0
 }
+
+// The data of each SVG path that has this class, in order.
+pub fn paths_of(svg: Str, class: Str) -> List<Text> {
+  pieces = svg.split_text("<path class=\"{class}\" d=\"").list()
+  pieces[1..].map(piece => "{piece.cut('"').0}")
+}
