@@ -47,6 +47,11 @@ pub data Findings {
   species: List<Activity>,  // The most frequent visitors come first.
 }
 
+pub fn Findings.left_out_note(self) -> Text? {
+  if @left_out == 0 { return none }
+  "Left out: {@left_out.with_noun("picture")} from outside the cameras' working hours"
+}
+
 pub fn analyze(source: Survey, settings: Settings) -> Findings {
   var watched = Effort {}
   for schedule in source.schedules {

@@ -1,0 +1,83 @@
+// A card is one clock with its name and its figures.
+import markup
+import unicode
+import ./activity { Activity, Findings }
+import ./curves { Curve }
+import ./dial { faint_ink }
+import ./effort { slot_count }
+import ./local_time { hour }
+import ./shapes { number }
+
+pub const width = 300
+pub const height = 356
+
+// These are dark enough to be read as text. With more species than this, they repeat.
+const palette = ["#c2491d", "#14707e", "#8a3f9e", "#4c7a1e", "#2f5fc0", "#b8306a", "#8a6410"]
+
+fn color_of(species: Size) -> Str { palette[species % palette.size] }
+
+// Every card shares one face, which the page defines.
+fn card(heading: Html, clock: Html, caption: Str, detail: Str) -> Html {
+  """
+    {heading}
+    <g transform="translate(0,172)"><use href="#face"/>
+    {clock}
+    </g>
+    <text y="324" font-size="13">{caption}</text>
+    <text y="340" font-size="11" fill="{faint_ink}">{detail}</text>
+    """
+}
+
+// Shrinks a long name to fit its card, going by a generous width for each letter.
+fn title(name: Str, color: Str, y: Int) -> Html {
+  size = min(17.0, F64(width - 20) / (0.62 * F64(unicode.display_width(name))))
+  "<text y=\"{y}\" font-size=\"{number(size)}\" font-weight=\"bold\" fill=\"{color}\">{name}</text>"
+}
+
+pub fn hours_watched(findings: Findings) -> Html {
+  var seconds = Curve { values: [none; slot_count] }
+  for slot, amount in findings.watched.seconds {
+    if findings.watched.is_watched(slot) { seconds.values[slot] = F64(amount) }
+  }
+
+  total = findings.watched.total()
+  hours = if total < 100 * hour {
+    number(F64(total) / F64(hour))
+  } else {
+    ((total + hour / 2) / hour).with_commas()
+  }
+
+  card(
+    title("Hours watched", faint_ink, 24),
+    dial.curve(seconds, seconds.peak(), faint_ink, 0.25),
+    "{hours} camera-hours",
+    "every curve is corrected for these",
+  )
+}
+
+pub fn species(findings: Findings, index: Size) -> Html {
+  Activity { name, visits, curve } = findings.species[index]
+  color = color_of(index)
+  heading = title(name, color, 24)
+  caption = visits.size.with_noun("visit")
+  rates = curve else {
+    detail = "too few for a curve, which needs {findings.settings.min_visits.with_commas()}"
+    return card(heading, dial.ticks(visits, color, stand_alone: true), caption, detail)
+  }
+
+  peak = rates.peak()
+  card(
+    heading,
+    "{dial.curve(rates, peak, color, 0.45)}{dial.ticks(visits, color, stand_alone: false)}",
+    caption,
+    "peak: {two_figures(100.0 * peak)} per 100 camera-hours",
+  )
+}
+
+// Keeps two significant figures, or the whole part if that has more.
+fn two_figures(value: F64) -> Text {
+  value.to_fixed((1.0 - value.log10().floor()).to_int_clamped(0, 100))
+}
+
+expect [0.0042, 0.5, 7.25, 31.4, 600.0].map(value => two_figures(value))
+  == ["0.0042", "0.50", "7.3", "31", "600"]

@@ -1,0 +1,91 @@
+// Lays the cards out on one page of SVG.
+import markup
+import ./activity { Findings }
+import ./cards
+import ./dial { faint_ink, ink, paper }
+import ./local_time { hours_and_minutes }
+
+const margin = 30
+const columns = 4
+const width = 2 * margin + columns * cards.width
+
+// A page that's filled from the top down.
+type Page { parts: List<Html> = [], height: Int = margin }
+
+fn Page.add_line(edit self, text: Str, size: Int, color: Str) {
+  @height += size * 3 / 2
+  @parts.push(
+    "<text x=\"{margin + 16}\" y=\"{@height}\" font-size=\"{size}\" fill=\"{color}\">{text}</text>\n"
+  )
+}
+
+fn Page.add_section(edit self, heading: Str, explanation: Str, contents: [Html]) {
+  @height += 22
+  @parts.push("<path d=\"M{margin + 16},{@height}H{width - margin - 16}\" stroke=\"#d9d3c5\"/>\n")
+  @add_line(heading, 20, ink)
+  @add_line(explanation, 13, faint_ink)
+  @height += 18
+  for row in contents.chunks(columns) {
+    for column, card in row {
+      x = margin + column * cards.width + cards.width / 2
+      @parts.push(
+        "<g transform=\"translate({x},{@height})\" text-anchor=\"middle\">\n{card}\n</g>\n"
+      )
+    }
+
+    @height += cards.height
+  }
+}
+
+fn Page.add_header(edit self, findings: Findings) {
+  visits = findings.species.sum(one => one.visits.size)
+  facts = [
+    "{findings.first_date} to {findings.last_date}",
+    findings.camera_count.with_noun("camera"),
+    findings.picture_count.with_noun("picture"),
+    visits.with_noun("visit"),
+  ]
+  @add_line("Waterhole activity clocks", 30, ink)
+  @height += 6
+  @add_line(facts.join("  ·  "), 15, ink)
+  @height += 4
+
+  sunrise = hours_and_minutes(findings.anchors.sunrise)
+  sunset = hours_and_minutes(findings.anchors.sunset)
+  @add_line(
+    "Every day is stretched so that the sun rises at {sunrise} and sets at {sunset}, the survey's averages. "
+      + "A visit ends after {findings.settings.gap} minutes without a picture.",
+    13,
+    faint_ink,
+  )
+  if findings.left_out_note() is some(note) { @add_line("{note}.", 13, faint_ink) }
+}
+
+pub fn draw(findings: Findings) -> Text {
+  var page = Page {}
+  page.add_header(findings)
+
+  var clocks: List<Html> = [cards.hours_watched(findings)]
+  for index in 0..findings.species.size { clocks.push(cards.species(findings, index)) }
+  page.add_section(
+    "When each species visits",
+    "Ticks mark visits. Area shows visits per hour watched, smoothed over {findings.settings.smoothing} minutes, "
+      + "with each species' peak on the dotted ring. Any hatched hours were never watched.",
+    clocks,
+  )
+
+  height = page.height + margin
+  svg: Html = """
+    <svg xmlns="http://www.w3.org/2000/svg" width="{width}" height="{height}" viewBox="0 0 {width} {height}" font-family="Helvetica, Arial, sans-serif" fill="{ink}">
+    <title>Waterhole activity clocks</title>
+    <defs>
+    {dial.hatching()}
+    <g id="face">
+    {dial.face(findings.anchors, findings.watched)}
+    </g>
+    </defs>
+    <rect width="{width}" height="{height}" fill="{paper}"/>
+    {page.parts}</svg>
+    """
+  svg.xml() + "\n"
+}

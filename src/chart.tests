@@ -1,0 +1,30 @@
+import ./helpers { daily, findings_of, paths_of }
+
+test "a species with enough visits has a curve and ticks, and one with too few has only ticks" {
+  svg = draw(findings_of(daily("Zebra", "12:00", 20) + daily("Lion", "00:00", 19)))
+  expect paths_of(svg, "curve").size == 2  // The first is the hours watched.
+  expect paths_of(svg, "ticks") == ["M0,-98L0,-107", "M0,77L0,107"]
+  expect svg.contains(">20 visits<") and svg.contains(">19 visits<")
+  expect svg.count("too few for a curve, which needs 20") == 1
+}
+
+test "the figures are the survey's" {
+  svg = draw(findings_of(daily("Zebra", "12:00", 30) + daily("Zebra", "12:01", 30), shift: 2))
+  expect svg.contains("2026-06-01 to 2026-06-30  ·  1 camera  ·  60 pictures  ·  30 visits")
+  expect svg.contains("rises at 05:31 and sets at 18:29")
+  expect svg.contains(">720 camera-hours<")
+
+  // One visit a day, in a bell 45 minutes wide, peaks at 1 / (0.75 * sqrt(2 pi)) an hour.
+  expect svg.contains("peak: 53 per 100 camera-hours")
+}
+
+test "pictures that were left out are mentioned" {
+  expect draw(findings_of("North,Lion,2026-07-01 00:00")).contains("Left out: 1 picture from")
+  expect not draw(findings_of("")).contains("Left out")
+}
+
+test "a name can't add markup, or characters that XML forbids" {
+  svg = draw(findings_of(daily("<b>R&D\u{1}\u{ffff}", "12:00", 1)))
+  expect svg.contains("&lt;b&gt;R&amp;D")
+  expect not svg.contains("\u{1}") and not svg.contains("\u{ffff}")
+}
