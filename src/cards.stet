@@ -4,8 +4,9 @@ import unicode
 import ./activity { Activity, Findings }
 import ./curves { Curve }
 import ./dial { faint_ink }
-import ./effort { slot_count }
-import ./local_time { hour }
+import ./effort { slot_count, slot_length }
+import ./local_time { hour, hours_and_minutes }
+import ./pairs { Pair }
 import ./shapes { number }
 
 pub const width = 300
@@ -23,15 +24,23 @@ fn card(heading: Html, clock: Html, caption: Str, detail: Str) -> Html {
     <g transform="translate(0,172)"><use href="#face"/>
     {clock}
     </g>
-    <text y="324" font-size="13">{caption}</text>
+    <text y="324" font-size="14" font-weight="bold">{caption}</text>
     <text y="340" font-size="11" fill="{faint_ink}">{detail}</text>
     """
 }
 
-// Shrinks a long name to fit its card, going by a generous width for each letter.
-fn title(name: Str, color: Str, y: Int) -> Html {
-  size = min(17.0, F64(width - 20) / (0.62 * F64(unicode.display_width(name))))
-  "<text y=\"{y}\" font-size=\"{number(size)}\" font-weight=\"bold\" fill=\"{color}\">{name}</text>"
+// Writes names in their colors. Long ones shrink to fit, going by a generous width for each letter.
+fn title(names: [(Str, Str)]) -> Html {
+  separator = " and "
+  letters = unicode.display_width(names.map(((name, _)) => name).join(separator))
+  size = min(17.0, F64(width - 20) / (0.6 * F64(letters)))
+  var spans = List<Html>()
+  for index, (name, color) in names {
+    if index > 0 { spans.push("{separator}") }
+    spans.push("<tspan font-weight=\"bold\" fill=\"{color}\">{name}</tspan>")
+  }
+
+  "<text y=\"24\" font-size=\"{number(size)}\" fill=\"{faint_ink}\">{spans}</text>"
 }
 
 pub fn hours_watched(findings: Findings) -> Html {
@@ -48,7 +57,7 @@ pub fn hours_watched(findings: Findings) -> Html {
   }
 
   card(
-    title("Hours watched", faint_ink, 24),
+    title([("Hours watched", faint_ink)]),
     dial.curve(seconds, seconds.peak(), faint_ink, 0.25),
     "{hours} camera-hours",
     "every curve is corrected for these",
@@ -58,7 +67,7 @@ pub fn hours_watched(findings: Findings) -> Html {
 pub fn species(findings: Findings, index: Size) -> Html {
   Activity { name, visits, curve } = findings.species[index]
   color = color_of(index)
-  heading = title(name, color, 24)
+  heading = title([(name, color)])
   caption = visits.size.with_noun("visit")
   rates = curve else {
     detail = "too few for a curve, which needs {findings.settings.min_visits.with_commas()}"
@@ -71,6 +80,26 @@ pub fn species(findings: Findings, index: Size) -> Html {
     "{dial.curve(rates, peak, color, 0.45)}{dial.ticks(visits, color, stand_alone: false)}",
     caption,
     "peak: {two_figures(100.0 * peak)} per 100 camera-hours",
+  )
+}
+
+pub fn pair(findings: Findings, compared: Pair) -> Html {
+  Pair { first, second, overlap } = compared
+  percent = 100.0 * overlap.coefficient()
+  detail = if percent < 0.5 {
+    "almost no hours in common"
+  } else {
+    "most in common around {hours_and_minutes(overlap.common.peak_slot() * slot_length)}"
+  }
+
+  card(
+    title([
+      (findings.species[first].name, color_of(first)),
+      (findings.species[second].name, color_of(second)),
+    ]),
+    dial.overlay(overlap, color_of(first), color_of(second)),
+    "{percent.to_fixed(0)}% overlap",
+    detail,
   )
 }
 

@@ -4,6 +4,7 @@ import ./activity { Findings }
 import ./cards
 import ./dial { faint_ink, ink, paper }
 import ./local_time { hours_and_minutes }
+import ./pairs
 
 const margin = 30
 const columns = 4
@@ -73,6 +74,16 @@ pub fn draw(findings: Findings) -> Text {
       + "with each species' peak on the dotted ring. Any hatched hours were never watched.",
     clocks,
   )
+
+  overlaps = pairs.compare(findings.species).map(pair => cards.pair(findings, pair))
+  explanation = if overlaps.is_empty() {
+    "No pair of species has enough visits to be compared."
+  } else {
+    "Both curves are scaled to the same area, and the second is dashed. "
+      + "The overlap is the share of that area that's shaded dark, and covers only the hours that were watched."
+  }
+
+  page.add_section("Where species overlap", explanation, overlaps)
 
   height = page.height + margin
   svg: Html = """

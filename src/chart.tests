@@ -1,4 +1,4 @@
-import ./helpers { daily, findings_of, paths_of }
+import ./helpers { area_of, daily, findings_of, paths_of }
 
 test "a species with enough visits has a curve and ticks, and one with too few has only ticks" {
   svg = draw(findings_of(daily("Zebra", "12:00", 20) + daily("Lion", "00:00", 19)))
@@ -16,6 +16,26 @@ test "the figures are the survey's" {
 
   // One visit a day, in a bell 45 minutes wide, peaks at 1 / (0.75 * sqrt(2 pi)) an hour.
   expect svg.contains("peak: 53 per 100 camera-hours")
+}
+
+test "a pair's printed overlap is the shaded share of both areas" {
+  // The zebras come at noon, and the kudus split their visits between noon and dusk.
+  sightings = daily("Zebra", "12:00", 20) + daily("Kudu", "12:00", 10) + daily("Kudu", "18:00", 30)
+  svg = draw(findings_of(sightings))
+  expect svg.contains(">25% overlap<") and svg.contains("most in common around 12:00")
+
+  [shaded] = paths_of(svg, "shared") else panic("there's one pair")
+  for whole in paths_of(svg, "area").last_items(2) {
+    expect (area_of(shaded) / area_of(whole)).is_near(0.25, 0.002)
+  }
+}
+
+test "species that never meet have no overlap, and one with too few visits has no pair" {
+  apart = draw(findings_of(daily("Zebra", "12:00", 20) + daily("Lion", "00:00", 20)))
+  expect apart.contains(">0% overlap<") and apart.contains("almost no hours in common")
+
+  too_few = draw(findings_of(daily("Zebra", "12:00", 20) + daily("Lion", "12:00", 19)))
+  expect paths_of(too_few, "shared").is_empty() and too_few.contains("No pair of species")
 }
 
 test "pictures that were left out are mentioned" {

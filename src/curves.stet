@@ -59,6 +59,10 @@ pub fn Curve.known_values(self) -> List<F64> { @values.filter_map(value => value
 
 pub fn Curve.peak(self) -> F64 { @known_values().max() else panic("some slot was watched") }
 
+pub fn Curve.peak_slot(self) -> Slot {
+  @values.find(@peak()) else panic("the peak is one of the values")
+}
+
 fn Curve.total(self) -> F64 { @known_values().sum() }
 
 // Scales the curve to add up to 1, so that a rare species can be compared with a common one.

@@ -1,6 +1,6 @@
 // The parts of one clock, as SVG elements around 0,0.
 import markup
-import ./curves { Curve }
+import ./curves { Curve, Overlap }
 import ./effort { Effort, slot_length }
 import ./local_time { day, hour }
 import ./shapes { number }
@@ -74,6 +74,18 @@ pub fn curve(values: Curve, peak: F64, color: Str, opacity: F64) -> Html {
   """
     <path class="area" d="{petals.area}" fill="{color}" fill-opacity="{number(opacity)}"/>
     <path class="curve" d="{petals.line}" fill="none" stroke="{color}" stroke-width="1.8" stroke-linejoin="round"/>
+    """
+}
+
+// Lays two species over each other on one scale, and shades what they have in common. The second
+// line is dashed, so that the two can be told apart without their colors.
+pub fn overlay(overlap: Overlap, first_color: Str, second_color: Str) -> Html {
+  peak = max(overlap.first.peak(), overlap.second.peak())
+  shaded = shapes.petals(overlap.common, peak, peak_radius).area
+  """
+    <path class="shared" d="{shaded}" fill="{ink}" fill-opacity="0.62"/>
+    {curve(overlap.first, peak, first_color, 0.16)}
+    <g stroke-dasharray="5 2.5">{curve(overlap.second, peak, second_color, 0.16)}</g>
     """
 }
 
