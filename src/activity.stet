@@ -5,6 +5,7 @@ import ./bursts { Picture }
 import ./curves { Curve, Smoothing }
 import ./effort { Effort, Schedule }
 import ./local_time { minute }
+import ./rows { Problem }
 import ./sun { Daylight, SunTime }
 import ./survey { Survey }
 
@@ -35,12 +36,15 @@ pub fn Activity.new(
   Activity { name, visits, curve }
 }
 
+fn Activity.is_named(self, name: Str) -> Bool { unicode.name_key(@name) == unicode.name_key(name) }
+
 pub data Findings {
   settings: Settings,
   first_date: time.Date,
   last_date: time.Date,
   camera_count: Size,
   picture_count: Size,
+  visit_count: Int,
   left_out: Int,  // This counts the pictures from outside their camera's working hours.
   anchors: Daylight,
   watched: Effort,
@@ -50,6 +54,17 @@ pub data Findings {
 pub fn Findings.left_out_note(self) -> Text? {
   if @left_out == 0 { return none }
   "Left out: {@left_out.with_noun("picture")} from outside the cameras' working hours"
+}
+
+// Drops the clocks of all other species. The totals still describe the whole survey.
+pub fn Findings.keep_only(edit self, names: [Text]) {
+  for name in names {
+    if not @species.any(one => one.is_named(name)) {
+      fail Problem { source: :sightings, message: "there's no species named \"{name}\"" }
+    }
+  }
+
+  @species.retain(one => names.any(name => one.is_named(name)))
 }
 
 pub fn analyze(source: Survey, settings: Settings) -> Findings {
@@ -78,6 +93,7 @@ pub fn analyze(source: Survey, settings: Settings) -> Findings {
     last_date: source.dates.last() else panic("some camera worked"),
     camera_count: source.schedules.size,
     picture_count: source.pictures.size,
+    visit_count: species.sum(one => one.visits.size),
     left_out: source.pictures.size - counted.size,
     anchors: source.almanac.anchors,
     watched,

@@ -39,12 +39,11 @@ fn Page.add_section(edit self, heading: Str, explanation: Str, contents: [Html])
 }
 
 fn Page.add_header(edit self, findings: Findings) {
-  visits = findings.species.sum(one => one.visits.size)
   facts = [
     "{findings.first_date} to {findings.last_date}",
     findings.camera_count.with_noun("camera"),
     findings.picture_count.with_noun("picture"),
-    visits.with_noun("visit"),
+    findings.visit_count.with_noun("visit"),
   ]
   @add_line("Waterhole activity clocks", 30, ink)
   @height += 6

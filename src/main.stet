@@ -14,6 +14,7 @@ data Options {
   sun: cli.File,               // a row for each date: date,sunrise,sunset
   cameras: cli.File,           // a row for each time that a camera worked: camera,start,end
   out: cli.File?,              // save the chart here, in place of printing it
+  species: List<Text>,         // draw only this species, and any others that are named
   gap: GapMinutes = 30,        // a longer pause than this between pictures ends a visit
   smoothing: Smoothing = 45,   // how far each visit is spread around the clock
   min_visits: MinVisits = 20,  // the fewest visits that get a curve
@@ -24,6 +25,7 @@ Options is cli.Cli {
   sun as "--sun FILE",
   cameras as "--cameras FILE",
   out as "-o --out FILE",
+  species as "--species NAME",
   gap as "--gap MINUTES",
   smoothing as "--smoothing MINUTES"
 }
@@ -66,7 +68,8 @@ fn make_chart(options: Options) -> Text {
     min_visits: options.min_visits,
   }
 
-  findings = activity.analyze(source, settings)
+  var findings = activity.analyze(source, settings)
+  if not options.species.is_empty() { findings.keep_only(options.species) }
   if findings.left_out_note() is some(note) { io.print_error("waterhole: {note}") }
   chart.draw(findings)
 }

@@ -41,6 +41,19 @@ test "each option changes the chart" with scenarios {
   })
 }
 
+test "--species chooses the clocks, and refuses a name that isn't there" with scenarios {
+  with_tool(() => {
+    lions = run_command("{inputs} --species lion").stdout
+    expect lions.contains(">Lion<") and not lions.contains(">Zebra<")
+    expect lions.contains("43 pictures  ·  23 visits")
+    expect run_command("{inputs} --species Lion --species Zebra") == run_command(inputs)
+    expect run_command("{inputs} --species Lino") == CommandResult {
+      exit_code: 1,
+      stderr: "waterhole: seen.csv: there's no species named \"Lino\"\n",
+    }
+  })
+}
+
 test "pictures that are left out are reported" with scenarios {
   with_tool(() => {
     write_file("seen.csv", sightings() + "North,Lion,2026-05-31 23:59\n")
