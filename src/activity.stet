@@ -51,9 +51,21 @@ pub data Findings {
   species: List<Activity>,  // The most frequent visitors come first.
 }
 
-pub fn Findings.left_out_note(self) -> Text? {
-  if @left_out == 0 { return none }
-  "Left out: {@left_out.with_noun("picture")} from outside the cameras' working hours"
+// What a reader should know before trusting the chart.
+pub fn Findings.warnings(self) -> List<Text> {
+  var found = List<Text>()
+  if @left_out > 0 {
+    found.push("Left out: {@left_out.with_noun("picture")} from outside the cameras' working hours")
+  }
+
+  if curves.has_thin_hours(@watched, @settings.smoothing) {
+    found.push(
+      "Some hours were watched less than a tenth as long as others, "
+        + "so a few visits there can swing a curve and its overlaps"
+    )
+  }
+
+  found
 }
 
 // Drops the clocks of all other species. The totals still describe the whole survey.

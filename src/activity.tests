@@ -60,3 +60,16 @@ test "hours with fewer cameras, or none, don't look quieter" {
   // Visits fall in every other slot, which leaves a ripple where the watching changes.
   expect rates.all(rate => rate.is_near(6.0, 0.3))
 }
+
+test "a barely watched hour gets a warning, unless it's beside well watched ones" {
+  var nights = "camera,start,end\n"
+  for date in 10..20 {
+    nights.add("North,2026-06-{date} 18:00,2026-06-{date + 1} 06:00\n")
+  }
+
+  expect findings_of("", nights).warnings().is_empty()
+  expect findings_of("", nights + "North,2026-06-12 17:55,2026-06-12 18:00").warnings().is_empty()
+
+  at_noon = findings_of("", nights + "North,2026-06-12 12:00,2026-06-12 12:05").warnings()
+  expect at_noon.size == 1 and at_noon[0].starts_with("Some hours were watched less than a tenth")
+}

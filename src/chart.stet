@@ -9,6 +9,7 @@ import ./pairs
 const margin = 30
 const columns = 4
 const width = 2 * margin + columns * cards.width
+const warning_ink = "#a8321a"
 
 // A page that's filled from the top down.
 type Page { parts: List<Html> = [], height: Int = margin }
@@ -58,7 +59,7 @@ fn Page.add_header(edit self, findings: Findings) {
     13,
     faint_ink,
   )
-  if findings.left_out_note() is some(note) { @add_line("{note}.", 13, faint_ink) }
+  for warning in findings.warnings() { @add_line("{warning}.", 13, warning_ink) }
 }
 
 pub fn draw(findings: Findings) -> Text {

@@ -36,6 +36,21 @@ pub fn smooth(visits: [SunTime], watched: Effort, smoothing: Smoothing) -> Curve
   Curve { values }
 }
 
+// Returns true if some part of each curve rests on less than a tenth of the watching that its best
+// part does. A thin slot beside well watched ones doesn't count, since smoothing steadies it.
+pub fn has_thin_hours(watched: Effort, smoothing: Smoothing) -> Bool {
+  weights = bell(smoothing)
+  var least = F64.infinity(), most = 0.0
+  for slot in 0..slot_count {
+    if not watched.is_watched(slot) { continue }
+    seconds = sum_around(slot, watched.seconds, weights)
+    least = min(least, seconds)
+    most = max(most, seconds)
+  }
+
+  least < most / 10.0
+}
+
 // Returns a weight for each distance clockwise, in slots. This is the von Mises bell, which is made
 // for circles and has no seam.
 fn bell(smoothing: Smoothing) -> [F64; slot_count] {

@@ -70,7 +70,7 @@ fn make_chart(options: Options) -> Text {
 
   var findings = activity.analyze(source, settings)
   if not options.species.is_empty() { findings.keep_only(options.species) }
-  if findings.left_out_note() is some(note) { io.print_error("waterhole: {note}") }
+  for warning in findings.warnings() { io.print_error("waterhole: {warning}") }
   chart.draw(findings)
 }
 
