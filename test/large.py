@@ -1,0 +1,108 @@
+#!/usr/bin/env python3
+# Runs the built program on a year of pictures from a large reserve, and checks its figures against
+# a plain model that shares no code with it. The model takes exact times and no slots.
+import bisect
+import datetime
+import itertools
+import math
+import os
+import random
+import re
+import subprocess
+import xml.etree.ElementTree as xml
+
+DAYS, CAMERAS, SPECIES, BURSTS = 365, 100, 30, 200_000
+DAY = 86_400
+rng = random.Random(1)
+
+
+def stamp(second):
+    return str(datetime.datetime(2026, 1, 1) + datetime.timedelta(seconds=second))
+
+
+def save(name, header, rows):
+    with open(name, "w") as file:
+        file.write("\n".join([header, *rows]) + "\n")
+
+
+# Sunrises and sunsets in turn, with one more date at each end. Days run from 8 to 16 hours.
+events = []
+for day in range(-1, DAYS + 1):
+    half = round(6 * 3600 - 2 * 3600 * math.cos(math.tau * day / 365))
+    events += [day * DAY + 45_000 - half, day * DAY + 45_000 + half]
+sunrise = sum(t % DAY for t in events[2:-2:2]) // DAYS
+sunset = sum(t % DAY for t in events[3:-2:2]) // DAYS
+
+
+def angle(second):
+    at = bisect.bisect_right(events, second) - 1
+    part = (second - events[at]) / (events[at + 1] - events[at])
+    start, end = (sunset, sunrise + DAY) if at % 2 else (sunrise, sunset)
+    return math.tau * (start + part * (end - start)) / DAY
+
+
+# One camera in four works all day, and the rest are off from 08:00 to 16:00.
+def is_working(camera, second):
+    return 0 <= second < DAYS * DAY and (camera % 4 == 0 or not 8 <= second % DAY / 3600 < 16)
+
+
+periods = []
+for camera, day in itertools.product(range(CAMERAS), range(DAYS)):
+    for start, end in [(0, 24)] if camera % 4 == 0 else [(0, 8), (16, 24)]:
+        periods.append(f"C{camera},{stamp(day * DAY + start * 3600)},{stamp(day * DAY + end * 3600)}")
+
+pictures = []
+for _ in range(BURSTS):
+    species, camera = rng.randrange(SPECIES), rng.randrange(CAMERAS)
+    second = rng.randrange(DAYS) * DAY + round(rng.gauss(species * DAY / SPECIES, 7200))
+    for _ in range(5):
+        pictures.append((species, camera, second))
+        second += rng.choice([0, 2, 60, 1800, 1801])
+rng.shuffle(pictures)
+
+save("sun.csv", "date,sunrise,sunset",
+     [f"{stamp(a).replace(' ', ',')},{stamp(b)[11:]}" for a, b in zip(events[::2], events[1::2])])
+save("cameras.csv", "camera,start,end", periods)
+save("seen.csv", "camera,species,time", [f"C{c},S{s},{stamp(t)}" for s, c, t in pictures])
+run = subprocess.run(
+    [os.environ["PROGRAM"], "seen.csv", "--sun", "sun.csv", "--cameras", "cameras.csv"],
+    capture_output=True, check=True, timeout=60)
+
+counted = sorted(picture for picture in pictures if is_working(*picture[1:]))
+assert f"Left out: {len(pictures) - len(counted):,} pictures" in run.stderr.decode(), run.stderr
+visits = [[] for _ in range(SPECIES)]
+for before, now in zip([(-1, -1, 0)] + counted, counted):
+    if before[:2] != now[:2] or now[2] - before[2] > 1800:
+        visits[now[0]].append(angle(now[2]))
+
+# Each card has a title, and then its caption.
+captions = {}
+for card in xml.fromstring(run.stdout).findall("{*}g"):
+    title, caption, _ = ("".join(text.itertext()) for text in card.findall("{*}text"))
+    captions[frozenset(re.findall(r"S\d+", title))] = caption
+assert len(captions) == 1 + SPECIES + SPECIES * (SPECIES - 1) // 2, len(captions)
+assert captions[frozenset()] == f"{DAYS * (25 * 24 + 75 * 16):,} camera-hours"
+for species in range(SPECIES):
+    assert captions[frozenset([f"S{species}"])] == f"{len(visits[species]):,} visits", species
+
+
+def smoothed(weighted_angles):
+    sharpness = (math.tau * 45 * 60 / DAY) ** -2
+    return [
+        sum(weight * math.exp(sharpness * (math.cos(a - math.tau * step / 96) - 1))
+            for a, weight in weighted_angles)
+        for step in range(96)]
+
+
+samples = range(600, DAYS * DAY, 1200)
+watched = smoothed([(angle(t), 100 if is_working(1, t) else 25) for t in samples])
+shares = {}
+for species in [0, 3, 9, 12, 15, 28]:
+    rates = [n / w for n, w in zip(smoothed([(a, 1) for a in visits[species]]), watched)]
+    shares[species] = [rate / sum(rates) for rate in rates]
+
+# The chart rounds to a whole percent.
+for a, b in itertools.combinations(shares, 2):
+    expected = 100 * sum(map(min, shares[a], shares[b]))
+    printed = int(captions[frozenset([f"S{a}", f"S{b}"])].split("%")[0])
+    assert abs(printed - expected) < 0.7, (a, b, printed, expected)
