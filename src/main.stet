@@ -8,16 +8,18 @@ import ./curves { Smoothing }
 import ./rows { Problem, Source }
 import ./survey
 
+const defaults = Settings {}
+
 // Draws an SVG of when each species visits a waterhole, from three CSV files.
 data Options {
-  sightings: cli.File,         // a row for each picture: camera,species,time
-  sun: cli.File,               // a row for each date: date,sunrise,sunset
-  cameras: cli.File,           // a row for each time that a camera worked: camera,start,end
-  out: cli.File?,              // save the chart here, in place of printing it
-  species: List<Text>,         // draw only this species, and any others that are named
-  gap: GapMinutes = 30,        // a longer pause than this between pictures ends a visit
-  smoothing: Smoothing = 45,   // how far each visit is spread around the clock
-  min_visits: MinVisits = 20,  // the fewest visits that get a curve
+  sightings: cli.File,  // a row for each picture: camera,species,time
+  sun: cli.File,  // a row for each date: date,sunrise,sunset
+  cameras: cli.File,  // a row for each time that a camera worked: camera,start,end
+  out: cli.File?,  // save the chart here, in place of printing it
+  species: List<Text>,  // draw only this species, and any others that are named
+  gap: GapMinutes = defaults.gap,  // a longer pause than this between pictures ends a visit
+  smoothing: Smoothing = defaults.smoothing,  // how far each visit is spread around the clock
+  min_visits: MinVisits = defaults.min_visits,  // the fewest visits that get a curve
 }
 
 Options is cli.Cli {
