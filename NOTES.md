@@ -12,3 +12,21 @@
 4. The curve joins smoothly across midnight.
 5. A species with too few visits gets tick marks, and no curve or overlap.
 6. The overlap that's printed is the overlap that's shaded.
+
+## Other rules
+- A visit is timed by its first picture. An animal that lingers is one visit, however long it stays.
+- A camera's period includes its start and not its end. Periods that overlap are counted once.
+- A picture from outside its camera's hours is left out before bursts are joined. The chart and standard error both say how many were.
+- A picture from a camera that has no hours at all is refused, as a likely typing mistake. So is a blank cell in any column that's used.
+- Names of species and cameras ignore case and surrounding spaces. The spelling that sorts first is shown.
+- Times have no zone, and one with an offset is refused. Cameras and the sun file have to keep one clock, with no change for summer time.
+- Each date's sunset has to come after its sunrise on that same date, so polar days and nights are refused. A date may be listed twice only with the same times.
+- A night that reaches into a date that isn't listed borrows the times of the date beside it.
+- The average sunrise and sunset are taken over the dates on which any camera worked.
+- The clock has 5-minute slots, and a slot is hatched only if none of it was ever watched.
+- If part of the clock, after smoothing, was watched less than a tenth as long as the best part, the chart and standard error warn of it.
+- Visits in the same minute of the clock share a tick mark.
+- Species are ordered by their visits, and pairs by their overlap, most first.
+- With `--species`, the totals at the top still describe the whole survey.
+- Semicolons, tabs or bars may separate a file's columns, and a T may separate a date from its time.
+- `--out` can't be one of the input files.
