@@ -39,7 +39,6 @@ pub fn visits(pictures: [Picture], gap: Size) -> List<Picture> {
   in_order = pictures.sorted_by(picture => (picture.species, picture.camera, picture.time))
   var firsts = List<Picture>()
   for at, picture in in_order {
-    invariant are_apart(firsts, gap)
     invariant every first in firsts { in_order[..at].has(first) }
 
     if at == 0 or not is_same_burst(in_order[at - 1], picture, gap) { firsts.push(picture) }

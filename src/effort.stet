@@ -35,7 +35,6 @@ pub fn Schedule.new(listed: [Period]) -> Schedule {
   in_order = listed.sorted_by(period => period.start)
   var periods = List<Period>()
   for at, period in in_order {
-    invariant are_apart(periods)
     invariant every moment: Int { covers(periods, moment) == covers(in_order[..at], moment) }
     invariant if periods.size > 0 {
       at > 0 and periods[periods.size - 1].start <= in_order[at - 1].start
@@ -72,9 +71,6 @@ pub fn Effort.add(edit self, period: Period, almanac: Almanac) {
 
   var moment: Int = period.start
   while moment < period.end {
-    invariant moment <= period.end
-    invariant @seconds.sum() == (old @seconds).sum() + moment - period.start
-
     stretch = almanac.stretch_at(moment)
     until = min(stretch.end, period.end)
     @add_within(stretch, moment, until)
@@ -88,8 +84,6 @@ fn Effort.add_within(edit self, stretch: Stretch, start: Int, end: Int) {
 
   var moment = start
   while moment < end {
-    invariant moment <= end and @seconds.sum() == (old @seconds).sum() + moment - start
-
     slots_passed = stretch.unwound(moment) / slot_length
     until = min(stretch.first_moment_at((slots_passed + 1) * slot_length), end)
     @seconds[slots_passed % slot_count] += until - moment

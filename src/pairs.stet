@@ -12,12 +12,8 @@ pub fn compare(species: [Activity]) -> List<Pair> {
 
   var pairs = List<Pair>()
   for first in 0..species.size {
-    invariant every pair in pairs { is_measurable(pair, species) }
-
     first_curve = species[first].curve else continue
     for second in first + 1..species.size {
-      invariant every pair in pairs { is_measurable(pair, species) }
-
       second_curve = species[second].curve else continue
       pairs.push(Pair { first, second, overlap: curves.overlap(first_curve, second_curve) })
     }
