@@ -82,6 +82,9 @@ fn Curve.total(self) -> F64 { @known_values().sum() }
 
 // Scales the curve to add up to 1, so that a rare species can be compared with a common one.
 pub fn Curve.shares(self) -> Curve {
+  // Scaling gives no value to an hour that wasn't watched, and takes none away.
+  claim every slot in 0..slot_count { (result.values[slot] is none) == (@values[slot] is none) }
+
   total = @total()
   var shares = copy self
   for edit value in shares.values {
@@ -95,6 +98,18 @@ pub fn Curve.shares(self) -> Curve {
 pub data Overlap { first: Curve, second: Curve, common: Curve }
 
 pub fn overlap(first_rates: Curve, second_rates: Curve) -> Overlap {
+  claim identical(result.first, first_rates.shares())
+  claim identical(result.second, second_rates.shares())
+
+  // What's in common is the lower of the two curves, and has no value in an hour that either lacks.
+  claim every slot in 0..slot_count {
+    if result.first.values[slot] is some(a) and result.second.values[slot] is some(b) {
+      result.common.values[slot] is some(both) and identical(both, min(a, b))
+    } else {
+      result.common.values[slot] is none
+    }
+  }
+
   (first, second) = (first_rates.shares(), second_rates.shares())
   var values: [F64?; slot_count] = [none; slot_count]
   for slot in 0..slot_count {

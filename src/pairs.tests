@@ -15,3 +15,9 @@ test "one curve makes no pair" {
   expect compare(findings_of(daily("Zebra", "12:00", 30) + daily("Lion", "12:00", 1)).species)
     .is_empty()
 }
+
+test "species with the same habits are all paired, though their overlaps tie" {
+  rows = ["Eland", "Kudu", "Zebra"].map(name => daily(name, "12:00", 20)).join("")
+  expect compare(findings_of(rows).species).map(pair => (pair.first, pair.second))
+    == [(0, 1), (0, 2), (1, 2)]
+}
