@@ -1,6 +1,8 @@
 // Works out when each camera was working, and how long each part of the clock was watched.
+part proofs/effort
+
 import ./local_time { LocalTime, day, minute }
-import ./sun { Almanac, Stretch, SunTime }
+import ./sun { Almanac, Span, Stretch, SunTime }
 
 // The clock is divided into slots, in which visits and watching time are both counted.
 pub const slot_length = 5 * minute
@@ -8,6 +10,10 @@ pub const slot_count = day / slot_length
 pub type Slot = Int where 0 <= it < slot_count
 
 pub fn slot_of(sun_time: SunTime) -> Slot { sun_time / slot_length }
+
+pub spec fn is_in_slot(place: Int, slot: Int) -> Bool {
+  slot * slot_length <= place < (slot + 1) * slot_length
+}
 
 // A time in which a camera worked. It includes its start, and not its end.
 pub data Period { start: LocalTime, end: LocalTime }
@@ -64,16 +70,36 @@ pub fn Effort.total(self) -> Int { @seconds.sum() }
 
 pub fn Effort.is_watched(self, slot: Slot) -> Bool { @seconds[slot] > 0 }
 
+// Counts, one by one, the seconds from `start` until `end` that belong in a slot.
+pub spec fn seconds_in(slot: Int, start: Int, end: Int, almanac: Almanac) -> Int {
+  range_list(start, end).count(moment => is_in_slot(almanac.place_of(moment), slot))
+}
+
 // Adds each second of the period to the slot in which a visit at that second would be counted.
 pub fn Effort.add(edit self, period: Period, almanac: Almanac) {
   // Stretching neither makes nor loses watching time.
   claim @seconds.sum() == (old @seconds).sum() + period.end - period.start
 
+  // Each slot gains exactly the seconds that belong in it.
+  claim if almanac.knows_all(period.start, period.end) {
+    every slot in 0..slot_count {
+      @seconds[slot] == (old @seconds)[slot] + seconds_in(slot, period.start, period.end, almanac)
+    }
+  }
+
   var moment: Int = period.start
   while moment < period.end {
+    invariant period.start <= moment <= period.end
+    invariant if almanac.knows_all(period.start, period.end) {
+      every slot in 0..slot_count {
+        @seconds[slot] == (old @seconds)[slot] + seconds_in(slot, period.start, moment, almanac)
+      }
+    }
+
     stretch = almanac.stretch_at(moment)
     until = min(stretch.end, period.end)
     @add_within(stretch, moment, until)
+    proof next_span_adds(period, moment, until, almanac)
     moment = until
   }
 }
@@ -81,11 +107,20 @@ pub fn Effort.add(edit self, period: Period, almanac: Almanac) {
 fn Effort.add_within(edit self, stretch: Stretch, start: Int, end: Int) {
   require stretch.start <= start <= end <= stretch.end
   claim @seconds.sum() == (old @seconds).sum() + end - start
+  claim every slot in 0..slot_count {
+    @seconds[slot] == (old @seconds)[slot] + seconds_within(slot, start, end, stretch.span())
+  }
 
   var moment = start
   while moment < end {
+    invariant start <= moment <= end
+    invariant every slot in 0..slot_count {
+      @seconds[slot] == (old @seconds)[slot] + seconds_within(slot, start, moment, stretch.span())
+    }
+
     slots_passed = stretch.unwound(moment) / slot_length
     until = min(stretch.first_moment_at((slots_passed + 1) * slot_length), end)
+    proof next_slot_adds(slots_passed, start, moment, until, stretch.span())
     @seconds[slots_passed % slot_count] += until - moment
     moment = until
   }

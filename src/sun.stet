@@ -100,6 +100,10 @@ spec fn Almanac.row(self, date: Int) -> Daylight? {
 
 pub spec fn Almanac.knows(self, moment: Int) -> Bool { @row(moment.floor_div(day)) is not none }
 
+pub spec fn Almanac.knows_all(self, start: Int, end: Int) -> Bool {
+  every moment in start..end { @knows(moment) }
+}
+
 // A Stretch for proofs, whose numbers have no limits.
 pub spec data Span { start: Int, end: Int, arc_start: Int, arc_length: Int }
 
@@ -191,7 +195,7 @@ pub proof fn nights_are_even(
   spans_are_even(almanac.span_at(a), a, b)
 }
 
-proof fn spans_are_even(span: Span, a: Int, b: Int) {
+pub proof fn spans_are_even(span: Span, a: Int, b: Int) {
   require span.start <= a <= b < span.end, span.arc_length > 0
   claim span.arc_start <= span.unwound(a) <= span.unwound(b) < span.arc_start + span.arc_length
   claim is_to_scale(
@@ -200,4 +204,10 @@ proof fn spans_are_even(span: Span, a: Int, b: Int) {
     b - a,
     span.end - span.start,
   )
+}
+
+// A night is the same one, whether it's looked up from its evening or from its morning.
+pub proof fn spans_agree(almanac: Almanac, a: Int, b: Int) {
+  require almanac.knows(a), almanac.knows(b), a <= b < almanac.span_at(a).end
+  claim almanac.span_at(a) == almanac.span_at(b)
 }
