@@ -6,6 +6,11 @@ pub type Names {
   pub readonly spellings: List<Text> = [],
   by_key: Map<Text, Size> = Map(),
 }
+  claim every key, index in @by_key {
+    @spellings.get(index) is some(name) and unicode.name_key(name) == key
+  }
+  // Each spelling leads back to its own position, so no name is listed twice.
+  claim every index, name in @spellings { @by_key.get(unicode.name_key(name)) == index }
 
 pub fn Names.new() -> Names { Names {} }
 
@@ -13,6 +18,13 @@ pub fn Names.find(self, name: Str) -> Size? { @by_key.get(unicode.name_key(name)
 
 // Returns the name's position in `spellings`, and adds it if it's new.
 pub fn Names.add(edit self, name: Str) -> Size {
+  claim @find(name) == result and result < @spellings.size
+  claim @spellings.size == max((old @spellings).size, result + 1)
+    and result <= (old @spellings).size
+
+  // A name keeps its position, however many are added.
+  claim every key, index in old @by_key { @by_key.get(key) == index }
+
   index = @by_key.get_or_insert(unicode.name_key(name), @spellings.size)
   if index == @spellings.size {
     @spellings.push(name)

@@ -2,7 +2,7 @@
 import time
 import ./bursts { Picture }
 import ./effort { Period, Schedule }
-import ./local_time
+import ./local_time { LocalTime, day }
 import ./names { Names }
 import ./rows { Problem }
 import ./sun { Almanac, Daylight }
@@ -12,7 +12,24 @@ pub type Survey {
   pub readonly pictures: List<Picture>,
   pub readonly schedules: List<Schedule>,  // There's one for each camera.
   pub readonly dates: List<time.Date>,     // These are the dates on which any worked, in order.
-  pub readonly almanac: Almanac,           // It has every one of those dates.
+  pub readonly almanac: Almanac,
+}
+  claim every picture in @pictures {
+    picture.camera < @schedules.size and picture.species < @species.spellings.size
+  }
+  // The sun's times are known for every second in which a camera worked.
+  claim every schedule in @schedules { is_known(schedule.periods, @almanac) }
+
+pub spec fn is_known(periods: [Period], almanac: Almanac) -> Bool {
+  every period in periods { almanac.knows_all(period.start, period.end) }
+}
+
+spec fn is_listed(periods: [Period], daylights: Map<time.Date, Daylight>) -> Bool {
+  every moment: LocalTime {
+    if effort.covers(periods, moment) {
+      daylights.has(time.date_of_epoch_day(moment.floor_div(day)))
+    }
+  }
 }
 
 pub fn read_csv(sightings: Str, sun_times: Str, camera_hours: Str) -> Survey {
@@ -25,8 +42,12 @@ pub fn read_csv(sightings: Str, sun_times: Str, camera_hours: Str) -> Survey {
 }
 
 fn read_cameras(text: Str) -> (Names, List<Schedule>) {
+  claim if succeeds { result.0.spellings.size == result.1.size }
+
   var cameras = Names(), periods = List<List<Period>>()
   rows.each_row(:cameras, text, ["camera", "start", "end"], row => {
+    invariant cameras.spellings.size == periods.size
+
     camera = cameras.add(row.text("camera"))
     (start, end) = (row.local_time("start"), row.local_time("end"))
     if end <= start { fail row.problem("the end has to come after the start") }
@@ -61,22 +82,50 @@ fn watched_dates(
   schedules: [Schedule],
   daylights: Map<time.Date, Daylight>,
 ) -> Map<time.Date, Daylight> {
+  claim if succeeds {
+    every schedule in schedules { is_listed(schedule.periods, daylights) }
+  }
+
   var watched = Map<time.Date, Daylight>()
-  for period in Schedule(schedules.flat_map(schedule => schedule.periods)).periods {
-    for date in local_time.date_of(period.start).through(local_time.date_of(period.end - 1)) {
+  any_camera = Schedule(schedules.flat_map(schedule => schedule.periods))
+  for at, period in any_camera.periods {
+    invariant is_listed(any_camera.periods[..at], daylights)
+
+    dates = local_time.date_of(period.start).through(local_time.date_of(period.end - 1))
+    for date in dates {
       watched[date] = daylights.get(date) else fail Problem {
         source: :sun,
         message: "there's no row for {date}, when a camera was working",
       }
     }
+
+    prove every moment in period.start..period.end {
+      dates.has(time.date_of_epoch_day(moment.floor_div(day)))
+    } by {
+      time.date_round_trip_from_day(moment.floor_div(day))
+      time.date_round_trip_from_day(period.start.floor_div(day))
+      time.date_round_trip_from_day((period.end - 1).floor_div(day))
+    }
+
+    prove every date in dates { daylights.has(date) }
   }
 
   watched
 }
 
 fn read_sightings(text: Str, cameras: Names) -> (Names, List<Picture>) {
+  claim if succeeds {
+    every picture in result.1 {
+      picture.camera < cameras.spellings.size and picture.species < result.0.spellings.size
+    }
+  }
+
   var species = Names(), pictures = List<Picture>()
   rows.each_row(:sightings, text, ["camera", "species", "time"], row => {
+    invariant every picture in pictures {
+      picture.camera < cameras.spellings.size and picture.species < species.spellings.size
+    }
+
     name = row.text("camera")
     camera = cameras.find(name) else fail row.problem("camera \"{name}\" has no working hours")
     kind = species.add(row.text("species"))
