@@ -1,6 +1,8 @@
 // Smooths visits around the clock, and measures what two species have in common.
+part proofs/curves
+
 import math { tau }
-import ./effort { Effort, Slot, slot_count }
+import ./effort { Effort, Slot, slot_count, slot_length }
 import ./local_time { day, hour, minute }
 import ./sun { SunTime }
 
@@ -22,18 +24,128 @@ pub fn smooth(visits: [SunTime], watched: Effort, smoothing: Smoothing) -> Curve
     (result.values[slot] is none) == (watched.seconds[slot] <= 0)
   }
 
+  claim result.is_rate_of(visits, watched, smoothing)
+
   var counts = [0; slot_count]
-  for visit in visits { counts[effort.slot_of(visit)] += 1 }
+  for at, visit in visits {
+    invariant every slot in 0..slot_count { counts[slot] == visits_in(slot, visits[..at]) }
+
+    counts[effort.slot_of(visit)] += 1
+  }
+
+  prove counts[..] == visits_by_slot(visits)
 
   weights = bell(smoothing)
   var values: [F64?; slot_count] = [none; slot_count]
   for slot in 0..slot_count {
+    invariant every done in 0..slot_count {
+      identical(
+        values[done],
+        if done < slot { rate_at(done, counts, watched.seconds, weights) } else { none },
+      )
+    }
+
     if not watched.is_watched(slot) { continue }
     hours = sum_around(slot, watched.seconds, weights) / F64(hour)
     values[slot] = sum_around(slot, counts, weights) / hours
   }
 
   Curve { values }
+}
+
+spec fn visits_in(slot: Int, visits: [SunTime]) -> Int {
+  visits.count(visit => effort.is_in_slot(visit, slot))
+}
+
+spec fn visits_by_slot(visits: [SunTime]) -> [Int] {
+  range_list(0, slot_count).map(slot => visits_in(slot, visits))
+}
+
+// Weighs the first `distances` slots clockwise from this one, going on past midnight.
+spec fn weighed(slot: Int, amounts: [Int], weights: [F64], distances: Int) -> F64 {
+  if distances <= 0 { return 0.0 }
+  last = distances - 1
+  amount = Int.of(amounts.get((slot + last) % slot_count) else 0) else 0
+  weighed(slot, amounts, weights, last) + (weights.get(last) else 0.0) * F64(amount)
+}
+
+spec fn rate_at(slot: Int, counts: [Int], seconds: [Int], weights: [F64]) -> F64? {
+  if (seconds.get(slot) else 0) <= 0 { return none }
+  hours = weighed(slot, seconds, weights, slot_count) / F64(hour)
+  weighed(slot, counts, weights, slot_count) / hours
+}
+
+// Each value is the smoothed visits divided by the smoothed hours watched.
+pub spec fn Curve.is_rate_of(
+  self,
+  visits: [SunTime],
+  watched: Effort,
+  smoothing: Smoothing,
+) -> Bool {
+  every slot in 0..slot_count {
+    identical(
+      @values[slot],
+      rate_at(slot, visits_by_slot(visits), watched.seconds, bell(smoothing)),
+    )
+  }
+}
+
+// The curve has no seam. Turn the visits and the watching by any number of slots, so that midnight
+// falls elsewhere among them, and the curve turns with them and changes in no other way.
+pub proof fn midnight_is_like_any_hour(
+  visits: [SunTime],
+  watched: Effort,
+  turned_visits: [SunTime],
+  turned_watched: Effort,
+  turn: Slot,
+  smoothing: Smoothing,
+) {
+  require turned_visits.size == visits.size
+  require every index, visit in visits {
+    turned_visits[index] == (visit + turn * slot_length) % day
+  }
+
+  require is_turned(watched.seconds, turned_watched.seconds, turn)
+  claim every slot in 0..slot_count {
+    identical(
+      smooth(turned_visits, turned_watched, smoothing).values[(slot + turn) % slot_count],
+      smooth(visits, watched, smoothing).values[slot],
+    )
+  }
+
+  prove every slot in 0..slot_count {
+    visits_in((slot + turn) % slot_count, turned_visits) == visits_in(slot, visits)
+  } by {
+    counts_turn(visits, turned_visits, turn, slot)
+  }
+
+  prove every slot in 0..slot_count {
+    identical(
+      rate_at(
+        (slot + turn) % slot_count,
+        visits_by_slot(turned_visits),
+        turned_watched.seconds,
+        bell(smoothing),
+      ),
+      rate_at(slot, visits_by_slot(visits), watched.seconds, bell(smoothing)),
+    )
+  } by {
+    sums_turn(
+      visits_by_slot(visits),
+      visits_by_slot(turned_visits),
+      turn,
+      slot,
+      bell(smoothing),
+      slot_count,
+    )
+    sums_turn(watched.seconds, turned_watched.seconds, turn, slot, bell(smoothing), slot_count)
+  }
+}
+
+spec fn is_turned(amounts: [Int], turned: [Int], turn: Slot) -> Bool {
+  amounts.size == slot_count
+    and turned.size == slot_count
+    and every slot in 0..slot_count { turned[(slot + turn) % slot_count] == amounts[slot] }
 }
 
 // Returns true if some part of each curve rests on less than a tenth of the watching that its best
@@ -65,8 +177,15 @@ fn bell(smoothing: Smoothing) -> [F64; slot_count] {
 }
 
 fn sum_around(slot: Slot, amounts: [Int; slot_count], weights: [F64; slot_count]) -> F64 {
+  claim identical(result, weighed(slot, amounts, weights, slot_count))
+
   var sum = 0.0
-  for distance, weight in weights { sum += weight * F64(amounts[(slot + distance) % slot_count]) }
+  for distance, weight in weights {
+    invariant identical(sum, weighed(slot, amounts, weights, distance))
+
+    sum += weight * F64(amounts[(slot + distance) % slot_count])
+  }
+
   sum
 }
 
