@@ -1,12 +1,14 @@
 // Turns a survey into each species' visits and curve.
+part proofs/activity
+
 import time
 import unicode
 import ./bursts { Picture }
 import ./curves { Curve, Smoothing }
-import ./effort { Effort, Schedule }
+import ./effort { Effort, Period, Schedule, slot_count }
 import ./local_time { minute }
 import ./rows { Problem }
-import ./sun { Daylight, SunTime }
+import ./sun { Almanac, Daylight, SunTime }
 import ./survey { Survey }
 
 pub type GapMinutes = u32
@@ -80,9 +82,21 @@ pub fn Findings.keep_only(edit self, names: [Text]) {
 }
 
 pub fn analyze(source: Survey, settings: Settings) -> Findings {
-  var watched = Effort {}
-  for schedule in source.schedules {
-    for period in schedule.periods { watched.add(period, source.almanac) }
+  // Each slot has exactly the seconds for which the cameras watched it.
+  claim every slot in 0..slot_count {
+    result.watched.seconds[slot] == seconds_watched(slot, source.schedules, source.almanac)
+  }
+
+  // So it's hatched exactly when no camera ever worked in it.
+  claim every slot in 0..slot_count {
+    (result.watched.seconds[slot] > 0) == was_watched(slot, source.schedules, source.almanac)
+  }
+
+  watched = add_up_watching(source.schedules, source.almanac)
+  prove every slot in 0..slot_count {
+    (watched.seconds[slot] > 0) == was_watched(slot, source.schedules, source.almanac)
+  } by {
+    watching_shows(slot, source.schedules, source.almanac)
   }
 
   counted = while_working(source.pictures, source.schedules)
@@ -113,6 +127,32 @@ pub fn analyze(source: Survey, settings: Settings) -> Findings {
   }
 }
 
+fn add_up_watching(schedules: [Schedule], almanac: Almanac) -> Effort {
+  proved require every schedule in schedules { survey.is_known(schedule.periods, almanac) }
+  claim every slot in 0..slot_count {
+    result.seconds[slot] == seconds_watched(slot, schedules, almanac)
+  }
+
+  var watched = Effort {}
+  for camera, schedule in schedules {
+    invariant every slot in 0..slot_count {
+      watched.seconds[slot] == seconds_watched(slot, schedules[..camera], almanac)
+    }
+
+    for at, period in schedule.periods {
+      invariant every slot in 0..slot_count {
+        watched.seconds[slot]
+          == seconds_watched(slot, schedules[..camera], almanac)
+            + seconds_worked(slot, schedule.periods[..at], almanac)
+      }
+
+      watched.add(period, almanac)
+    }
+  }
+
+  watched
+}
+
 // A picture from outside its camera's hours has no watching time to be set against, so counting it
 // would make that hour look busier than it was.
 fn while_working(pictures: [Picture], schedules: [Schedule]) -> List<Picture> {
@@ -122,4 +162,20 @@ fn while_working(pictures: [Picture], schedules: [Schedule]) -> List<Picture> {
   }
 
   pictures.filter(picture => schedules[picture.camera].is_working(picture.time))
+}
+
+spec fn seconds_worked(slot: Int, periods: [Period], almanac: Almanac) -> Int {
+  periods.sum(period => effort.seconds_in(slot, period.start, period.end, almanac))
+}
+
+spec fn seconds_watched(slot: Int, schedules: [Schedule], almanac: Almanac) -> Int {
+  schedules.sum(schedule => seconds_worked(slot, schedule.periods, almanac))
+}
+
+spec fn was_watched(slot: Int, schedules: [Schedule], almanac: Almanac) -> Bool {
+  any schedule in schedules {
+    any period in schedule.periods {
+      any moment in period.start..period.end { effort.is_in_slot(almanac.place_of(moment), slot) }
+    }
+  }
 }

@@ -8,7 +8,7 @@ spec fn is_same_subject(a: Picture, b: Picture) -> Bool {
   a.species == b.species and a.camera == b.camera
 }
 
-spec fn follows(later: Picture, earlier: Picture, gap: Int) -> Bool {
+pub spec fn follows(later: Picture, earlier: Picture, gap: Int) -> Bool {
   is_same_subject(later, earlier) and earlier.time < later.time <= earlier.time + gap
 }
 

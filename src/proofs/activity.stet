@@ -1,0 +1,32 @@
+// The lemmas behind the claims on `analyze`.
+part of activity
+
+proof fn watching_shows(slot: Int, schedules: [Schedule], almanac: Almanac) {
+  claim seconds_watched(slot, schedules, almanac) >= 0
+  claim (seconds_watched(slot, schedules, almanac) > 0) == was_watched(slot, schedules, almanac)
+
+  if schedules.last() is some(last) {
+    watching_shows(slot, schedules[..schedules.size - 1], almanac)
+    working_shows(slot, last.periods, almanac)
+  }
+}
+
+proof fn working_shows(slot: Int, periods: [Period], almanac: Almanac) {
+  claim seconds_worked(slot, periods, almanac) >= 0
+  claim (seconds_worked(slot, periods, almanac) > 0) == any period in periods {
+    any moment in period.start..period.end { effort.is_in_slot(almanac.place_of(moment), slot) }
+  }
+
+  if periods.last() is some(last) {
+    working_shows(slot, periods[..periods.size - 1], almanac)
+    seconds_show(slot, last.start, last.end, almanac)
+  }
+}
+
+proof fn seconds_show(slot: Int, start: Int, end: Int, almanac: Almanac) {
+  decreases end - start
+  claim (effort.seconds_in(slot, start, end, almanac) > 0)
+    == any moment in start..end { effort.is_in_slot(almanac.place_of(moment), slot) }
+
+  if start < end { seconds_show(slot, start, end - 1, almanac) }
+}
