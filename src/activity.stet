@@ -92,6 +92,20 @@ pub fn analyze(source: Survey, settings: Settings) -> Findings {
     (result.watched.seconds[slot] > 0) == was_watched(slot, source.schedules, source.almanac)
   }
 
+  // Each species has one clock, which has each of its visits once and in its place, and no others.
+  claim result.species.size == source.species.spellings.size
+  claim every index in 0..source.species.spellings.size {
+    any one in result.species { one.is_clock_of(index, source, settings) }
+  }
+
+  claim every one in result.species {
+    any index in 0..source.species.spellings.size { one.is_clock_of(index, source, settings) }
+  }
+
+  claim result.anchors == source.almanac.anchors and result.settings == settings
+  claim result.left_out
+    == source.pictures.count(picture => not was_working(picture, source.schedules))
+
   watched = add_up_watching(source.schedules, source.almanac)
   prove every slot in 0..slot_count {
     (watched.seconds[slot] > 0) == was_watched(slot, source.schedules, source.almanac)
@@ -100,15 +114,29 @@ pub fn analyze(source: Survey, settings: Settings) -> Findings {
   }
 
   counted = while_working(source.pictures, source.schedules)
+  firsts = bursts.visits(counted, Int(settings.gap) * minute)
+  proof firsts_start_visits(firsts, counted, source, Int(settings.gap) * minute)
   names = source.species.spellings
-  var visits = List.filled(names.size, List<SunTime>())
-  for visit in bursts.visits(counted, Int(settings.gap) * minute) {
-    visits[visit.species].push(source.almanac.sun_time(visit.time))
-  }
+  visits = place_by_species(firsts, names.size, source.almanac)
 
   var species = List<Activity>()
   for index, name in names {
+    invariant species.size == index
+    invariant every done, one in species { one.is_clock_of(done, source, settings) }
+
     species.push(Activity(name, visits[index].sorted(), watched, settings))
+    prove every place: SunTime {
+      species[index].visits.count_of(place) == visits_at(place, index, firsts, source.almanac)
+    }
+
+    prove every place: SunTime {
+      visits_at(place, index, firsts, source.almanac) == visits_at(
+        place,
+        index,
+        first_pictures(source, Int(settings.gap) * minute),
+        source.almanac,
+      )
+    }
   }
 
   species.sort_by(one => (-one.visits.size, unicode.name_key(one.name)))
@@ -153,13 +181,42 @@ fn add_up_watching(schedules: [Schedule], almanac: Almanac) -> Effort {
   watched
 }
 
+fn place_by_species(
+  firsts: [Picture],
+  species_count: Size,
+  almanac: Almanac,
+) -> List<List<SunTime>> {
+  claim result.size == species_count
+  claim every species, places in result {
+    every place: SunTime {
+      places.count_of(place) == visits_at(place, species, firsts, almanac)
+    }
+  }
+
+  var visits = List.filled(species_count, List<SunTime>())
+  for at, visit in firsts {
+    invariant visits.size == species_count
+    invariant every species, places in visits {
+      every place: SunTime {
+        places.count_of(place) == visits_at(place, species, firsts[..at], almanac)
+      }
+    }
+
+    visits[visit.species].push(almanac.sun_time(visit.time))
+  }
+
+  visits
+}
+
 // A picture from outside its camera's hours has no watching time to be set against, so counting it
 // would make that hour look busier than it was.
 fn while_working(pictures: [Picture], schedules: [Schedule]) -> List<Picture> {
   require every picture in pictures { picture.camera < schedules.size }
-  claim every picture in pictures {
-    result.has(picture) == effort.covers(schedules[picture.camera].periods, picture.time)
+  claim every picture: Picture {
+    result.has(picture) == (pictures.has(picture) and was_working(picture, schedules))
   }
+
+  claim result.size == pictures.count(picture => was_working(picture, schedules))
 
   pictures.filter(picture => schedules[picture.camera].is_working(picture.time))
 }
@@ -177,5 +234,40 @@ spec fn was_watched(slot: Int, schedules: [Schedule], almanac: Almanac) -> Bool 
     any period in schedule.periods {
       any moment in period.start..period.end { effort.is_in_slot(almanac.place_of(moment), slot) }
     }
+  }
+}
+
+spec fn was_working(picture: Picture, schedules: [Schedule]) -> Bool {
+  schedules.get(picture.camera) is some(schedule) and effort.covers(schedule.periods, picture.time)
+}
+
+// A picture starts a visit if its camera was working, and it doesn't closely follow another such.
+spec fn starts_visit(picture: Picture, source: Survey, gap: Int) -> Bool {
+  was_working(picture, source.schedules) and every other in source.pictures {
+    not (was_working(other, source.schedules) and bursts.follows(picture, other, gap))
+  }
+}
+
+spec fn without_repeats(pictures: [Picture]) -> [Picture] {
+  claim every picture: Picture { result.count_of(picture) == Int(pictures.has(picture)) }
+
+  last = pictures.last() else return []
+  before = pictures[..pictures.size - 1]
+  if before.has(last) { without_repeats(before) } else { without_repeats(before) + [last] }
+}
+
+// One picture for each of the survey's visits.
+spec fn first_pictures(source: Survey, gap: Int) -> [Picture] {
+  without_repeats(source.pictures.filter(picture => starts_visit(picture, source, gap)))
+}
+
+spec fn visits_at(place: Int, species: Int, firsts: [Picture], almanac: Almanac) -> Int {
+  firsts.count(first => first.species == species and almanac.place_of(first.time) == place)
+}
+
+spec fn Activity.is_clock_of(self, species: Int, source: Survey, settings: Settings) -> Bool {
+  firsts = first_pictures(source, Int(settings.gap) * minute)
+  source.species.spellings.get(species) == @name and every place: SunTime {
+    @visits.count_of(place) == visits_at(place, species, firsts, source.almanac)
   }
 }

@@ -12,7 +12,7 @@ pub spec fn follows(later: Picture, earlier: Picture, gap: Int) -> Bool {
   is_same_subject(later, earlier) and earlier.time < later.time <= earlier.time + gap
 }
 
-spec fn are_apart(firsts: [Picture], gap: Int) -> Bool {
+pub spec fn are_apart(firsts: [Picture], gap: Int) -> Bool {
   every j in 0..firsts.size {
     every i in 0..j {
       if is_same_subject(firsts[i], firsts[j]) { firsts[j].time - firsts[i].time > gap }

@@ -30,3 +30,59 @@ proof fn seconds_show(slot: Int, start: Int, end: Int, almanac: Almanac) {
 
   if start < end { seconds_show(slot, start, end - 1, almanac) }
 }
+
+// Leaving out pictures and then joining bursts finds the survey's visits, each once.
+proof fn firsts_start_visits(firsts: [Picture], counted: [Picture], source: Survey, gap: Size) {
+  require every picture: Picture {
+    counted.has(picture)
+      == (source.pictures.has(picture) and was_working(picture, source.schedules))
+  }
+
+  require every first in firsts { counted.has(first) }
+  require every first in firsts {
+    every other in counted { not bursts.follows(first, other, gap) }
+  }
+
+  require every picture in counted {
+    firsts.has(picture) or any other in counted { bursts.follows(picture, other, gap) }
+  }
+
+  require bursts.are_apart(firsts, gap)
+  claim is_permutation(firsts, first_pictures(source, gap))
+
+  prove every picture: Picture {
+    firsts.has(picture) == (source.pictures.has(picture) and starts_visit(picture, source, gap))
+  } by {
+    prove counted.has(picture)
+      == (source.pictures.has(picture) and was_working(picture, source.schedules))
+    prove if firsts.has(picture) { counted.has(picture) }
+    if counted.first_where(other => bursts.follows(picture, other, gap)) is some(other) {
+      prove counted.has(other)
+      prove source.pictures.has(other) and was_working(other, source.schedules)
+      prove not starts_visit(picture, source, gap)
+      prove not firsts.has(picture)
+    } else {
+      prove firsts.has(picture) == counted.has(picture)
+      prove every other in source.pictures {
+        if was_working(other, source.schedules) { counted.has(other) }
+      }
+
+      prove starts_visit(picture, source, gap) == was_working(picture, source.schedules)
+    }
+  }
+
+  prove every picture: Picture { firsts.count_of(picture) == Int(firsts.has(picture)) } by {
+    apart_are_different(firsts, picture, gap)
+  }
+
+  prove every picture: Picture {
+    firsts.count_of(picture) == first_pictures(source, gap).count_of(picture)
+  }
+}
+
+proof fn apart_are_different(firsts: [Picture], picture: Picture, gap: Size) {
+  require bursts.are_apart(firsts, gap)
+  claim firsts.count_of(picture) == Int(firsts.has(picture))
+
+  if firsts.size > 0 { apart_are_different(firsts[..firsts.size - 1], picture, gap) }
+}
