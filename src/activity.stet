@@ -5,7 +5,7 @@ import time
 import unicode
 import ./bursts { Picture }
 import ./curves { Curve, Smoothing }
-import ./effort { Effort, Period, Schedule, slot_count }
+import ./effort { Effort, Period, Schedule, slot_count, slot_length }
 import ./local_time { minute }
 import ./rows { Problem }
 import ./sun { Almanac, Daylight, SunTime }
@@ -31,7 +31,7 @@ pub fn Activity.new(
 ) -> Activity {
   // A species keeps all its visits for tick marks, and has a curve exactly when they're enough.
   claim result.visits == old visits
-  claim (result.curve is none) == (result.visits.size < settings.min_visits)
+  claim result.has_right_curve(watched, settings)
 
   if visits.size < settings.min_visits { return Activity { name, visits, curve: none } }
   curve = curves.smooth(visits, watched, settings.smoothing)
@@ -40,18 +40,22 @@ pub fn Activity.new(
 
 fn Activity.is_named(self, name: Str) -> Bool { unicode.name_key(@name) == unicode.name_key(name) }
 
-pub data Findings {
-  settings: Settings,
-  first_date: time.Date,
-  last_date: time.Date,
-  camera_count: Size,
-  picture_count: Size,
-  visit_count: Int,
-  left_out: Int,  // This counts the pictures from outside their camera's working hours.
-  anchors: Daylight,
-  watched: Effort,
-  species: List<Activity>,  // The most frequent visitors come first.
+pub type Findings {
+  pub readonly settings: Settings,
+  pub readonly first_date: time.Date,
+  pub readonly last_date: time.Date,
+  pub readonly camera_count: Size,
+  pub readonly picture_count: Size,
+  pub readonly visit_count: Int,
+  // This counts the pictures from outside their camera's working hours.
+  pub readonly left_out: Int,
+  pub readonly anchors: Daylight,
+  pub readonly watched: Effort,
+  pub readonly species: List<Activity>,  // The most frequent visitors come first.
 }
+  // No tick mark stands in an hour that's hatched as never watched.
+  claim every one in @species { are_watched(one.visits, @watched) }
+  claim every one in @species { one.has_right_curve(@watched, @settings) }
 
 // What a reader should know before trusting the chart.
 pub fn Findings.warnings(self) -> List<Text> {
@@ -72,6 +76,12 @@ pub fn Findings.warnings(self) -> List<Text> {
 
 // Drops the clocks of all other species. The totals still describe the whole survey.
 pub fn Findings.keep_only(edit self, names: [Text]) {
+  claim if succeeds {
+    identical(@species, (old @species).filter(one => names.any(name => one.is_named(name))))
+  }
+
+  claim @watched == old @watched and @anchors == old @anchors and @settings == old @settings
+
   for name in names {
     if not @species.any(one => one.is_named(name)) {
       fail Problem { source: :sightings, message: "there's no species named \"{name}\"" }
@@ -122,6 +132,8 @@ pub fn analyze(source: Survey, settings: Settings) -> Findings {
   var species = List<Activity>()
   for index, name in names {
     invariant species.size == index
+    invariant every one in species { are_watched(one.visits, watched) }
+    invariant every one in species { one.has_right_curve(watched, settings) }
     invariant every done, one in species { one.is_clock_of(done, source, settings) }
 
     species.push(Activity(name, visits[index].sorted(), watched, settings))
@@ -137,6 +149,8 @@ pub fn analyze(source: Survey, settings: Settings) -> Findings {
         source.almanac,
       )
     }
+
+    proof visits_are_watched(species[index], index, source, settings, watched)
   }
 
   species.sort_by(one => (-one.visits.size, unicode.name_key(one.name)))
@@ -270,4 +284,17 @@ spec fn Activity.is_clock_of(self, species: Int, source: Survey, settings: Setti
   source.species.spellings.get(species) == @name and every place: SunTime {
     @visits.count_of(place) == visits_at(place, species, firsts, source.almanac)
   }
+}
+
+spec fn are_watched(visits: [SunTime], watched: Effort) -> Bool {
+  every visit in visits { watched.seconds[visit / slot_length] > 0 }
+}
+
+// A species has a curve exactly when it has enough visits. That curve comes from its own visits,
+// and has a value exactly in the hours that were watched.
+spec fn Activity.has_right_curve(self, watched: Effort, settings: Settings) -> Bool {
+  curve = @curve else return @visits.size < settings.min_visits
+  @visits.size >= settings.min_visits
+    and curve.is_rate_of(@visits, watched, settings.smoothing)
+    and every slot in 0..slot_count { (curve.values[slot] is none) == (watched.seconds[slot] <= 0) }
 }

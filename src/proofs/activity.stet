@@ -86,3 +86,33 @@ proof fn apart_are_different(firsts: [Picture], picture: Picture, gap: Size) {
 
   if firsts.size > 0 { apart_are_different(firsts[..firsts.size - 1], picture, gap) }
 }
+
+// A visit's own second was watched.
+proof fn visits_are_watched(
+  one: Activity,
+  species: Int,
+  source: Survey,
+  settings: Settings,
+  watched: Effort,
+) {
+  require one.is_clock_of(species, source, settings)
+  require every slot in 0..slot_count {
+    (watched.seconds[slot] > 0) == was_watched(slot, source.schedules, source.almanac)
+  }
+
+  claim are_watched(one.visits, watched)
+
+  spec firsts = first_pictures(source, Int(settings.gap) * minute)
+  prove every visit in one.visits {
+    was_watched(visit / slot_length, source.schedules, source.almanac)
+  } by {
+    prove one.visits.count_of(visit) > 0
+    prove visits_at(visit, species, firsts, source.almanac) > 0
+    prove any first in firsts { source.almanac.place_of(first.time) == visit }
+    if firsts.first_where(first => source.almanac.place_of(first.time) == visit) is some(first) {
+      prove firsts.count_of(first) > 0
+      prove was_working(first, source.schedules)
+      prove effort.is_in_slot(source.almanac.place_of(first.time), visit / slot_length)
+    }
+  }
+}
