@@ -46,13 +46,39 @@ pub fn tick_marks(visits: [SunTime], inner: F64, outer: F64) -> Text {
 // Slots in a row. If they cross midnight, `end` is above `slot_count`.
 pub data Run { start: Int, end: Int }
 
+spec fn Run.has(self, slot: Int) -> Bool {
+  @start <= slot < @end or @start <= slot + slot_count < @end
+}
+
 pub fn runs(is_included: fn(Slot) -> Bool) -> List<Run> {
+  // Each slot that's included is in one run, and the others are in none.
+  claim every slot in 0..slot_count { result.count(run => run.has(slot)) == Int(is_included(slot)) }
+  claim every run in result {
+    0 <= run.start < run.end <= min(run.start + slot_count, 2 * slot_count)
+  }
+
+  // A run only ends at a slot that's left out, and so never just because it's midnight.
+  claim every run in result {
+    run.end - run.start == slot_count or not is_included(run.end % slot_count)
+  }
+
   included = List.filled_by(slot_count, slot => is_included(slot))
 
   // Starting from a gap keeps a run that crosses midnight in one piece.
   gap = included.find(false) else return [Run { start: 0, end: slot_count }]
   var found = List<Run>(), start = gap + 1
   for at in gap + 1..=gap + slot_count {
+    invariant gap < start <= at
+    invariant every before in start..at { included[before % slot_count] }
+    invariant every run in found {
+      gap < run.start < run.end < start and not included[run.end % slot_count]
+    }
+
+    invariant every slot in 0..slot_count {
+      found.count(run => run.has(slot))
+        == Int(included[slot] and (gap < slot < start or slot + slot_count < start))
+    }
+
     if included[at % slot_count] { continue }
     if start < at { found.push(Run { start, end: at }) }
     start = at + 1
