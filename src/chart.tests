@@ -48,3 +48,8 @@ test "a name can't add markup, or characters that XML forbids" {
   expect svg.contains("&lt;b&gt;R&amp;D")
   expect not svg.contains("\u{1}") and not svg.contains("\u{ffff}")
 }
+
+test "a short survey's hours keep their fraction" {
+  cameras = "camera,start,end\nNorth,2026-06-01 10:00,2026-06-01 12:15"
+  expect draw(findings_of("", cameras)).contains(">2.25 camera-hours<")
+}

@@ -22,3 +22,8 @@ test "tick marks are longer when there's no curve" {
   expect paths_of(ticks([0], ink, stand_alone: false).xml(), "ticks") == ["M0,98L0,107"]
   expect paths_of(ticks([0], ink, stand_alone: true).xml(), "ticks") == ["M0,77L0,107"]
 }
+
+test "the hours are numbered clockwise, with noon at the top" {
+  labels = hour_labels().xml()
+  expect labels.contains(`x="0" y="-124.5">12<`) and labels.contains(`x="-128" y="3.5">06<`)
+}

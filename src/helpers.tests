@@ -1,7 +1,7 @@
 // Shorthand for the tests' times and surveys.
 import time
 import ./activity { Findings, Settings }
-import ./local_time { LocalTime, TimeOfDay }
+import ./local_time { LocalTime, TimeOfDay, day }
 import ./sun { Almanac, Daylight }
 import ./survey
 
@@ -9,6 +9,25 @@ pub fn at(text: Str) -> LocalTime { local_time.parse(text) else panic("that's a 
 
 pub fn clock(text: Str) -> TimeOfDay {
   local_time.parse_time_of_day(text) else panic("that's a time of day")
+}
+
+fn with_seconds(moment: TimeOfDay) -> Text {
+  "{local_time.hours_and_minutes(moment)}:{(moment % 60).zero_pad(2)}"
+}
+
+// Writes a time as the files do.
+pub fn stamp(moment: LocalTime) -> Text {
+  "{local_time.date_of(moment)} {with_seconds(moment.floor_mod(day))}"
+}
+
+// The text of a sun file whose dates begin at 1970-01-01, which is where LocalTime is 0.
+pub fn sun_file(days: [Daylight]) -> Text {
+  var text = "date,sunrise,sunset\n"
+  for index, Daylight { sunrise, sunset } in days {
+    text.add("{local_time.date_of(index * day)},{with_seconds(sunrise)},{with_seconds(sunset)}\n")
+  }
+
+  text
 }
 
 // Takes a sunrise and a sunset for each date from 2026-06-01 on.

@@ -21,6 +21,14 @@ pub fn point(seconds: Int, radius: F64) -> Point {
   Point { x: -radius * angle.sin(), y: radius * angle.cos() }
 }
 
+// A point of a curve. One slot is only 2 units wide at the peak, so with two decimals its area
+// could be off by more than half a percent, and the shading would disagree with the printed
+// overlap.
+fn corner(seconds: Int, radius: F64) -> Text {
+  Point { x, y } = point(seconds, radius)
+  "{x.round_to(3) + 0.0},{y.round_to(3) + 0.0}"
+}
+
 // Draws on clockwise from `start`, in two halves so that neither is more than a half turn.
 fn arc_to(start: Int, end: Int, radius: F64) -> Text {
   command = "A{number(radius)},{number(radius)} 0 0 1 "
@@ -105,16 +113,16 @@ pub fn petals(curve: Curve, peak: F64, radius: F64) -> Petals {
     var middles = ""
     for index, reach in reaches {
       start = (run.start + index) * slot_length
-      middles.add("{point(start + slot_length / 2, reach)} ")
+      middles.add("{corner(start + slot_length / 2, reach)} ")
       next = reaches.get(if is_closed { (index + 1) % slot_count } else { index + 1 }) else continue
       if reach_between(reach, next) is some(between) {
-        middles.add("{point(start + slot_length, between)} ")
+        middles.add("{corner(start + slot_length, between)} ")
       }
     }
 
     if is_closed { return Petals { area: "M{middles}Z", line: "M{middles}Z" } }
-    first = point(run.start * slot_length, reaches[0])
-    last = point(run.end * slot_length, reaches[reaches.size - 1])
+    first = corner(run.start * slot_length, reaches[0])
+    last = corner(run.end * slot_length, reaches[reaches.size - 1])
     paths.line.add("M{first} {middles}{last}")
     paths.area.add("M{first} {middles}{last} 0,0Z")
   }

@@ -1,0 +1,214 @@
+// The proofs stop at the findings. These tests measure the finished SVG, with none of the code that
+// drew it, and compare it with them.
+import math { tau }
+import ./activity { Findings, Settings }
+import ./chart
+import ./curves { Curve, Smoothing }
+import ./effort { slot_count, slot_length }
+import ./helpers { area_of, paths_of, stamp }
+import ./local_time { day, hour, minute }
+import ./sun { Daylight }
+import ./survey
+
+type Animal = eland | kudu | zebra
+type Seconds = Int where 2 <= it <= day
+
+// A camera of its own, which works once and takes its pictures meanwhile.
+data Shift { start: Seconds, length: Seconds, pictures: List<(Animal, Seconds)> }
+
+data Sample { first: Shift, others: List<Shift>, sun: [Daylight; 2], smoothing: Smoothing }
+
+// The first camera always sees two kudus and two zebras, so there's a pair to measure.
+fn Sample.findings(self) -> Findings {
+  var sightings = "camera,species,time\n", cameras = "camera,start,end\n"
+  for camera, shift in [@first] + @others {
+    cameras.add("{camera},{stamp(shift.start)},{stamp(shift.start + shift.length)}\n")
+    for (animal, offset) in shift.pictures {
+      sightings.add("{camera},{animal.name},{stamp(shift.start + offset % shift.length)}\n")
+    }
+  }
+
+  for (name, offset) in [("kudu", 0), ("kudu", 1), ("zebra", 0), ("zebra", @first.length - 1)] {
+    sightings.add("0,{name},{stamp(@first.start + offset)}\n")
+  }
+
+  source = survey.read_csv(sightings, helpers.sun_file(@sun), cameras)
+  activity.analyze(source, Settings { gap: 0, smoothing: @smoothing, min_visits: 2 })
+}
+
+data Dot { x: F64, y: F64 }
+
+fn Dot.at(seconds: Int, radius: F64) -> Dot {
+  angle = tau * F64(seconds) / F64(day)
+  Dot { x: -radius * angle.sin(), y: radius * angle.cos() }
+}
+
+// The SVG's numbers have at least two decimals.
+fn Dot.is_at(self, other: Dot) -> Bool {
+  (@x - other.x).abs() < 0.006 and (@y - other.y).abs() < 0.006
+}
+
+// Returns how far around the clock it is, to the nearest `unit` of seconds.
+fn Dot.time_in(self, unit: Int) -> Int {
+  units = ((-@x).atan2(@y) / tau * F64(day / unit)).round()
+  (units.to_int() else panic("that's an angle")).floor_mod(day / unit)
+}
+
+// Returns the points of each piece of a path, where all its arcs run clockwise around the face.
+fn pieces_of(path: Str) -> List<List<Dot>> {
+  plain = path.replace("A108,108 0 0 1", "").replace("L", " ").replace("Z", "")
+  plain.split('M').filter(piece => not piece.is_empty()).map(piece => piece.words().map(word => {
+    (x, some(y)) = word.cut(',') else panic("a point has two numbers")
+    Dot { x: x.to_float() else panic("x is a number"), y: y.to_float() else panic("y is a number") }
+  }))
+}
+
+// The hours watched come first, then the species, and then the pairs.
+fn cards_of(svg: Str) -> List<Text> {
+  svg.split_text("text-anchor=\"middle\">\n").list()[1..].map(card => "{card}")
+}
+
+fn between(text: Str, before: Str, after: Str) -> List<Text> {
+  text.split_text(before).list()[1..].map(piece => "{piece.cut_text(after).0}")
+}
+
+fn names_on(card: Str) -> List<Text> {
+  between(card, "<tspan", "</tspan>").map(span => "{span.cut('>').1 else ""}")
+}
+
+fn expect_line(path: Str, curve: Curve, peak: F64) {
+  pieces = pieces_of(path)
+  dots = pieces.flat_map(piece => piece)
+  for slot, value in curve.values {
+    rate = value else continue
+    middle = Dot.at(slot * slot_length + slot_length / 2, 92.0 * (rate / peak).sqrt())
+    expect dots.any(dot => dot.is_at(middle))
+  }
+
+  // It never enters an hour without a value. Near the middle, a point's hour can't be told.
+  for dot in dots.filter(dot => dot.x.hypot(dot.y) > 5.0) {
+    half_slots = dot.time_in(slot_length / 2)
+    expect curve.values[half_slots / 2] is not none
+      or curve.values[(half_slots - 1).floor_div(2).floor_mod(slot_count)] is not none
+  }
+
+  // It breaks once for each such gap, and nowhere else.
+  var gaps = 0
+  for slot, value in curve.values {
+    if value is not none and curve.values[(slot + 1) % slot_count] is none { gaps += 1 }
+  }
+
+  expect pieces.size == max(gaps, 1) and path.contains("Z") == (gaps == 0)
+}
+
+test "exactly the hours that weren't watched are hatched" (sample: Sample) {
+  findings = sample.findings()
+  [path] = paths_of(chart.draw(findings), "unwatched") else panic("the cards share one face")
+  var hatched = List<Int>()
+  for wedge in pieces_of(path) {
+    var slot = wedge[0].time_in(slot_length)
+    while slot != wedge[2].time_in(slot_length) {
+      hatched.push(slot)
+      slot = (slot + 1) % slot_count
+    }
+  }
+
+  for slot, seconds in findings.watched.seconds {
+    expect hatched.count(each => each == slot) == Int(seconds == 0)
+  }
+}
+
+test "the suns, the day and the night are at the survey's sunrise and sunset" (sample: Sample) {
+  findings = sample.findings()
+  Daylight { sunrise, sunset } = findings.anchors
+  face = between(chart.draw(findings), "<g id=\"face\">", "</defs>")[0]
+  suns = between(face, "translate(", ")").map(place => pieces_of(place)[0][0])
+  expect suns.size == 2
+  expect suns[0].is_at(Dot.at(sunrise, 112.0)) and suns[1].is_at(Dot.at(sunset, 112.0))
+
+  for (color, start, end) in [("#fff6d9", sunrise, sunset), ("#dde3f0", sunset, sunrise + day)] {
+    line = face.lines().first_where(line => line.contains(color)) else panic("it's drawn")
+    [wedge] = pieces_of(between(line, " d=\"", "\"")[0]) else panic("it's one wedge")
+    for index, seconds in [start, (start + end) / 2, end] {
+      expect wedge[index].is_at(Dot.at(seconds, 108.0))
+    }
+  }
+}
+
+test "the first card shows the hours watched" (sample: Sample) {
+  findings = sample.findings()
+  var seconds = Curve { values: [none; slot_count] }
+  for slot, amount in findings.watched.seconds {
+    if amount > 0 { seconds.values[slot] = F64(amount) }
+  }
+
+  card = cards_of(chart.draw(findings))[0]
+  expect_line(paths_of(card, "curve")[0], seconds, seconds.peak())
+}
+
+test "each species' card has its own name, count, ticks and curve" (sample: Sample) {
+  findings = sample.findings()
+  cards = cards_of(chart.draw(findings))
+  for index, one in findings.species {
+    card = cards[1 + index]
+    expect names_on(card) == [one.name] and card.contains(">{one.visits.size.with_noun("visit")}<")
+
+    ticks = pieces_of(paths_of(card, "ticks")[0]).map(tick => tick[1].time_in(minute))
+    expect ticks.sorted() == Set.of(one.visits.map(visit => visit / minute)).keys().sorted()
+
+    lines = paths_of(card, "curve")
+    expect lines.size == Int(one.visits.size >= 2)
+    if one.curve is some(curve) { expect_line(lines[0], curve, curve.peak()) }
+  }
+}
+
+fn expect_pairs(findings: Findings) {
+  cards = cards_of(chart.draw(findings))[1 + findings.species.size..].map(card => card)
+  with_curves = findings.species.count(one => one.curve is not none)
+  expect cards.size == with_curves * (with_curves - 1) / 2
+  expect Set.of(cards.map(card => names_on(card).sorted())).size == cards.size
+
+  for card in cards {
+    shares = names_on(card).map(name => {
+      one = findings.species.first_where(one => one.name == name) else panic("that's a species")
+      (one.curve else panic("only species with curves are paired")).shares()
+    })
+
+    lines = paths_of(card, "curve")
+    expect shares.size == 2 and lines.size == 2
+    peak = max(shares[0].peak(), shares[1].peak())
+    for index, line in lines { expect_line(line, shares[index], peak) }
+    expect between(card, "fill=\"none\" stroke=\"", "\"")
+      == between(card, "<tspan font-weight=\"bold\" fill=\"", "\"")
+
+    caption = between(card, "font-weight=\"bold\">", "% overlap")[0]
+    printed = caption.to_float() else panic("that's a number")
+    shaded = area_of(paths_of(card, "shared")[0])
+    for whole in paths_of(card, "area") {
+      expect (100.0 * shaded / area_of(whole)).is_near(printed, 1.0)
+    }
+  }
+}
+
+test "each pair's card has both curves in their colors, and shades the overlap that it prints" (
+  sample: Sample,
+) {
+  expect_pairs(sample.findings())
+}
+
+// With its points rounded to two decimals, this printed 93% and shaded 94.06%.
+test "a curve that's one thin wedge still shades what it prints" {
+  both: List<(Animal, Seconds)> = [(:kudu, 2), (:eland, 2)]
+  sample = Sample {
+    first: Shift { start: 1799, length: 62, pictures: both },
+    others: [
+      Shift { start: 2, length: 8, pictures: [(:kudu, 2), (:kudu, 3)] },
+      Shift { start: 2, length: 996, pictures: both },
+      Shift { start: 12_292, length: 2, pictures: both },
+    ],
+    sun: [Daylight { sunrise: 57, sunset: 58 }, Daylight { sunrise: 0, sunset: 1 }],
+    smoothing: 5,
+  }
+
+  expect_pairs(sample.findings())
+}
