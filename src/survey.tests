@@ -1,4 +1,4 @@
-import ./helpers { at, clock }
+import ./helpers { at, clock, stamp, sun_file }
 
 const no_sightings = "camera,species,time\n"
 const two_dates = "date,sunrise,sunset\n2026-06-01,06:00,18:00\n2026-06-02,06:10,17:40\n"
@@ -54,4 +54,52 @@ test "mistakes in the cameras' hours" {
     == "cameras 3: the end has to come after the start"
   expect problem_in(cameras: one_day + "South,2026-06-01 08:00,2126-06-01 08:00")
     == "sun 0: there's no row for 2026-06-03, when a camera was working"
+}
+
+test "a night ends at the listed sunrise, even if no camera worked on that date" {
+  almanac = read_csv(no_sightings, two_dates, one_day).almanac
+  expect almanac.stretch_at(at("2026-06-01 23:00")).end == at("2026-06-02 06:10")
+}
+
+type Name = pan | dam | spring
+type Second = Int where 0 <= it < 3 * day
+
+test "a survey reads back as it was written" (
+  days: [Daylight; 3],
+  more_periods: List<(Name, Second, Second)>,
+  seen: List<(Name, Name, Second)>,
+) {
+  // A row of hours is a camera, with its first and last second in either order.
+  listed = more_periods + Name.all.map(name => (name, 0, 0))
+  cameras = listed.map(((name, a, b)) => "{name},{stamp(min(a, b))},{stamp(max(a, b) + 1)}\n")
+  sightings = seen.map(((camera, species, time)) => "{camera},{species},{stamp(time)}\n")
+  survey = read_csv(
+    no_sightings + sightings.join(""),
+    sun_file(days),
+    "camera,start,end\n" + cameras.join(""),
+  )
+
+  names = Set.of(listed.map(row => row.0)).keys()
+  expect survey.pictures.map(
+    one => (names[one.camera], survey.species.spellings[one.species], one.time)
+  ) == seen.map(((camera, species, time)) => (camera, "{species}", LocalTime(time)))
+
+  expect survey.schedules.size == names.size
+  for camera, name in names {
+    own = listed
+      .filter(row => row.0 == name)
+      .map(((_, a, b)) => Period { start: min(a, b), end: max(a, b) + 1 })
+    expect survey.schedules[camera].periods == Schedule(own).periods
+  }
+
+  var worked = List<Daylight>()
+  for index, daylight in days {
+    expect survey.almanac.dates.get(local_time.date_of(index * day)) == daylight
+    if listed.any(((_, a, b)) => min(a, b) / day <= index <= max(a, b) / day) {
+      worked.push(daylight)
+    }
+  }
+
+  expect survey.almanac.anchors.sunrise == worked.sum(each => each.sunrise) / worked.size
+  expect survey.almanac.anchors.sunset == worked.sum(each => each.sunset) / worked.size
 }
