@@ -1,6 +1,7 @@
 # Notes
 
 ## Open questions about the spec
+- Should "correcting for hours watched" also correct for which camera watched? Today all cameras are pooled, so rule 3 holds for the time watched, but a camera that keeps its own hours at a better or worse spot still makes those hours look busier or quieter. README.md has figures, under "Where the correction stops". Correcting for that would need a rate for each camera and species, which can't be estimated for a camera that shares no hours with the others.
 - The spec gives rangers "sunrise times", but asks that sunsets line up too. A sunset can't be worked out from a sunrise alone, so the sun file has to give both.
 - The spec doesn't say how long a burst is, or how few visits are too few. A burst ends after 30 minutes without a picture, and a curve needs 20 visits. Both are options.
 - "Pairs of clocks" is read as two species' clocks laid over each other on one dial, since that's where their shared activity can be shaded.
@@ -25,7 +26,7 @@
 - The average sunrise and sunset are taken over the dates on which any camera worked.
 - The clock has 5-minute slots, and a slot is hatched only if none of it was ever watched.
 - If part of the clock, after smoothing, was watched less than a tenth as long as the best part, the chart and standard error warn of it.
-- Visits in the same minute of the clock share a tick mark.
+- Visits in the same minute of the clock share a tick mark, which stands at the start of that minute.
 - Species are ordered by their visits, and pairs by their overlap, most first.
 - With `--species`, the totals at the top still describe the whole survey.
 - Semicolons, tabs or bars may separate a file's columns, and a T may separate a date from its time.

@@ -61,6 +61,33 @@ test "hours with fewer cameras, or none, don't look quieter" {
   expect rates.all(rate => rate.is_near(6.0, 0.3))
 }
 
+// A kudu comes to one camera every ten minutes, day and night. A second camera works only at night,
+// and sees it `times` as often. Returns the curve at midnight over the curve at noon.
+fn kudu_night_over_day(times: Int) -> F64 {
+  var sightings = ""
+  for moment in 0..24 * hour by minute {
+    time = "2026-06-01 {local_time.hours_and_minutes(moment)}"
+    step = moment / minute % 10
+    if step == 0 { sightings.add("Always,Kudu,{time}\n") }
+    if step < times and not 6 * hour <= moment < 18 * hour { sightings.add("Night,Kudu,{time}\n") }
+  }
+
+  cameras = """
+    camera,start,end
+    Always,2026-06-01 00:00,2026-06-02 00:00
+    Night,2026-06-01 00:00,2026-06-01 06:00
+    Night,2026-06-01 18:00,2026-06-02 00:00
+    """
+  curve = findings_of(sightings, cameras, settings: Settings { gap: 0 }).only_curve()
+  (curve.values[0] else panic("it was watched")) / (curve.values[144] else panic("it was watched"))
+}
+
+// README.md quotes these figures, as the limit of the correction for hours watched.
+test "cameras are pooled, so a night camera only leaves a curve alone if it's as good a spot" {
+  (times, ratio) = each((1, 1.0), (0, 0.5), (10, 5.5))
+  expect kudu_night_over_day(times).is_near(ratio, 1e-6)
+}
+
 test "a barely watched hour gets a warning, unless it's beside well watched ones" {
   var nights = "camera,start,end\n"
   for date in 10..20 {

@@ -39,6 +39,46 @@ test "midnight is like any other hour: turning the visits turns the curve" (
   for slot, value in curve.values { expect turned.values[(slot + turn) % slot_count] == value }
 }
 
+// The bell's height between two slots, the short way around the clock.
+fn plain_weight(a: Int, b: Int, smoothing: Smoothing) -> F64 {
+  minutes_apart = 5 * min((a - b).abs(), slot_count - (a - b).abs())
+  sharpness = (1440.0 / (tau * F64(smoothing))).powi(2)
+  (sharpness * ((tau * F64(minutes_apart) / 1440.0).cos() - 1.0)).exp()
+}
+
+test "the curve agrees with a bell for each visit, on both sides of midnight" (
+  visits: List<SunTime>,
+  seconds_watched: [u16; 7],
+  smoothing: Smoothing,
+  anywhere: Slot,
+) {
+  watched = watched_for(slot => Int(seconds_watched[slot * 7 / slot_count]))
+  curve = smooth(visits, watched, smoothing)
+  for slot in [slot_count - 1, 0, anywhere] {
+    rate = curve.values[slot] else continue
+    var seen = 0.0, hours = 0.0
+    for visit in visits { seen += plain_weight(slot, visit / 300, smoothing) }
+    for other, seconds in watched.seconds {
+      hours += plain_weight(slot, other, smoothing) * F64(seconds) / 3600.0
+    }
+
+    expect rate.is_near(seen / hours, 1e-9 * (1.0 + rate))
+  }
+}
+
+test "a second camera that works and sees the same doesn't make any hour busier" (
+  visits: List<SunTime>,
+  seconds_watched: [u16; 7],
+  smoothing: Smoothing,
+) {
+  one = watched_for(slot => Int(seconds_watched[slot * 7 / slot_count]))
+  both = smooth(visits + visits, watched_for(slot => 2 * one.seconds[slot]), smoothing)
+  for slot, value in smooth(visits, one, smoothing).values {
+    rate = value else continue
+    expect both.values[slot] is some(same) and same.is_near(rate, 1e-9 * (1.0 + rate))
+  }
+}
+
 test "a visit just before midnight spreads equally to both sides" {
   curve = smooth([clock("23:55")], evenly(), 45)
   expect curve.at("23:55") == curve.peak()
