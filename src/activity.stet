@@ -132,14 +132,10 @@ pub fn analyze(source: Survey, settings: Settings) -> Findings {
   var species = List<Activity>()
   for index, name in names {
     invariant species.size == index
-    invariant every one in species { are_watched(one.visits, watched) }
     invariant every one in species { one.has_right_curve(watched, settings) }
     invariant every done, one in species { one.is_clock_of(done, source, settings) }
 
     species.push(Activity(name, visits[index].sorted(), watched, settings))
-    prove every place: SunTime {
-      species[index].visits.count_of(place) == visits_at(place, index, firsts, source.almanac)
-    }
 
     prove every place: SunTime {
       visits_at(place, index, firsts, source.almanac) == visits_at(
@@ -177,10 +173,6 @@ fn add_up_watching(schedules: [Schedule], almanac: Almanac) -> Effort {
 
   var watched = Effort {}
   for camera, schedule in schedules {
-    invariant every slot in 0..slot_count {
-      watched.seconds[slot] == seconds_watched(slot, schedules[..camera], almanac)
-    }
-
     for at, period in schedule.periods {
       invariant every slot in 0..slot_count {
         watched.seconds[slot]

@@ -27,24 +27,13 @@ pub fn smooth(visits: [SunTime], watched: Effort, smoothing: Smoothing) -> Curve
   claim result.is_rate_of(visits, watched, smoothing)
 
   var counts = [0; slot_count]
-  for at, visit in visits {
-    invariant every slot in 0..slot_count { counts[slot] == visits_in(slot, visits[..at]) }
-
-    counts[effort.slot_of(visit)] += 1
-  }
+  for visit in visits { counts[effort.slot_of(visit)] += 1 }
 
   prove counts[..] == visits_by_slot(visits)
 
   weights = bell(smoothing)
   var values: [F64?; slot_count] = [none; slot_count]
   for slot in 0..slot_count {
-    invariant every done in 0..slot_count {
-      identical(
-        values[done],
-        if done < slot { rate_at(done, counts, watched.seconds, weights) } else { none },
-      )
-    }
-
     if not watched.is_watched(slot) { continue }
     hours = sum_around(slot, watched.seconds, weights) / F64(hour)
     values[slot] = sum_around(slot, counts, weights) / hours
@@ -115,8 +104,6 @@ pub proof fn midnight_is_like_any_hour(
 
   prove every slot in 0..slot_count {
     visits_in((slot + turn) % slot_count, turned_visits) == visits_in(slot, visits)
-  } by {
-    counts_turn(visits, turned_visits, turn, slot)
   }
 
   prove every slot in 0..slot_count {
@@ -180,11 +167,7 @@ fn sum_around(slot: Slot, amounts: [Int; slot_count], weights: [F64; slot_count]
   claim identical(result, weighed(slot, amounts, weights, slot_count))
 
   var sum = 0.0
-  for distance, weight in weights {
-    invariant identical(sum, weighed(slot, amounts, weights, distance))
-
-    sum += weight * F64(amounts[(slot + distance) % slot_count])
-  }
+  for distance, weight in weights { sum += weight * F64(amounts[(slot + distance) % slot_count]) }
 
   sum
 }

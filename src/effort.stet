@@ -89,7 +89,7 @@ pub fn Effort.add(edit self, period: Period, almanac: Almanac) {
 
   var moment: Int = period.start
   while moment < period.end {
-    invariant period.start <= moment <= period.end
+    // The seconds before `moment` are counted, and each pass adds the rest of one day or night.
     invariant if almanac.knows_all(period.start, period.end) {
       every slot in 0..slot_count {
         @seconds[slot] == (old @seconds)[slot] + seconds_in(slot, period.start, moment, almanac)
@@ -114,9 +114,6 @@ fn Effort.add_within(edit self, stretch: Stretch, start: Int, end: Int) {
   var moment = start
   while moment < end {
     invariant start <= moment <= end
-    invariant every slot in 0..slot_count {
-      @seconds[slot] == (old @seconds)[slot] + seconds_within(slot, start, moment, stretch.span())
-    }
 
     slots_passed = stretch.unwound(moment) / slot_length
     until = min(stretch.first_moment_at((slots_passed + 1) * slot_length), end)

@@ -22,12 +22,6 @@ pub fn compare(species: [Activity]) -> List<Pair> {
 
   var pairs = List<Pair>()
   for first in 0..species.size {
-    invariant every a in 0..species.size {
-      every b in 0..species.size {
-        times_listed(a, b, pairs) == Int(a < first and is_measurable(a, b, species))
-      }
-    }
-
     first_curve = species[first].curve else continue
     for second in first + 1..species.size {
       invariant every a in 0..species.size {

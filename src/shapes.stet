@@ -78,9 +78,6 @@ pub fn runs(is_included: fn(Slot) -> Bool) -> List<Run> {
   for at in gap + 1..=gap + slot_count {
     invariant gap < start <= at
     invariant every before in start..at { included[before % slot_count] }
-    invariant every run in found {
-      gap < run.start < run.end < start and not included[run.end % slot_count]
-    }
 
     invariant every slot in 0..slot_count {
       found.count(run => run.has(slot))

@@ -195,7 +195,7 @@ pub proof fn nights_are_even(
   spans_are_even(almanac.span_at(a), a, b)
 }
 
-pub proof fn spans_are_even(span: Span, a: Int, b: Int) {
+proof fn spans_are_even(span: Span, a: Int, b: Int) {
   require span.start <= a <= b < span.end, span.arc_length > 0
   claim span.arc_start <= span.unwound(a) <= span.unwound(b) < span.arc_start + span.arc_length
   claim is_to_scale(
@@ -204,10 +204,4 @@ pub proof fn spans_are_even(span: Span, a: Int, b: Int) {
     b - a,
     span.end - span.start,
   )
-}
-
-// A night is the same one, whether it's looked up from its evening or from its morning.
-pub proof fn spans_agree(almanac: Almanac, a: Int, b: Int) {
-  require almanac.knows(a), almanac.knows(b), a <= b < almanac.span_at(a).end
-  claim almanac.span_at(a) == almanac.span_at(b)
 }

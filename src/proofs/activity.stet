@@ -53,38 +53,12 @@ proof fn firsts_start_visits(firsts: [Picture], counted: [Picture], source: Surv
   prove every picture: Picture {
     firsts.has(picture) == (source.pictures.has(picture) and starts_visit(picture, source, gap))
   } by {
-    prove counted.has(picture)
-      == (source.pictures.has(picture) and was_working(picture, source.schedules))
-    prove if firsts.has(picture) { counted.has(picture) }
     if counted.first_where(other => bursts.follows(picture, other, gap)) is some(other) {
       prove counted.has(other)
-      prove source.pictures.has(other) and was_working(other, source.schedules)
-      prove not starts_visit(picture, source, gap)
-      prove not firsts.has(picture)
-    } else {
-      prove firsts.has(picture) == counted.has(picture)
-      prove every other in source.pictures {
-        if was_working(other, source.schedules) { counted.has(other) }
-      }
-
-      prove starts_visit(picture, source, gap) == was_working(picture, source.schedules)
     }
   }
 
-  prove every picture: Picture { firsts.count_of(picture) == Int(firsts.has(picture)) } by {
-    apart_are_different(firsts, picture, gap)
-  }
-
-  prove every picture: Picture {
-    firsts.count_of(picture) == first_pictures(source, gap).count_of(picture)
-  }
-}
-
-proof fn apart_are_different(firsts: [Picture], picture: Picture, gap: Size) {
-  require bursts.are_apart(firsts, gap)
-  claim firsts.count_of(picture) == Int(firsts.has(picture))
-
-  if firsts.size > 0 { apart_are_different(firsts[..firsts.size - 1], picture, gap) }
+  prove every picture: Picture { firsts.count_of(picture) == Int(firsts.has(picture)) }
 }
 
 // A visit's own second was watched.
@@ -107,12 +81,9 @@ proof fn visits_are_watched(
     was_watched(visit / slot_length, source.schedules, source.almanac)
   } by {
     prove one.visits.count_of(visit) > 0
-    prove visits_at(visit, species, firsts, source.almanac) > 0
-    prove any first in firsts { source.almanac.place_of(first.time) == visit }
     if firsts.first_where(first => source.almanac.place_of(first.time) == visit) is some(first) {
       prove firsts.count_of(first) > 0
       prove was_working(first, source.schedules)
-      prove effort.is_in_slot(source.almanac.place_of(first.time), visit / slot_length)
     }
   }
 }

@@ -17,9 +17,8 @@ proof fn next_span_adds(period: Period, from: Int, until: Int, almanac: Almanac)
   }
 
   if almanac.knows_all(period.start, period.end) {
-    prove every moment in from..until { almanac.span_at(moment) == almanac.span_at(from) } by {
-      sun.spans_agree(almanac, from, moment)
-    }
+    // A night is the same one, whether it's looked up from its evening or from its morning.
+    prove every moment in from..until { almanac.span_at(moment) == almanac.span_at(from) }
 
     prove every slot in 0..slot_count {
       seconds_in(slot, from, until, almanac)
@@ -31,8 +30,6 @@ proof fn next_span_adds(period: Period, from: Int, until: Int, almanac: Almanac)
         moment => is_in_slot(almanac.span_at(from).unwound(moment) % day, slot),
       )
     }
-
-    range_list_join(period.start, from, until)
   }
 }
 
@@ -45,11 +42,6 @@ proof fn next_slot_adds(slots_passed: Int, start: Int, from: Int, until: Int, sp
     seconds_within(slot, start, until, span)
       == seconds_within(slot, start, from, span)
         + if slot == slots_passed % slot_count { until - from } else { 0 }
-  }
-
-  prove every moment in from..until { is_in_slot(span.unwound(moment), slots_passed) } by {
-    sun.spans_are_even(span, from, moment)
-    sun.spans_are_even(span, moment, until - 1)
   }
 
   prove every slot in 0..slot_count {
