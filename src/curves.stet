@@ -186,6 +186,11 @@ fn Curve.total(self) -> F64 { @known_values().sum() }
 pub fn Curve.shares(self) -> Curve {
   // Scaling gives no value to an hour that wasn't watched, and takes none away.
   claim every slot in 0..slot_count { (result.values[slot] is none) == (@values[slot] is none) }
+  claim every slot in 0..slot_count {
+    if @values[slot] is some(rate) {
+      result.values[slot] is some(share) and identical(share, rate / @total())
+    }
+  }
 
   total = @total()
   var shares = copy self

@@ -1,7 +1,7 @@
 // The proofs stop at the findings. These tests measure the finished SVG, with none of the code that
 // drew it, and compare it with them.
 import math { tau }
-import ./activity { Findings, Settings }
+import ./activity { Findings, MinVisits, Settings }
 import ./chart
 import ./curves { Curve, Smoothing }
 import ./effort { slot_count, slot_length }
@@ -19,7 +19,7 @@ data Shift { start: Seconds, length: Seconds, pictures: List<(Animal, Seconds)> 
 data Sample { first: Shift, others: List<Shift>, sun: [Daylight; 2], smoothing: Smoothing }
 
 // The first camera always sees two kudus and two zebras, so there's a pair to measure.
-fn Sample.findings(self) -> Findings {
+fn Sample.findings(self, min_visits: MinVisits = 2) -> Findings {
   var sightings = "camera,species,time\n", cameras = "camera,start,end\n"
   for camera, shift in [@first] + @others {
     cameras.add("{camera},{stamp(shift.start)},{stamp(shift.start + shift.length)}\n")
@@ -33,7 +33,7 @@ fn Sample.findings(self) -> Findings {
   }
 
   source = survey.read_csv(sightings, helpers.sun_file(@sun), cameras)
-  activity.analyze(source, Settings { gap: 0, smoothing: @smoothing, min_visits: 2 })
+  activity.analyze(source, Settings { gap: 0, smoothing: @smoothing, min_visits })
 }
 
 data Dot { x: F64, y: F64 }
@@ -146,8 +146,11 @@ test "the first card shows the hours watched" (sample: Sample) {
   expect_line(paths_of(card, "curve")[0], seconds, seconds.peak())
 }
 
-test "each species' card has its own name, count, ticks and curve" (sample: Sample) {
-  findings = sample.findings()
+test "each species' card has its own name, count, ticks and curve" (
+  sample: Sample,
+  min_visits: MinVisits,
+) {
+  findings = sample.findings(min_visits)
   cards = cards_of(chart.draw(findings))
   for index, one in findings.species {
     card = cards[1 + index]
@@ -157,7 +160,7 @@ test "each species' card has its own name, count, ticks and curve" (sample: Samp
     expect ticks.sorted() == Set.of(one.visits.map(visit => visit / minute)).keys().sorted()
 
     lines = paths_of(card, "curve")
-    expect lines.size == Int(one.visits.size >= 2)
+    expect lines.size == Int(one.visits.size >= min_visits)
     if one.curve is some(curve) { expect_line(lines[0], curve, curve.peak()) }
   }
 }
