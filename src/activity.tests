@@ -18,6 +18,18 @@ test "a picture from outside working hours is left out, and doesn't swallow the 
   expect findings.species.map(one => one.visits) == [[clock("10:01")], []]
 }
 
+test "a burst is one visit, even if it runs through a break in its camera's listed hours" {
+  cameras = """
+    camera,start,end
+    North,2026-06-01 00:00,2026-06-01 10:10
+    North,2026-06-01 10:50,2026-06-02 00:00
+    """
+  sightings = ["10:00", "10:20", "10:40", "11:00"].map(time => daily("Elephant", time, 1))
+  findings = findings_of(sightings.join(""), cameras)
+  expect findings.species[0].visits == [clock("10:00")]
+  expect findings.left_out == 2
+}
+
 test "an animal that comes at sunrise is always at the sunrise mark" {
   var sightings = ""
   for index in 0..30 {
