@@ -247,10 +247,12 @@ spec fn was_working(picture: Picture, schedules: [Schedule]) -> Bool {
   schedules.get(picture.camera) is some(schedule) and effort.covers(schedule.periods, picture.time)
 }
 
-// A picture starts a visit if its camera was working, and it doesn't closely follow another such.
+// Each burst is one visit, which is its first picture from the camera's working hours.
 spec fn starts_visit(picture: Picture, source: Survey, gap: Int) -> Bool {
   was_working(picture, source.schedules) and every other in source.pictures {
-    not (was_working(other, source.schedules) and bursts.follows(picture, other, gap))
+    if other.time < picture.time and was_working(other, source.schedules) {
+      not bursts.are_one_burst(other, picture, source.pictures, gap)
+    }
   }
 }
 

@@ -12,6 +12,18 @@ pub spec fn follows(later: Picture, earlier: Picture, gap: Int) -> Bool {
   is_same_subject(later, earlier) and earlier.time < later.time <= earlier.time + gap
 }
 
+// A burst goes on for `gap` seconds after each of its pictures.
+spec fn is_going_on(subject: Picture, moment: Int, pictures: [Picture], gap: Int) -> Bool {
+  any picture in pictures {
+    is_same_subject(picture, subject) and picture.time <= moment < picture.time + gap
+  }
+}
+
+pub spec fn are_one_burst(earlier: Picture, later: Picture, pictures: [Picture], gap: Int) -> Bool {
+  is_same_subject(earlier, later)
+    and every moment in earlier.time..later.time { is_going_on(later, moment, pictures, gap) }
+}
+
 pub spec fn are_apart(firsts: [Picture], gap: Int) -> Bool {
   every j in 0..firsts.size {
     every i in 0..j {
