@@ -15,9 +15,9 @@
 6. The overlap that's printed is the overlap that's shaded.
 
 ## Other rules
-- A visit is timed by its first picture. An animal that lingers is one visit, however long it stays.
+- A visit is timed by its first picture from the camera's hours. An animal that lingers is one visit, however long it stays.
 - A camera's period includes its start and not its end. Periods that overlap are counted once.
-- A picture from outside its camera's hours is left out before bursts are joined. The chart and standard error both say how many were.
+- A picture from outside its camera's hours is left out of the visits, though it still keeps a burst going. The chart and standard error both say how many were left out.
 - A picture from a camera that has no hours at all is refused, as a likely typing mistake. So is a blank cell in any column that's used.
 - Names of species and cameras ignore case and surrounding spaces. The spelling that sorts first is shown.
 - Times have no zone, and one with an offset is refused. Cameras and the sun file have to keep one clock, with no change for summer time.

@@ -3,7 +3,7 @@ part proofs/activity
 
 import time
 import unicode
-import ./bursts { Picture }
+import ./bursts { Picture, starts_visit, was_working }
 import ./curves { Curve, Smoothing }
 import ./effort { Effort, Period, Schedule, slot_count, slot_length }
 import ./local_time { minute }
@@ -123,9 +123,12 @@ pub fn analyze(source: Survey, settings: Settings) -> Findings {
     watching_shows(slot, source.schedules, source.almanac)
   }
 
-  counted = while_working(source.pictures, source.schedules)
-  firsts = bursts.visits(counted, Int(settings.gap) * minute)
-  proof firsts_start_visits(firsts, counted, source, Int(settings.gap) * minute)
+  gap = Int(settings.gap) * minute
+  firsts = bursts.visits(source.pictures, source.schedules, gap)
+  prove is_permutation(firsts, first_pictures(source, gap)) by {
+    prove every picture: Picture { firsts.count_of(picture) == Int(firsts.has(picture)) }
+  }
+
   names = source.species.spellings
   visits = place_by_species(firsts, names.size, source.almanac)
 
@@ -138,12 +141,8 @@ pub fn analyze(source: Survey, settings: Settings) -> Findings {
     species.push(Activity(name, visits[index].sorted(), watched, settings))
 
     prove every place: SunTime {
-      visits_at(place, index, firsts, source.almanac) == visits_at(
-        place,
-        index,
-        first_pictures(source, Int(settings.gap) * minute),
-        source.almanac,
-      )
+      visits_at(place, index, firsts, source.almanac)
+        == visits_at(place, index, first_pictures(source, gap), source.almanac)
     }
 
     proof visits_are_watched(species[index], index, source, settings, watched)
@@ -158,7 +157,9 @@ pub fn analyze(source: Survey, settings: Settings) -> Findings {
     camera_count: source.schedules.size,
     picture_count: source.pictures.size,
     visit_count: species.sum(one => one.visits.size),
-    left_out: source.pictures.size - counted.size,
+    left_out: source.pictures.count(
+      picture => not source.schedules[picture.camera].is_working(picture.time)
+    ),
     anchors: source.almanac.anchors,
     watched,
     species,
@@ -214,19 +215,6 @@ fn place_by_species(
   visits
 }
 
-// A picture from outside its camera's hours has no watching time to be set against, so counting it
-// would make that hour look busier than it was.
-fn while_working(pictures: [Picture], schedules: [Schedule]) -> List<Picture> {
-  require every picture in pictures { picture.camera < schedules.size }
-  claim every picture: Picture {
-    result.has(picture) == (pictures.has(picture) and was_working(picture, schedules))
-  }
-
-  claim result.size == pictures.count(picture => was_working(picture, schedules))
-
-  pictures.filter(picture => schedules[picture.camera].is_working(picture.time))
-}
-
 spec fn seconds_worked(slot: Int, periods: [Period], almanac: Almanac) -> Int {
   periods.sum(period => effort.seconds_in(slot, period.start, period.end, almanac))
 }
@@ -243,19 +231,6 @@ spec fn was_watched(slot: Int, schedules: [Schedule], almanac: Almanac) -> Bool 
   }
 }
 
-spec fn was_working(picture: Picture, schedules: [Schedule]) -> Bool {
-  schedules.get(picture.camera) is some(schedule) and effort.covers(schedule.periods, picture.time)
-}
-
-// Each burst is one visit, which is its first picture from the camera's working hours.
-spec fn starts_visit(picture: Picture, source: Survey, gap: Int) -> Bool {
-  was_working(picture, source.schedules) and every other in source.pictures {
-    if other.time < picture.time and was_working(other, source.schedules) {
-      not bursts.are_one_burst(other, picture, source.pictures, gap)
-    }
-  }
-}
-
 spec fn without_repeats(pictures: [Picture]) -> [Picture] {
   claim every picture: Picture { result.count_of(picture) == Int(pictures.has(picture)) }
 
@@ -266,7 +241,9 @@ spec fn without_repeats(pictures: [Picture]) -> [Picture] {
 
 // One picture for each of the survey's visits.
 spec fn first_pictures(source: Survey, gap: Int) -> [Picture] {
-  without_repeats(source.pictures.filter(picture => starts_visit(picture, source, gap)))
+  without_repeats(
+    source.pictures.filter(picture => starts_visit(picture, source.pictures, source.schedules, gap))
+  )
 }
 
 spec fn visits_at(place: Int, species: Int, firsts: [Picture], almanac: Almanac) -> Int {

@@ -68,12 +68,16 @@ run = subprocess.run(
     [os.environ["PROGRAM"], "seen.csv", "--sun", "sun.csv", "--cameras", "cameras.csv"],
     capture_output=True, check=True, timeout=60)
 
-counted = sorted(picture for picture in pictures if is_working(*picture[1:]))
+counted = [picture for picture in pictures if is_working(*picture[1:])]
 assert f"Left out: {len(pictures) - len(counted):,} pictures" in run.stderr.decode(), run.stderr
-visits = [[] for _ in range(SPECIES)]
-for before, now in zip([(-1, -1, 0)] + counted, counted):
+in_order, bursts, visits = sorted(pictures), [], [[] for _ in range(SPECIES)]
+for before, now in zip([(-1, -1, 0)] + in_order, in_order):
     if before[:2] != now[:2] or now[2] - before[2] > 1800:
-        visits[now[0]].append(angle(now[2]))
+        bursts.append([])
+    if is_working(*now[1:]):
+        bursts[-1].append(now)
+for (species, _, second), *_ in filter(None, bursts):
+    visits[species].append(angle(second))
 
 # Each card has a title, and then its caption.
 captions = {}

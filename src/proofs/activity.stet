@@ -31,36 +31,6 @@ proof fn seconds_show(slot: Int, start: Int, end: Int, almanac: Almanac) {
   if start < end { seconds_show(slot, start, end - 1, almanac) }
 }
 
-// Leaving out pictures and then joining bursts finds the survey's visits, each once.
-proof fn firsts_start_visits(firsts: [Picture], counted: [Picture], source: Survey, gap: Size) {
-  require every picture: Picture {
-    counted.has(picture)
-      == (source.pictures.has(picture) and was_working(picture, source.schedules))
-  }
-
-  require every first in firsts { counted.has(first) }
-  require every first in firsts {
-    every other in counted { not bursts.follows(first, other, gap) }
-  }
-
-  require every picture in counted {
-    firsts.has(picture) or any other in counted { bursts.follows(picture, other, gap) }
-  }
-
-  require bursts.are_apart(firsts, gap)
-  claim is_permutation(firsts, first_pictures(source, gap))
-
-  prove every picture: Picture {
-    firsts.has(picture) == (source.pictures.has(picture) and starts_visit(picture, source, gap))
-  } by {
-    if counted.first_where(other => bursts.follows(picture, other, gap)) is some(other) {
-      prove counted.has(other)
-    }
-  }
-
-  prove every picture: Picture { firsts.count_of(picture) == Int(firsts.has(picture)) }
-}
-
 // A visit's own second was watched.
 proof fn visits_are_watched(
   one: Activity,
