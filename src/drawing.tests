@@ -215,3 +215,15 @@ test "a curve that's one thin wedge still shades what it prints" {
 
   expect_pairs(sample.findings())
 }
+
+test "a visit just after sunrise is ticked in the day, and one just after sunset in the night" {
+  source = survey.read_csv(
+    "camera,species,time\nPan,Dove,2026-06-01 06:00:55\nPan,Bat,2026-06-01 18:00:55",
+    "date,sunrise,sunset\n2026-06-01,06:00:50,18:00:50",
+    "camera,start,end\nPan,2026-06-01 00:00,2026-06-02 00:00",
+  )
+  svg = chart.draw(activity.analyze(source, Settings {}))
+  [bat, dove] = paths_of(svg, "ticks").map(path => pieces_of(path)[0][1].time_in(1))
+    else panic("there are two species")
+  expect dove >= helpers.clock("06:00:50") and bat >= helpers.clock("18:00:50")
+}
