@@ -7,7 +7,7 @@ import ./curves { Curve, Smoothing }
 import ./effort { slot_count, slot_length }
 import ./helpers { area_of, paths_of, stamp }
 import ./local_time { day, hour, minute }
-import ./sun { Daylight }
+import ./sun { Daylight, SunTime }
 import ./survey
 
 type Animal = eland | kudu | zebra
@@ -101,6 +101,19 @@ fn expect_line(path: Str, curve: Curve, peak: F64) {
   expect pieces.size == max(gaps, 1) and path.contains("Z") == (gaps == 0)
 }
 
+fn expect_ticks(path: Str, visits: [SunTime], anchors: Daylight) {
+  ticks = pieces_of(path).map(tick => tick[1].time_in(1))
+  expect ticks.all(tick => visits.any(visit => visit == tick))
+
+  // Each visit has one tick in its own minute, and on its own side of sunrise and sunset.
+  Daylight { sunrise, sunset } = anchors
+  for visit in visits {
+    expect ticks.count(tick => {
+      tick / minute == visit / minute and (sunrise <= tick < sunset) == (sunrise <= visit < sunset)
+    }) == 1
+  }
+}
+
 test "exactly the hours that weren't watched are hatched" (sample: Sample) {
   findings = sample.findings()
   [path] = paths_of(chart.draw(findings), "unwatched") else panic("the cards share one face")
@@ -156,8 +169,7 @@ test "each species' card has its own name, count, ticks and curve" (
     card = cards[1 + index]
     expect names_on(card) == [one.name] and card.contains(">{one.visits.size.with_noun("visit")}<")
 
-    ticks = pieces_of(paths_of(card, "ticks")[0]).map(tick => tick[1].time_in(minute))
-    expect ticks.sorted() == Set.of(one.visits.map(visit => visit / minute)).keys().sorted()
+    expect_ticks(paths_of(card, "ticks")[0], one.visits, findings.anchors)
 
     lines = paths_of(card, "curve")
     expect lines.size == Int(one.visits.size >= min_visits)
