@@ -26,7 +26,7 @@
 - The average sunrise and sunset are taken over the dates on which any camera worked.
 - The clock has 5-minute slots, and a slot is hatched only if none of it was ever watched.
 - If part of the clock, after smoothing, was watched less than a tenth as long as the best part, the chart and standard error warn of it.
-- Visits in the same minute of the clock share a tick mark, which stands at the start of that minute.
+- Visits in the same minute of the clock share a tick mark, which stands at the earliest of them, unless the sun rose or set between them.
 - Species are ordered by their visits, and pairs by their overlap, most first.
 - With `--species`, the totals at the top still describe the whole survey.
 - Semicolons, tabs or bars may separate a file's columns, and a T may separate a date from its time.

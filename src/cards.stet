@@ -69,15 +69,16 @@ pub fn species(findings: Findings, index: Size) -> Html {
   color = color_of(index)
   heading = title([(name, color)])
   caption = visits.size.with_noun("visit")
+  ticks = dial.ticks(visits, findings.anchors, color, stand_alone: curve is none)
   rates = curve else {
     detail = "too few for a curve, which needs {findings.settings.min_visits.with_commas()}"
-    return card(heading, dial.ticks(visits, color, stand_alone: true), caption, detail)
+    return card(heading, ticks, caption, detail)
   }
 
   peak = rates.peak()
   card(
     heading,
-    "{dial.curve(rates, peak, color, 0.45)}{dial.ticks(visits, color, stand_alone: false)}",
+    "{dial.curve(rates, peak, color, 0.45)}{ticks}",
     caption,
     "peak: {two_figures(100.0 * peak)} per 100 camera-hours",
   )

@@ -90,8 +90,8 @@ pub fn overlay(overlap: Overlap, first_color: Str, second_color: Str) -> Html {
 }
 
 // Marks that stand alone are all that their clock shows, so they're drawn longer and heavier.
-pub fn ticks(visits: [SunTime], color: Str, stand_alone: Bool) -> Html {
+pub fn ticks(visits: [SunTime], anchors: Daylight, color: Str, stand_alone: Bool) -> Html {
   (length, width) = if stand_alone { (30.0, 2.0) } else { (9.0, 0.8) }
-  marks = shapes.tick_marks(visits, face_radius - 1.0 - length, face_radius - 1.0)
+  marks = shapes.tick_marks(visits, anchors, face_radius - 1.0 - length, face_radius - 1.0)
   "<path class=\"ticks\" d=\"{marks}\" stroke=\"{color}\" stroke-width=\"{number(width)}\"/>"
 }

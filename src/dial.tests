@@ -19,8 +19,8 @@ test "the suns stand on the rim at sunrise and sunset" {
 }
 
 test "tick marks are longer when there's no curve" {
-  expect paths_of(ticks([0], ink, stand_alone: false).xml(), "ticks") == ["M0,98L0,107"]
-  expect paths_of(ticks([0], ink, stand_alone: true).xml(), "ticks") == ["M0,77L0,107"]
+  expect paths_of(ticks([0], anchors, ink, stand_alone: false).xml(), "ticks") == ["M0,98L0,107"]
+  expect paths_of(ticks([0], anchors, ink, stand_alone: true).xml(), "ticks") == ["M0,77L0,107"]
 }
 
 test "the hours are numbered clockwise, with noon at the top" {

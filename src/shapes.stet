@@ -4,7 +4,7 @@ import math { tau }
 import ./curves { Curve }
 import ./effort { Slot, slot_count, slot_length }
 import ./local_time { day, minute }
-import ./sun { SunTime }
+import ./sun { Daylight, SunTime }
 
 pub data Point { x: F64, y: F64 }
 
@@ -21,9 +21,9 @@ pub fn point(seconds: Int, radius: F64) -> Point {
   Point { x: -radius * angle.sin(), y: radius * angle.cos() }
 }
 
-// A point of a curve. One slot is only 2 units wide at the peak, so with two decimals its area
-// could be off by more than half a percent, and the shading would disagree with the printed
-// overlap.
+// A point of a curve or a tick. One slot is only 2 units wide at the peak, so with two decimals its
+// area could be off by more than half a percent, and the shading would disagree with the printed
+// overlap. A tick could be off by a second.
 fn corner(seconds: Int, radius: F64) -> Text {
   Point { x, y } = point(seconds, radius)
   "{x.round_to(3) + 0.0},{y.round_to(3) + 0.0}"
@@ -45,10 +45,34 @@ pub fn spoke(seconds: Int, inner: F64, outer: F64) -> Text {
   "M{point(seconds, inner)}L{point(seconds, outer)}"
 }
 
-// Visits in the same minute share a mark, since theirs couldn't be told apart.
-pub fn tick_marks(visits: [SunTime], inner: F64, outer: F64) -> Text {
-  minutes = Set.of(visits.map(visit => visit / minute))
-  minutes.map(index => spoke(index * minute, inner, outer)).join("")
+pub fn tick_marks(visits: [SunTime], anchors: Daylight, inner: F64, outer: F64) -> Text {
+  tick_places(visits, anchors).map(at => "M{corner(at, inner)}L{corner(at, outer)}").join("")
+}
+
+spec fn can_share_tick(a: Int, b: Int, anchors: Daylight) -> Bool {
+  a / minute == b / minute and sun.is_light(anchors, a) == sun.is_light(anchors, b)
+}
+
+// Visits in the same minute share a mark, since theirs couldn't be told apart, unless the sun rose
+// or set between them.
+fn tick_places(visits: [SunTime], anchors: Daylight) -> List<SunTime> {
+  // No tick is made up, and no visit by day has its tick in the night, nor the other way round.
+  claim every place in result { visits.has(place) }
+  claim every visit in visits {
+    any place in result { can_share_tick(visit, place, anchors) }
+  }
+
+  var places = Map<(Int, Bool), SunTime>()
+  for at, visit in visits {
+    invariant every key, place in places { key == (place / minute, sun.is_light(anchors, place)) }
+    invariant every done in visits[..at] {
+      places.has((done / minute, sun.is_light(anchors, done)))
+    }
+
+    _ = places.get_or_insert((visit / minute, anchors.sunrise <= visit < anchors.sunset), visit)
+  }
+
+  places.values()
 }
 
 // Slots in a row. If they cross midnight, `end` is above `slot_count`.

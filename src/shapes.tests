@@ -17,9 +17,11 @@ test "noon is at the top, and morning on the left" {
     == ["0,10", "-10,0", "0,-10", "10,0"]
 }
 
-test "each minute with a visit has one tick mark" {
-  expect tick_marks([clock("06:00"), clock("12:00"), clock("06:00:30")], 1.0, 2.0)
-    == "M-1,0L-2,0M0,-1L0,-2"
+test "each minute with a visit has one tick mark, or two if the sun rose between its visits" {
+  visits: List<SunTime> = [clock("06:00"), clock("12:00"), clock("06:00:30")]
+  anchors = Daylight { sunrise: clock("05:00"), sunset: clock("18:00") }
+  expect tick_marks(visits, anchors, 1.0, 2.0) == "M-1,0L-2,0M0,-1L0,-2"
+  expect tick_places(visits, Daylight { ..anchors, sunrise: clock("06:00:30") }) == visits
 }
 
 test "a run that crosses midnight is one run" {

@@ -71,7 +71,7 @@ fn Almanac.night(self, start: Int, end: Int) -> Stretch {
   Stretch { start, end, arc_start: @anchors.sunset, arc_length }
 }
 
-spec fn is_light(daylight: Daylight, time_of_day: Int) -> Bool {
+pub spec fn is_light(daylight: Daylight, time_of_day: Int) -> Bool {
   daylight.sunrise <= time_of_day < daylight.sunset
 }
 
