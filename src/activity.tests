@@ -30,6 +30,12 @@ test "a burst is one visit, even if it runs through a break in its camera's list
   expect findings.left_out == 2
 }
 
+test "names that look the same on the chart are one species" {
+  spellings = ["Brown hyena", "Brown  hyena", "Brown\u{a0}hyena", "Brown hyena\u{200b}"]
+  findings = findings_of(spellings.map(name => daily(name, "22:00", 1)).join(""))
+  expect findings.species.map(one => one.visits.size) == [1]
+}
+
 test "an animal that comes at sunrise is always at the sunrise mark" {
   var sightings = ""
   for index in 0..30 {
