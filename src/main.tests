@@ -1,6 +1,7 @@
 // These tests run the real main on a simulated machine.
 import server/scenarios { CommandResult, check_all_or_nothing, read_file, run_command, write_file }
-import ./helpers { all_june, daily, june_sun, paths_of }
+import ./helpers { all_june, clock, daily, june_sun, paths_of }
+import ./sun { SunTime }
 
 const inputs = "seen.csv --sun sun.csv --cameras cameras.csv"
 
@@ -106,4 +107,60 @@ test "a damaged file gives a chart or a message" (source: Source, position: u16,
   read = survey.read_csv(texts[0], texts[1], texts[2]) catch Problem(_) { return }
   svg = chart.draw(activity.analyze(read, Settings {}))
   expect not svg.contains("NaN") and not svg.contains("Infinity")
+}
+
+// What a reader can't see, in or around a name.
+table Unseen       | text: Str {
+  zero_width_space | "\u{200b}"
+  soft_hyphen      | "\u{ad}"
+  direction_mark   | "\u{200e}"
+  byte_order_mark  | "\u{feff}"
+}
+
+table Space   | text: Str {
+  plain       | " "
+  no_break    | "\u{a0}"
+  thin        | "\u{2009}"
+  ideographic | "\u{3000}"
+}
+
+data Disguise { space: Space, more_spaces: List<Space>, unseen: List<Unseen> }
+
+fn Disguise.apply(self, name: Str) -> Text {
+  unseen = @unseen.map(one => one.text).join("")
+  spaces = @space.text + unseen + @more_spaces.map(one => one.text).join("")
+  spaces + name.replace(" ", spaces).replace("e", "e{unseen}") + spaces
+}
+
+fn visits_with(heading: Str, camera: Str, species: Str, option: Str) -> List<List<SunTime>> {
+  source = survey.read_csv(
+    """
+      camera,{heading},time
+      Red Pan,Sea eagle,2026-06-01 10:00
+      {camera},{species},2026-06-01 10:01
+      Red Pan,Seaeagle,2026-06-01 10:02
+      """,
+    june_sun(),
+    all_june.replace("North", "Red Pan"),
+  )
+  var findings = activity.analyze(source, Settings {})
+  findings.keep_only([option])
+  expect findings.visit_count == 2
+  findings.species.map(one => one.visits)
+}
+
+test "what can't be seen in a name changes nothing, wherever it's typed" (
+  disguises: [Disguise; 4],
+) {
+  [a, b, c, d] = disguises
+  expect visits_with(
+    a.apply("species"),
+    b.apply("Red Pan"),
+    c.apply("Sea eagle"),
+    d.apply("Sea eagle"),
+  ) == [[clock("10:00")]]
+  expect visits_with("species", "Red Pan", a.apply(""), "Sea eagle") fails Problem {
+    message: "the species is blank",
+    ..,
+  }
 }
