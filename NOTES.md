@@ -19,7 +19,7 @@
 - A camera's period includes its start and not its end. Periods that overlap are counted once.
 - A picture from outside its camera's hours is left out of the visits, though it still keeps a burst going. The chart and standard error both say how many were left out.
 - A picture from a camera that has no hours at all is refused, as a likely typing mistake. So is a blank cell in any column that's used.
-- Names of species and cameras ignore case and surrounding spaces. The spelling that sorts first is shown.
+- Names of species, cameras and columns ignore case, the amount and kind of space around their words, and characters that can't be seen. The spelling that sorts first is shown.
 - Times have no zone, and one with an offset is refused. Cameras and the sun file have to keep one clock, with no change for summer time.
 - Each date's sunset has to come after its sunrise on that same date, so polar days and nights are refused. A date may be listed twice only with the same times.
 - A night that reaches into a date that isn't listed borrows the times of the date beside it.

@@ -2,11 +2,11 @@
 part proofs/activity
 
 import time
-import unicode
 import ./bursts { Picture, starts_visit, was_working }
 import ./curves { Curve, Smoothing }
 import ./effort { Effort, Period, Schedule, slot_count, slot_length }
 import ./local_time { minute }
+import ./names { key_of }
 import ./rows { Problem }
 import ./sun { Almanac, Daylight, SunTime }
 import ./survey { Survey }
@@ -38,7 +38,7 @@ pub fn Activity.new(
   Activity { name, visits, curve }
 }
 
-fn Activity.is_named(self, name: Str) -> Bool { unicode.name_key(@name) == unicode.name_key(name) }
+fn Activity.is_named(self, name: Str) -> Bool { key_of(@name) == key_of(name) }
 
 pub type Findings {
   pub readonly settings: Settings,
@@ -148,7 +148,7 @@ pub fn analyze(source: Survey, settings: Settings) -> Findings {
     proof visits_are_watched(species[index], index, source, settings, watched)
   }
 
-  species.sort_by(one => (-one.visits.size, unicode.name_key(one.name)))
+  species.sort_by(one => (-one.visits.size, key_of(one.name)))
 
   Findings {
     settings,

@@ -3,6 +3,7 @@ import csv
 import time
 import unicode
 import ./local_time { LocalTime, TimeOfDay }
+import ./names { key_of }
 
 pub type Source = sightings | sun | cameras
 
@@ -15,7 +16,7 @@ pub type Row { source: Source, reader: read csv.Reader }
 pub fn each_row(source: Source, text: Str, columns: [Str], handle: fn(Row) fails Problem) {
   {
     var reader = csv.named_reader(text, csv.guess_separator(text))
-    reader.rename_columns(name => name.trim().lower_ascii())
+    reader.rename_columns(name => key_of(name))
     for column in columns {
       if not reader.names.has(column) {
         fail Problem { source, message: "there's no column named \"{column}\"" }
@@ -34,7 +35,10 @@ pub fn Row.problem(self, message: Str) -> Problem {
 
 pub fn Row.text(self, column: Str) -> Text {
   cell = unicode.trim(@reader.get(column) else panic("the header was checked for this column"))
-  if cell.is_empty() { fail @problem("the {column} is blank") }
+  if cell.chars.all(char => char.is_space() or unicode.is_default_ignorable(char)) {
+    fail @problem("the {column} is blank")
+  }
+
   cell
 }
 
