@@ -19,6 +19,14 @@ test "a spreadsheet's export is read, with columns in any order and case" {
   expect survey.pictures == [Picture { species: 0, camera: 0, time: at("2026-06-01 05:00") }]
 }
 
+test "columns that aren't used are ignored, even with one name twice or other separators" {
+  sightings = each(
+    "camera,species,time,Notes,notes\nNorth,Lion,2026-06-01 05:00,a,b",
+    "camera;species;time;age, sex, count, drinking, notes\nNorth;Lion;2026-06-01 05:00;adult, male",
+  )
+  expect problem_in(sightings) == "none"
+}
+
 test "only the dates that were watched set the anchors" {
   survey = read_csv(no_sightings, two_dates, one_day)
   expect "{survey.dates}" == "[2026-06-01]"
