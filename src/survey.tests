@@ -1,3 +1,4 @@
+import csv
 import ./helpers { at, clock, stamp, sun_file }
 
 const no_sightings = "camera,species,time\n"
@@ -45,6 +46,10 @@ test "mistakes in the sightings" {
   expect problem_in(sightings: no_sightings + "\nNorth,Lion,1/6/26 05:00")
     == `sightings 3: can't read the time "1/6/26 05:00": expected one like 2026-06-01 05:42`
   expect problem_in(sightings: no_sightings + "North,Lion").starts_with("sightings 2: ")
+  expect problem_in(sightings: no_sightings + "North,Lion,2026-06-01 05:00,male")
+    == "sightings 2: a row has a different number of cells than the header"
+  expect problem_in(sightings: "camera,species,time,Time\n")
+    == "sightings 1: two columns have the same name"
 }
 
 test "mistakes in the sun's times" {
@@ -110,4 +115,50 @@ test "a survey reads back as it was written" (
 
   expect survey.almanac.anchors.sunrise == worked.sum(each => each.sunrise) / worked.size
   expect survey.almanac.anchors.sunset == worked.sum(each => each.sunset) / worked.size
+}
+
+type Separator = comma | semicolon | tab | bar
+
+// What a column that isn't used may hold, or be called.
+table Spare  | text: Str {
+  blank      | ""
+  notes      | "Notes"
+  commas     | "a, b, c, d, e, f, g"
+  semicolons | "a;b;c;d;e;f;g"
+  tabs       | "a\tb\tc\td\te\tf\tg"
+  bars       | "a|b|c|d|e|f|g"
+  quoted     | "a \"b\"\nc"
+}
+
+// Writes a file again with more columns. Each has a position, a heading and a cell for every row.
+fn with_spares(file: Str, spares: [(u8, Spare, Spare)], separator: Separator) -> Text {
+  var writer = csv.Writer.for_programs(match separator {
+    :comma => ','
+    :semicolon => ';'
+    :tab => '\t'
+    :bar => '|'
+  })
+
+  for index, line in file.lines() {
+    var cells = line.split(',').map(cell => "{cell}")
+    for (position, heading, cell) in spares {
+      cells.insert(
+        Int(position) % (cells.size + 1),
+        if index == 0 { heading.text } else { cell.text },
+      )
+    }
+
+    writer.write_row(cells)
+  }
+
+  writer.take_text()
+}
+
+test "other columns change nothing, whatever they hold and whatever separates them" (
+  spares: List<(u8, Spare, Spare)>,
+  separator: Separator,
+) {
+  sightings = no_sightings + "North,Lion,2026-06-01 05:00\n"
+  files = [sightings, two_dates, one_day].map(file => with_spares(file, spares, separator))
+  expect read_csv(files[0], files[1], files[2]) == read_csv(sightings, two_dates, one_day)
 }
