@@ -29,5 +29,6 @@
 - Visits in the same minute of the clock share a tick mark, which stands at the earliest of them, unless the sun rose or set between them.
 - Species are ordered by their visits, and pairs by their overlap, most first.
 - With `--species`, the totals at the top still describe the whole survey.
+- A column that's used can't be in the header twice.
 - Semicolons, tabs or bars may separate a file's columns, and a T may separate a date from its time.
 - `--out` can't be one of the input files.
