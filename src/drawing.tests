@@ -239,3 +239,37 @@ test "a visit just after sunrise is ticked in the day, and one just after sunset
     else panic("there are two species")
   expect dove >= helpers.clock("06:00:50") and bat >= helpers.clock("18:00:50")
 }
+
+// Helvetica Bold's widths, which are Arial's too, in thousandths of the font's size.
+const letter_widths: List<(Int, Text)> = [
+  (278, " Iijl"),
+  (333, "-ft"),
+  (389, "r"),
+  (500, "z"),
+  (556, "Jaceksvxy"),
+  (611, "FLTZbdghnopqu"),
+  (667, "EPSVXY"),
+  (722, "ABCDHKNRU"),
+  (778, "GOQw"),
+  (833, "M"),
+  (889, "m"),
+  (944, "W"),
+]
+
+// Cards are 300 apart, and their titles need some space between them.
+fn expect_titles_fit(names: [Str]) {
+  sightings = names.map(name => helpers.daily(name, "12:00", 1)).join("")
+  svg = chart.draw(helpers.findings_of(sightings, settings: Settings { min_visits: 1 }))
+  for card in cards_of(svg) {
+    size = between(card, "font-size=\"", "\"")[0].to_float() else panic("that's a number")
+    thousandths = names_on(card).join(" and ").bytes.sum(letter => {
+      (letter_widths.first_where(row => row.1.bytes.has(letter)) else panic("it's listed")).0
+    })
+
+    expect size * F64(thousandths) / 1000.0 <= 290.0
+  }
+}
+
+test "a pair's names in capitals stay on their own card" {
+  expect_titles_fit(["CHACMA BABOON", "COMMON WARTHOG"])
+}
