@@ -273,3 +273,13 @@ fn expect_titles_fit(names: [Str]) {
 test "a pair's names in capitals stay on their own card" {
   expect_titles_fit(["CHACMA BABOON", "COMMON WARTHOG"])
 }
+
+type Letter = Ascii where it is 'A'..='Z' | 'a'..='z' | ' ' | '-'
+
+test "any names stay on their own card" (first: List<Letter>, second: List<Letter>, repeats: u8) {
+  [a, b] = [first, second].map(letters => {
+    letters.map(letter => "{Char(letter)}").join("").repeat(Int(repeats) % 40)
+  }) else panic("there are two")
+
+  expect_titles_fit(["a{a}", "b{b}"])
+}
