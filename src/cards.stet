@@ -29,11 +29,21 @@ fn card(heading: Html, clock: Html, caption: Str, detail: Str) -> Html {
     """
 }
 
-// Writes names in their colors. Long ones shrink to fit, going by a generous width for each letter.
+// A generous width for a bold letter, as a share of the font's size.
+fn width_of(letter: Char) -> F64 {
+  match letter {
+    'M' | 'W' | 'm' | 'w' => 0.95
+    ' ' | '-' | 'I' | 'f' | 'i' | 'j' | 'l' | 'r' | 't' => 0.39
+    else => if unicode.is_upper(letter) { 0.78 } else { 0.62 * F64(unicode.char_width(letter)) }
+  }
+}
+
+// Writes names in their colors. Long ones shrink to fit.
 fn title(names: [(Str, Str)]) -> Html {
   separator = " and "
-  letters = unicode.display_width(names.map(((name, _)) => name).join(separator))
-  size = min(17.0, F64(width - 20) / (0.6 * F64(letters)))
+  letters = names.map(((name, _)) => name).join(separator).char_list()
+  fitting = F64(width - 20) / letters.sum(letter => width_of(letter))
+  size = min(17.0, (100.0 * fitting).floor() / 100.0)
   var spans = List<Html>()
   for index, (name, color) in names {
     if index > 0 { spans.push("{separator}") }
