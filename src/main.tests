@@ -90,6 +90,13 @@ test "a wrong command line exits with 2, and a chart that can't be saved with 3"
   })
 }
 
+test "a chart that can't be saved exits with 3, even if its path can't be looked at"
+    with scenarios {
+  with_tool(() => {
+    expect run_command("{inputs} -o {"a".repeat(300)}.svg").exit_code == 3
+  })
+}
+
 test "whatever fails, the saved chart is the old one or the new one" with scenarios {
   with_tool(() => {
     write_file("clocks.svg", "<svg/>")
