@@ -77,6 +77,11 @@ fn make_chart(options: Options) -> Text {
 }
 
 fn main() -> u8 {
+  // Only a wrong option or a file that can't be read exits with 2.
+  claim if result == 2 {
+    cli.report called or make_chart failed _ or Options.would_overwrite_input returned true
+  }
+
   options = cli.read<Options>("waterhole") catch e { return cli.report(e) }
   svg = {
     if options.would_overwrite_input() { return report(2, "--out is one of the input files") }
