@@ -83,17 +83,17 @@ fn main() -> u8 {
   }
 
   options = cli.read<Options>("waterhole") catch e { return cli.report(e) }
-  svg = {
-    if options.would_overwrite_input() { return report(2, "--out is one of the input files") }
-    make_chart(options)
-  } catch e {
+  svg = make_chart(options) catch e {
     return match e {
       Problem(problem) => report(1, options.describe(problem))
       io.Error(reason) => report(2, "{reason}")
     }
   }
 
-  io.save_or_print(options.out?.path(), add => add(svg)) catch e {
+  {
+    if options.would_overwrite_input() { return report(2, "--out is one of the input files") }
+    io.save_or_print(options.out?.path(), add => add(svg))
+  } catch e {
     return report(3, "couldn't write the chart: {e}")
   }
 
