@@ -76,6 +76,7 @@ pub fn Findings.warnings(self) -> List<Text> {
 
 // Drops the clocks of all other species. The totals still describe the whole survey.
 pub fn Findings.keep_only(edit self, names: [Text]) {
+  claim fails == any name in names { not (old @species).any(one => one.is_named(name)) }
   claim if succeeds {
     identical(@species, (old @species).filter(one => names.any(name => one.is_named(name))))
   }

@@ -41,6 +41,12 @@ fn Options.file(self, source: Source) -> cli.File {
 }
 
 fn Options.would_overwrite_input(self) -> Bool {
+  claim if succeeds and not result and @out is some(out) {
+    every source: Source {
+      io.is_same_file(out.path(), @file(source).path()) returned false
+    }
+  }
+
   out = @out else return false
   for source in Source.all {
     if io.is_same_file(out.path(), @file(source).path()) { return true }
@@ -77,6 +83,10 @@ fn make_chart(options: Options) -> Text {
 }
 
 fn main() -> u8 {
+  // The chart is never saved over one of the survey's files, and 0 means that it was written.
+  claim before io.save_or_print(_, _) { last Options.would_overwrite_input returned false }
+  claim if result == 0 { cli.report called or io.save_or_print returned _ }
+
   // Only a wrong option or a file that can't be read exits with 2.
   claim if result == 2 {
     cli.report called or make_chart failed _ or Options.would_overwrite_input returned true

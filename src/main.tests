@@ -80,8 +80,11 @@ test "a wrong command line exits with 2, and a chart that can't be saved with 3"
   with_tool(() => {
     expect run_command("x --sun sun.csv --cameras cameras.csv")
       == CommandResult { exit_code: 2, stderr: "waterhole: \"x\": no such file or folder\n" }
-    expect run_command("{inputs} -o ./sun.csv")
-      == CommandResult { exit_code: 2, stderr: "waterhole: --out is one of the input files\n" }
+    for input in ["seen.csv", "./sun.csv", "cameras.csv"] {
+      expect run_command("{inputs} -o {input}")
+        == CommandResult { exit_code: 2, stderr: "waterhole: --out is one of the input files\n" }
+    }
+
     for option in ["--gap -1", "--smoothing 0", "--min-visits 0"] {
       expect run_command("{inputs} {option}").exit_code == 2
     }
