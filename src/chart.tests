@@ -13,6 +13,7 @@ test "the figures are the survey's" {
   expect svg.contains("2026-06-01 to 2026-06-30  ·  1 camera  ·  60 pictures  ·  30 visits")
   expect svg.contains("rises at 05:31 and sets at 18:29")
   expect svg.contains(">720 camera-hours<")
+  expect svg.contains("ends after 30 minutes") and svg.contains("smoothed over 45 minutes")
 
   // One visit a day, in a bell 45 minutes wide, peaks at 1 / (0.75 * sqrt(2 pi)) an hour.
   expect svg.contains("peak: 53 per 100 camera-hours")
@@ -28,6 +29,20 @@ test "a pair's printed overlap is the shaded share of both areas" {
   for whole in paths_of(svg, "area").last_items(2) {
     expect (area_of(shaded) / area_of(whole)).is_near(0.25, 0.002)
   }
+}
+
+test "a pair has most in common where the lower curve peaks, however little that is" {
+  sightings = daily("Zebra", "06:00", 27)
+    + daily("Zebra", "12:00", 3)
+    + daily("Kudu", "18:00", 27)
+    + daily("Kudu", "12:00", 3)
+  svg = draw(findings_of(sightings))
+  expect svg.contains(">10% overlap<") and svg.contains("most in common around 12:00")
+}
+
+test "a tick that's shared stands at the earliest of its visits" {
+  sightings = "North,Lion,2026-06-01 00:00:50\nNorth,Lion,2026-06-02 00:00:00"
+  expect paths_of(draw(findings_of(sightings)), "ticks") == ["M0,77L0,107"]
 }
 
 test "species that never meet have no overlap, and one with too few visits has no pair" {

@@ -121,3 +121,8 @@ test "overlap is from 0 to 1, whichever species comes first" (
   expect 0.0 <= overlap(a, b).coefficient() <= 1.0 + 1e-9
   expect overlap(a, b).coefficient() == overlap(b, a).coefficient()
 }
+
+test "hours are thin if they were watched less than a tenth as long as the best" {
+  (seconds, is_thin) = each((99, true), (101, false))
+  expect has_thin_hours(watched_for(slot => if slot < 144 { 1000 } else { seconds }), 45) == is_thin
+}

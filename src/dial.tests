@@ -27,3 +27,11 @@ test "the hours are numbered clockwise, with noon at the top" {
   labels = hour_labels().xml()
   expect labels.contains(`x="0" y="-124.5">12<`) and labels.contains(`x="-128" y="3.5">06<`)
 }
+
+test "the rim is gold by day and dark by night, and the morning's sun points up" {
+  svg = face(anchors, Effort {}).xml()
+  expect svg.contains(`0,-112A112,112 0 0 1 112,0" stroke="#f3c64f"`)
+  expect svg.contains(`0,112A112,112 0 0 1 -112,0" stroke="#2c3a63"`)
+  expect svg.contains(sun_mark(anchors.sunrise, "M-3,1.5L0,-2 3,1.5").xml())
+  expect svg.contains(sun_mark(anchors.sunset, "M-3,-1.5L0,2 3,-1.5").xml())
+}

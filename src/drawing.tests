@@ -148,6 +148,24 @@ test "the suns, the day and the night are at the survey's sunrise and sunset" (s
   }
 }
 
+test "every card has the face, and a place of its own on the page" (sample: Sample) {
+  svg = chart.draw(sample.findings())
+  cards = cards_of(svg)
+  expect cards.all(card => card.contains(`<use href="#face"/>`))
+  for name in between(svg, "url(#", ")") { expect svg.contains(`<pattern id="` + name + `"`) }
+
+  // A card hangs from the middle of its top, and is 300 by 356.
+  page = pieces_of(between(svg, `viewBox="0 0 `, `"`)[0].replace(" ", ","))[0][0]
+  tops = svg.lines()
+    .filter(line => line.ends_with(`text-anchor="middle">`))
+    .map(line => pieces_of(between(line, "translate(", ")")[0])[0][0])
+  expect tops.size == cards.size
+  for index, top in tops {
+    expect 150.0 <= top.x <= page.x - 150.0 and 0.0 <= top.y <= page.y - 356.0
+    expect tops[..index].all(other => (other.x - top.x).abs() >= 300.0 or top.y - other.y >= 356.0)
+  }
+}
+
 test "the first card shows the hours watched" (sample: Sample) {
   findings = sample.findings()
   var seconds = Curve { values: [none; slot_count] }
@@ -195,6 +213,12 @@ fn expect_pairs(findings: Findings) {
     for index, line in lines { expect_line(line, shares[index], peak) }
     expect between(card, "fill=\"none\" stroke=\"", "\"")
       == between(card, "<tspan font-weight=\"bold\" fill=\"", "\"")
+
+    expect between(card, "<g stroke-dasharray=", "</g>").map(part => paths_of(part, "curve"))
+      == [[lines[1]]]
+    opacities = between(card, `fill-opacity="`, `"`)
+      .map(text => text.to_float() else panic("that's a number"))
+    expect opacities[0] > 0.5 and opacities[1..].all(opacity => opacity < 0.25)
 
     caption = between(card, "font-weight=\"bold\">", "% overlap")[0]
     printed = caption.to_float() else panic("that's a number")
