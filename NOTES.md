@@ -1,7 +1,8 @@
 # Notes
 
 ## Open questions about the spec
-- Should "correcting for hours watched" also correct for which camera watched? Today all cameras are pooled, so rule 3 holds for the time watched, but a camera that keeps its own hours at a better or worse spot still makes those hours look busier or quieter. README.md has figures, under "Where the correction stops". Correcting for that would need a rate for each camera and species, which can't be estimated for a camera that shares no hours with the others.
+- Should "correcting for hours watched" also correct for which camera watched? Today all cameras are pooled, and an hour counts as watched if any camera worked in it. So an animal that only comes to a camera that's off at night is drawn as absent at night, with no warning, if a camera at another waterhole was on. README.md has more, under "Where the correction stops". The alternatives are to warn when cameras keep different hours, to draw each waterhole separately, or to fit a rate for each camera and species, which can't be done for a camera that shares no hours with the others.
+- Should a long stay count for its whole length? Today a visit counts only when it begins. A herd that's photographed from 08:00 to 16:00 each day has 0% overlap with a warthog that drinks beside it at 13:00. The alternative is to spread the one visit over the stay.
 - The spec gives rangers "sunrise times", but asks that sunsets line up too. A sunset can't be worked out from a sunrise alone, so the sun file has to give both.
 - The spec doesn't say how long a burst is, or how few visits are too few. A burst ends after 30 minutes without a picture, and a curve needs 20 visits. Both are options.
 - "Pairs of clocks" is read as two species' clocks laid over each other on one dial, since that's where their shared activity can be shaded.

@@ -106,6 +106,22 @@ test "cameras are pooled, so a night camera only leaves a curve alone if it's as
   expect kudu_night_over_day(times).is_near(ratio, 1e-6)
 }
 
+// README.md and NOTES.md give this as the worst case.
+test "cameras are pooled, so an animal looks absent whenever its only camera is off" {
+  sightings = List.filled_by(
+    24,
+    index => daily("Kudu", local_time.hours_and_minutes(6 * hour + index * 30 * minute), 1),
+  )
+  cameras = """
+    camera,start,end
+    North,2026-06-01 06:00,2026-06-01 18:00
+    Elsewhere,2026-06-01 00:00,2026-06-02 00:00
+    """
+  findings = findings_of(sightings.join(""), cameras, settings: Settings { gap: 0 })
+  expect findings.only_curve().values[0] is some(at_midnight) and at_midnight < 1e-6
+  expect findings.warnings().is_empty()
+}
+
 test "a barely watched hour gets a warning, unless it's beside well watched ones" {
   var nights = "camera,start,end\n"
   for date in 10..20 {

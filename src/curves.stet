@@ -6,8 +6,9 @@ import ./effort { Effort, Slot, slot_count, slot_length }
 import ./local_time { day, hour, minute }
 import ./sun { SunTime }
 
-// The standard deviation of the bell that each visit is spread into, in minutes. A narrower one
-// than a slot would do nothing, and a bell wider than half the clock has no meaning on it.
+// The width of the bell that each visit is spread into, in minutes. For a narrow bell, that's its
+// standard deviation. A narrower one than a slot would do nothing, and a bell wider than half the
+// clock has no meaning on it.
 pub type Smoothing = Int where 5 <= it <= 720
 
 // A value for each slot of the clock, or none where no camera ever watched.
