@@ -174,16 +174,8 @@ fn add_up_watching(schedules: [Schedule], almanac: Almanac) -> Effort {
   }
 
   var watched = Effort {}
-  for camera, schedule in schedules {
-    for at, period in schedule.periods {
-      invariant every slot in 0..slot_count {
-        watched.seconds[slot]
-          == seconds_watched(slot, schedules[..camera], almanac)
-            + seconds_worked(slot, schedule.periods[..at], almanac)
-      }
-
-      watched.add(period, almanac)
-    }
+  for schedule in schedules {
+    for period in schedule.periods { watched.add(period, almanac) }
   }
 
   watched

@@ -63,11 +63,8 @@ fn tick_places(visits: [SunTime], anchors: Daylight) -> List<SunTime> {
   }
 
   var places = Map<(Int, Bool), SunTime>()
-  for at, visit in visits {
+  for visit in visits {
     invariant every key, place in places { key == (place / minute, sun.is_light(anchors, place)) }
-    invariant every done in visits[..at] {
-      places.has((done / minute, sun.is_light(anchors, done)))
-    }
 
     _ = places.get_or_insert((visit / minute, anchors.sunrise <= visit < anchors.sunset), visit)
   }

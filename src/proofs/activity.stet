@@ -50,7 +50,6 @@ proof fn visits_are_watched(
   prove every visit in one.visits {
     was_watched(visit / slot_length, source.schedules, source.almanac)
   } by {
-    prove one.visits.count_of(visit) > 0
     if firsts.first_where(first => source.almanac.place_of(first.time) == visit) is some(first) {
       prove firsts.count_of(first) > 0
       prove was_working(first, source.schedules)

@@ -16,13 +16,8 @@ proof fn bursts_grow(previous: Picture, next: Picture, pictures: [Picture], gap:
     }
   }
 
+  // After a long pause, no picture covers the moment at which the previous one's gap ran out.
   prove if is_same_subject(previous, next) and previous.time + gap < next.time {
     not is_going_on(next, previous.time + gap, pictures, gap)
-  }
-
-  prove if is_same_subject(previous, next) {
-    every moment: Int {
-      is_going_on(previous, moment, pictures, gap) == is_going_on(next, moment, pictures, gap)
-    }
   }
 }

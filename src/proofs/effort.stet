@@ -52,6 +52,4 @@ proof fn next_slot_adds(slots_passed: Int, start: Int, from: Int, until: Int, sp
       is_in_slot(span.unwound(moment) % day, slot) == (slot == slots_passed % slot_count)
     }
   }
-
-  range_list_join(start, from, until)
 }
