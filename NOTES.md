@@ -1,11 +1,7 @@
 # Notes
 
 ## Open questions about the spec
-- Should "correcting for hours watched" also correct for which camera watched? Today all cameras are pooled, and an hour counts as watched if any camera worked in it. So an animal that only comes to a camera that's off at night is drawn as absent at night, with no warning, if a camera at another waterhole was on. README.md has more, under "Where the correction stops". The alternatives are to warn when cameras keep different hours, to draw each waterhole separately, or to fit a rate for each camera and species, which can't be done for a camera that shares no hours with the others.
-- Should a long stay count for its whole length? Today a visit counts only when it begins. A herd that's photographed from 08:00 to 16:00 each day has 0% overlap with a warthog that drinks beside it at 13:00. The alternative is to spread the one visit over the stay.
-- The spec gives rangers "sunrise times", but asks that sunsets line up too. A sunset can't be worked out from a sunrise alone, so the sun file has to give both.
-- The spec doesn't say how long a burst is, or how few visits are too few. A burst ends after 30 minutes without a picture, and a curve needs 20 visits. Both are options.
-- "Pairs of clocks" is read as two species' clocks laid over each other on one dial, since that's where their shared activity can be shaded.
+None.
 
 ## Rules that must always hold
 1. A burst of one species at one camera counts as one visit, and no other visit is lost.
@@ -14,6 +10,8 @@
 4. The curve joins smoothly across midnight.
 5. A species with too few visits gets tick marks, and no curve or overlap.
 6. The overlap that's printed is the overlap that's shaded.
+7. When all cameras work the same hours on the same dates, no species is doubtful, however much it prefers one of them.
+8. A pair is marked as doubtful exactly when one or both of its species are.
 
 ## Other rules
 - A visit is timed by its first picture from the camera's hours. An animal that lingers is one visit, however long it stays.
@@ -27,6 +25,8 @@
 - The average sunrise and sunset are taken over the dates on which any camera worked.
 - The clock has 5-minute slots, and a slot is hatched only if none of it was ever watched.
 - If part of the clock, after smoothing, was watched less than a tenth as long as the best part, the chart and standard error warn of it.
+- Cameras are pooled. A species with a curve is doubtful if an animal with no daily rhythm, which came to each camera at that species' rate there, would get a curve whose lowest point is under two thirds of its highest. Its card and its pairs' cards say so, and so does standard error.
+- The lines about doubtful species come after the other warnings, in the order of the cards, and aren't repeated at the top of the chart.
 - Visits in the same minute of the clock share a tick mark, which stands at the earliest of them, unless the sun rose or set between them.
 - Species are ordered by their visits, and pairs by their overlap, most first.
 - With `--species`, the totals at the top still describe the whole survey.
