@@ -76,6 +76,24 @@ test "a mistake in a file is reported with its name and line, and nothing is sav
   })
 }
 
+test "a spreadsheet's empty rows are skipped, in all three files" with scenarios {
+  with_tool(() => {
+    write_file(
+      "seen.csv",
+      ",,\ncamera,species,time\nPan,Lion,2026-07-01 05:00\n,,\n , ,\nPan,Lion,2026-07-01 21:00\n,,,,\n   \n",
+    )
+    write_file("sun.csv", ";;\r\ndate;sunrise;sunset\r\n;;\r\n2026-07-01;06:00;18:00\r\n;;\r\n")
+    write_file(
+      "cameras.csv",
+      "camera,start,end\nPan,2026-07-01 00:00,2026-07-01 20:00\n\"\",\"\",\"\"\n,\n",
+    )
+    result = run_command(inputs)
+    expect result.stderr
+      == "waterhole: Left out: 1 picture from outside the cameras' working hours\n"
+    expect result.exit_code == 0 and result.stdout.contains("2 pictures  ·  1 visit<")
+  })
+}
+
 test "a wrong command line exits with 2, and a chart that can't be saved with 3" with scenarios {
   with_tool(() => {
     expect run_command("x --sun sun.csv --cameras cameras.csv")

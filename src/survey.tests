@@ -52,6 +52,14 @@ test "mistakes in the sightings" {
     == "sightings 1: two columns have the same name"
 }
 
+test "an empty row still has a line number, and a row with only a note isn't empty" {
+  expect problem_in(
+    ",,\n{no_sightings},,\nNorth,Lion,2026-06-01 05:00\n,,\nNorth,,2026-06-01 07:00"
+  ) == "sightings 6: the species is blank"
+  expect problem_in("camera,species,time,notes\nNorth,Lion,2026-06-01 05:00,\n,,,\n,,,card was wet")
+    == "sightings 4: the camera is blank"
+}
+
 test "mistakes in the sun's times" {
   expect problem_in(sun: "date,sunrise\n") == `sun 0: there's no column named "sunset"`
   expect problem_in(sun: two_dates + "2026-06-03,06:00,06:00")
