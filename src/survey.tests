@@ -125,7 +125,12 @@ test "a survey reads back as it was written" (
   expect survey.almanac.anchors.sunset == worked.sum(each => each.sunset) / worked.size
 }
 
-type Separator = comma | semicolon | tab | bar
+table Separator | byte: csv.Separator {
+  comma         | ','
+  semicolon     | ';'
+  tab           | '\t'
+  bar           | '|'
+}
 
 // What a column that isn't used may hold, or be called.
 table Spare  | text: Str {
@@ -140,13 +145,7 @@ table Spare  | text: Str {
 
 // Writes a file again with more columns. Each has a position, a heading and a cell for every row.
 fn with_spares(file: Str, spares: [(u8, Spare, Spare)], separator: Separator) -> Text {
-  var writer = csv.Writer.for_programs(match separator {
-    :comma => ','
-    :semicolon => ';'
-    :tab => '\t'
-    :bar => '|'
-  })
-
+  var writer = csv.Writer.for_programs(separator.byte)
   for index, line in file.lines() {
     var cells = line.split(',').map(cell => "{cell}")
     for (position, heading, cell) in spares {
@@ -169,4 +168,50 @@ test "other columns change nothing, whatever they hold and whatever separates th
   sightings = no_sightings + "North,Lion,2026-06-01 05:00\n"
   files = [sightings, two_dates, one_day].map(file => with_spares(file, spares, separator))
   expect read_csv(files[0], files[1], files[2]) == read_csv(sightings, two_dates, one_day)
+}
+
+// The ways to write a cell that shows nothing.
+table Blank  | text: Str {
+  empty      | ""
+  spaces     | "  "
+  tab        | "\t"
+  no_break   | "\u{a0}"
+  unseen     | "\u{200b}"
+  quoted     | "\"\""
+  line_break | "\" \n\""
+}
+
+// Rows in a run, which all have the same cells.
+data EmptyRows { position: u8, count: u8, first: Blank, others: List<Blank> }
+
+fn with_empty_rows(file: Str, runs: [EmptyRows], separator: Separator) -> Text {
+  between = "{Char(separator.byte)}"
+  var lines = file.replace(",", between).lines().map(line => "{line}\n")
+  for run in runs {
+    row = ([run.first] + run.others).map(cell => cell.text).join(between)
+    lines.insert(Int(run.position) % (lines.size + 1), "{row}\n".repeat(1 + Int(run.count) % 30))
+  }
+
+  lines.join("")
+}
+
+test "empty rows change nothing, wherever they are and however many cells they have" (
+  runs: List<EmptyRows>,
+  separator: Separator,
+) {
+  sightings = no_sightings + "North,Lion,2026-06-01 05:00\nNorth,Kudu,2026-06-01 09:00\n"
+  files = [sightings, two_dates, one_day].map(file => with_empty_rows(file, runs, separator))
+  expect read_csv(files[0], files[1], files[2]) == read_csv(sightings, two_dates, one_day)
+}
+
+test "empty rows change nothing about a mistake but its line" (
+  runs: List<EmptyRows>,
+  separator: Separator,
+) {
+  no_sunset = with_empty_rows("date,sunrise\n2026-06-01,06:00\n", runs, separator)
+  expect problem_in(sun: no_sunset) == `sun 0: there's no column named "sunset"`
+
+  no_species = with_empty_rows(no_sightings + "North,,2026-06-01 05:00\n", runs, separator)
+  line = 1 + no_species.cut_text("North").0.count("\n")
+  expect problem_in(no_species) == "sightings {line}: the species is blank"
 }
