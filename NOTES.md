@@ -12,6 +12,7 @@ None.
 6. The overlap that's printed is the overlap that's shaded.
 7. When all cameras work the same hours on the same dates, no species is doubtful, however much it prefers one of them.
 8. A pair is marked as doubtful exactly when one or both of its species are.
+9. Adding empty rows to any file never changes the chart.
 
 ## Other rules
 - A visit is timed by its first picture from the camera's hours. An animal that lingers is one visit, however long it stays.
@@ -30,6 +31,8 @@ None.
 - Visits in the same minute of the clock share a tick mark, which stands at the earliest of them, unless the sun rose or set between them.
 - Species are ordered by their visits, and pairs by their overlap, most first.
 - With `--species`, the totals at the top still describe the whole survey.
+- A row is empty if all its cells are blank, which means that they hold only spaces and characters that can't be seen. Cells are split by the file's own separator, so `,,` in a file of semicolons isn't empty. Line numbers in messages count empty rows.
+- Files that aren't UTF-8, or whose lines end in CR alone, are refused.
 - A column that's used can't be in the header twice.
 - Semicolons, tabs or bars may separate a file's columns, and a T may separate a date from its time.
 - `--out` can't be one of the input files.

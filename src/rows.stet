@@ -29,7 +29,7 @@ pub fn each_row(source: Source, text: Str, columns: [Str], handle: fn(Row) fails
       }
     }
 
-    while reader.next() {
+    while next_row(edit reader) {
       if reader.row.size != header.size {
         fail csv.ParseError { line: reader.line, kind: :wrong_cell_count }
       }
@@ -41,8 +41,21 @@ pub fn each_row(source: Source, text: Str, columns: [Str], handle: fn(Row) fails
   }
 }
 
+fn is_unseen(char: Char) -> Bool { char.is_space() or unicode.is_default_ignorable(char) }
+
+fn is_blank(cell: Str) -> Bool { cell.chars.all(char => is_unseen(char)) }
+
+// Moves on to the next row that has something in it, or returns false if there's none.
+fn next_row(edit reader: csv.Reader) -> Bool {
+  while reader.next() {
+    if not reader.row.all(cell => is_blank(cell)) { return true }
+  }
+
+  false
+}
+
 fn read_header(edit reader: csv.Reader) -> List<Text> {
-  if reader.next() { reader.row.map(name => key_of(name)) } else { [] }
+  if next_row(edit reader) { reader.row.map(name => key_of(name)) } else { [] }
 }
 
 // Returns the separator that finds all of `columns`, since other columns may be full of any of
@@ -54,7 +67,12 @@ fn separator_of(text: Str, columns: [Str]) -> csv.Separator {
     if columns.all(column => header.has(column)) { return separator }
   }
 
-  csv.guess_separator(text)
+  // The guess goes by the first few rows, so empty ones would sway it.
+  csv.guess_separator(text.lines().filter(line => not looks_empty(line)).join("\n"))
+}
+
+fn looks_empty(line: Str) -> Bool {
+  line.chars.all(char => is_unseen(char) or char == '"' or separators.any(one => Char(one) == char))
 }
 
 pub fn Row.problem(self, message: Str) -> Problem {
@@ -64,10 +82,7 @@ pub fn Row.problem(self, message: Str) -> Problem {
 pub fn Row.text(self, column: Str) -> Text {
   at = @header.find(column) else panic("the header was checked for this column")
   cell = unicode.trim(@reader.row[at])
-  if cell.chars.all(char => char.is_space() or unicode.is_default_ignorable(char)) {
-    fail @problem("the {column} is blank")
-  }
-
+  if is_blank(cell) { fail @problem("the {column} is blank") }
   cell
 }
 
