@@ -1,6 +1,7 @@
 // Smooths visits around the clock, and measures what two species have in common.
 part proofs/curves
 
+import arrays
 import math { tau }
 import ./effort { Effort, Slot, slot_count, slot_length }
 import ./local_time { day, hour, minute }
@@ -15,10 +16,6 @@ pub type Smoothing = Int where 5 <= it <= 720
 pub data Curve { values: [F64?; slot_count] }
 
 // Returns the visits per camera-hour around the clock.
-//
-// The visits and the hours watched are smoothed with the same bell, and then divided. So a slot
-// that wasn't watched adds to neither, and can't pull its neighbors down. Dividing first would
-// turn one lucky visit in a barely watched slot into a spike.
 pub fn smooth(visits: [SunTime], watched: Effort, smoothing: Smoothing) -> Curve {
   // An hour that wasn't watched has no value, not even zero, and every other hour has one.
   claim every slot in 0..slot_count {
@@ -32,16 +29,37 @@ pub fn smooth(visits: [SunTime], watched: Effort, smoothing: Smoothing) -> Curve
 
   prove counts[..] == visits_by_slot(visits)
 
-  weights = bell(smoothing)
+  per_hour_watched(to_floats(counts), watched, smoothing)
+}
+
+// Makes a curve from each slot's number of visits, which needn't be whole.
+//
+// The visits and the hours watched are smoothed with the same bell, and then divided. So a slot
+// that wasn't watched adds to neither, and can't pull its neighbors down. Dividing first would
+// turn one lucky visit in a barely watched slot into a spike.
+pub fn per_hour_watched(counts: [F64; slot_count], watched: Effort, smoothing: Smoothing) -> Curve {
+  claim every slot in 0..slot_count {
+    identical(result.values[slot], rate_at(slot, counts, watched.seconds, bell(smoothing)))
+  }
+
+  (seconds, weights) = (to_floats(watched.seconds), bell(smoothing))
   var values: [F64?; slot_count] = [none; slot_count]
   for slot in 0..slot_count {
     if not watched.is_watched(slot) { continue }
-    hours = sum_around(slot, watched.seconds, weights) / F64(hour)
+    hours = sum_around(slot, seconds, weights) / F64(hour)
     values[slot] = sum_around(slot, counts, weights) / hours
   }
 
   Curve { values }
 }
+
+fn to_floats(amounts: [Int; slot_count]) -> [F64; slot_count] {
+  claim identical(result[..], as_floats(amounts))
+
+  arrays.map(amounts, amount => F64(amount))
+}
+
+spec fn as_floats(amounts: [Int]) -> [F64] { amounts.map(amount => F64(Int.of(amount) else 0)) }
 
 spec fn visits_in(slot: Int, visits: [SunTime]) -> Int {
   visits.count(visit => effort.is_in_slot(visit, slot))
@@ -52,16 +70,16 @@ spec fn visits_by_slot(visits: [SunTime]) -> [Int] {
 }
 
 // Weighs the first `distances` slots clockwise from this one, going on past midnight.
-spec fn weighed(slot: Int, amounts: [Int], weights: [F64], distances: Int) -> F64 {
+spec fn weighed(slot: Int, amounts: [F64], weights: [F64], distances: Int) -> F64 {
   if distances <= 0 { return 0.0 }
   last = distances - 1
-  amount = Int.of(amounts.get((slot + last) % slot_count) else 0) else 0
-  weighed(slot, amounts, weights, last) + (weights.get(last) else 0.0) * F64(amount)
+  amount = amounts.get((slot + last) % slot_count) else 0.0
+  weighed(slot, amounts, weights, last) + (weights.get(last) else 0.0) * amount
 }
 
-spec fn rate_at(slot: Int, counts: [Int], seconds: [Int], weights: [F64]) -> F64? {
+spec fn rate_at(slot: Int, counts: [F64], seconds: [Int], weights: [F64]) -> F64? {
   if (seconds.get(slot) else 0) <= 0 { return none }
-  hours = weighed(slot, seconds, weights, slot_count) / F64(hour)
+  hours = weighed(slot, as_floats(seconds), weights, slot_count) / F64(hour)
   weighed(slot, counts, weights, slot_count) / hours
 }
 
@@ -75,7 +93,7 @@ pub spec fn Curve.is_rate_of(
   every slot in 0..slot_count {
     identical(
       @values[slot],
-      rate_at(slot, visits_by_slot(visits), watched.seconds, bell(smoothing)),
+      rate_at(slot, as_floats(visits_by_slot(visits)), watched.seconds, bell(smoothing)),
     )
   }
 }
@@ -111,11 +129,11 @@ pub proof fn midnight_is_like_any_hour(
     identical(
       rate_at(
         (slot + turn) % slot_count,
-        visits_by_slot(turned_visits),
+        as_floats(visits_by_slot(turned_visits)),
         turned_watched.seconds,
         bell(smoothing),
       ),
-      rate_at(slot, visits_by_slot(visits), watched.seconds, bell(smoothing)),
+      rate_at(slot, as_floats(visits_by_slot(visits)), watched.seconds, bell(smoothing)),
     )
   } by {
     sums_turn(
@@ -139,11 +157,11 @@ spec fn is_turned(amounts: [Int], turned: [Int], turn: Slot) -> Bool {
 // Returns true if some part of each curve rests on less than a tenth of the watching that its best
 // part does. A thin slot beside well watched ones doesn't count, since smoothing steadies it.
 pub fn has_thin_hours(watched: Effort, smoothing: Smoothing) -> Bool {
-  weights = bell(smoothing)
+  (amounts, weights) = (to_floats(watched.seconds), bell(smoothing))
   var least = F64.infinity(), most = 0.0
   for slot in 0..slot_count {
     if not watched.is_watched(slot) { continue }
-    seconds = sum_around(slot, watched.seconds, weights)
+    seconds = sum_around(slot, amounts, weights)
     least = min(least, seconds)
     most = max(most, seconds)
   }
@@ -164,11 +182,11 @@ fn bell(smoothing: Smoothing) -> [F64; slot_count] {
   weights
 }
 
-fn sum_around(slot: Slot, amounts: [Int; slot_count], weights: [F64; slot_count]) -> F64 {
+fn sum_around(slot: Slot, amounts: [F64; slot_count], weights: [F64; slot_count]) -> F64 {
   claim identical(result, weighed(slot, amounts, weights, slot_count))
 
   var sum = 0.0
-  for distance, weight in weights { sum += weight * F64(amounts[(slot + distance) % slot_count]) }
+  for distance, weight in weights { sum += weight * amounts[(slot + distance) % slot_count] }
 
   sum
 }

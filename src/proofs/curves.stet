@@ -11,8 +11,8 @@ proof fn sums_turn(
 ) {
   require is_turned(amounts, turned, turn)
   claim identical(
-    weighed((slot + turn) % slot_count, turned, weights, distances),
-    weighed(slot, amounts, weights, distances),
+    weighed((slot + turn) % slot_count, as_floats(turned), weights, distances),
+    weighed(slot, as_floats(amounts), weights, distances),
   )
 
   if distances > 0 {
