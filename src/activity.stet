@@ -117,7 +117,8 @@ pub fn analyze(source: Survey, settings: Settings) -> Findings {
   claim result.left_out
     == source.pictures.count(picture => not was_working(picture, source.schedules))
 
-  watched = add_up_watching(source.schedules, source.almanac)
+  cameras = watching_by_camera(source.schedules, source.almanac)
+  watched = effort.pool(cameras)
   prove every slot in 0..slot_count {
     (watched.seconds[slot] > 0) == was_watched(slot, source.schedules, source.almanac)
   } by {
@@ -167,18 +168,23 @@ pub fn analyze(source: Survey, settings: Settings) -> Findings {
   }
 }
 
-fn add_up_watching(schedules: [Schedule], almanac: Almanac) -> Effort {
+fn watching_by_camera(schedules: [Schedule], almanac: Almanac) -> List<Effort> {
   proved require every schedule in schedules { survey.is_known(schedule.periods, almanac) }
-  claim every slot in 0..slot_count {
-    result.seconds[slot] == seconds_watched(slot, schedules, almanac)
+  claim result.size == schedules.size
+  claim every camera, own in result {
+    every slot in 0..slot_count {
+      own.seconds[slot] == seconds_worked(slot, schedules[camera].periods, almanac)
+    }
   }
 
-  var watched = Effort {}
+  var cameras = List<Effort>()
   for schedule in schedules {
-    for period in schedule.periods { watched.add(period, almanac) }
+    var own = Effort {}
+    for period in schedule.periods { own.add(period, almanac) }
+    cameras.push(own)
   }
 
-  watched
+  cameras
 }
 
 fn place_by_species(

@@ -63,12 +63,26 @@ pub fn Schedule.is_working(self, moment: LocalTime) -> Bool {
   at < @periods.size and @periods[at].start <= moment
 }
 
-// The real seconds for which each slot was watched, added up over all cameras and dates.
+// The real seconds for which each slot was watched, by one camera or several, over all dates.
 pub data Effort { seconds: [Int; slot_count] = [0; slot_count] }
 
 pub fn Effort.total(self) -> Int { @seconds.sum() }
 
 pub fn Effort.is_watched(self, slot: Slot) -> Bool { @seconds[slot] > 0 }
+
+// Adds up several cameras' watching.
+pub fn pool(cameras: [Effort]) -> Effort {
+  claim every slot in 0..slot_count {
+    result.seconds[slot] == cameras.sum(camera => camera.seconds[slot])
+  }
+
+  var pooled = Effort {}
+  for camera in cameras {
+    for slot in 0..slot_count { pooled.seconds[slot] += camera.seconds[slot] }
+  }
+
+  pooled
+}
 
 // Counts, one by one, the seconds from `start` until `end` that belong in a slot.
 pub spec fn seconds_in(slot: Int, start: Int, end: Int, almanac: Almanac) -> Int {
