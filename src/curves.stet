@@ -195,6 +195,8 @@ pub fn Curve.known_values(self) -> List<F64> { @values.filter_map(value => value
 
 pub fn Curve.peak(self) -> F64 { @known_values().max() else panic("some slot was watched") }
 
+pub fn Curve.lowest(self) -> F64 { @known_values().min() else panic("some slot was watched") }
+
 pub fn Curve.peak_slot(self) -> Slot {
   @values.find(@peak()) else panic("the peak is one of the values")
 }
