@@ -4,6 +4,7 @@ part proofs/activity
 import time
 import ./bursts { Picture, starts_visit, was_working }
 import ./curves { Curve, Smoothing }
+import ./doubt { VisitsByCamera }
 import ./effort { Effort, Period, Schedule, slot_count, slot_length }
 import ./local_time { minute }
 import ./names { key_of }
@@ -21,11 +22,16 @@ pub type Activity {
   pub readonly name: Text,
   pub readonly visits: List<SunTime>,
   pub readonly curve: Curve?,
+  pub readonly is_doubtful: Bool,  // The curve may reflect the cameras' hours.
 }
+  // A species with only ticks is never doubtful.
+  claim if @is_doubtful { @curve is not none }
 
 pub fn Activity.new(
   name: Str,
   take visits: List<SunTime>,
+  by_camera: VisitsByCamera,
+  cameras: [Effort],
   watched: Effort,
   settings: Settings,
 ) -> Activity {
@@ -33,9 +39,13 @@ pub fn Activity.new(
   claim result.visits == old visits
   claim result.has_right_curve(watched, settings)
 
-  if visits.size < settings.min_visits { return Activity { name, visits, curve: none } }
+  if visits.size < settings.min_visits {
+    return Activity { name, visits, curve: none, is_doubtful: false }
+  }
+
   curve = curves.smooth(visits, watched, settings.smoothing)
-  Activity { name, visits, curve }
+  is_doubtful = doubt.is_doubtful(by_camera, cameras, watched, settings.smoothing)
+  Activity { name, visits, curve, is_doubtful }
 }
 
 fn Activity.is_named(self, name: Str) -> Bool { key_of(@name) == key_of(name) }
@@ -72,6 +82,13 @@ pub fn Findings.warnings(self) -> List<Text> {
   }
 
   found
+}
+
+// A line for each doubtful species, in the order of their cards.
+pub fn Findings.doubts(self) -> List<Text> {
+  @species
+    .filter(one => one.is_doubtful)
+    .map(one => "{one.name}'s curve may reflect the cameras' hours, and not its habits")
 }
 
 // Drops the clocks of all other species. The totals still describe the whole survey.
@@ -133,6 +150,7 @@ pub fn analyze(source: Survey, settings: Settings) -> Findings {
 
   names = source.species.spellings
   visits = place_by_species(firsts, names.size, source.almanac)
+  by_camera = count_by_camera(firsts, names.size)
 
   var species = List<Activity>()
   for index, name in names {
@@ -140,7 +158,8 @@ pub fn analyze(source: Survey, settings: Settings) -> Findings {
     invariant every one in species { one.has_right_curve(watched, settings) }
     invariant every done, one in species { one.is_clock_of(done, source, settings) }
 
-    species.push(Activity(name, visits[index].sorted(), watched, settings))
+    in_order = visits[index].sorted()
+    species.push(Activity(name, in_order, by_camera[index], cameras, watched, settings))
 
     prove every place: SunTime {
       visits_at(place, index, firsts, source.almanac)
@@ -212,6 +231,13 @@ fn place_by_species(
   }
 
   visits
+}
+
+fn count_by_camera(firsts: [Picture], species_count: Size) -> List<VisitsByCamera> {
+  var counts = List.filled(species_count, Map<Size, Int>())
+  for visit in firsts { counts[visit.species].increment(visit.camera) }
+
+  counts
 }
 
 spec fn seconds_worked(slot: Int, periods: [Period], almanac: Almanac) -> Int {

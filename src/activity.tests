@@ -106,7 +106,7 @@ test "cameras are pooled, so a night camera only leaves a curve alone if it's as
   expect kudu_night_over_day(times).is_near(ratio, 1e-6)
 }
 
-// README.md and NOTES.md give this as the worst case.
+// README.md gives this as the worst case.
 test "cameras are pooled, so an animal looks absent whenever its only camera is off" {
   sightings = List.filled_by(
     24,
@@ -119,7 +119,7 @@ test "cameras are pooled, so an animal looks absent whenever its only camera is 
     """
   findings = findings_of(sightings.join(""), cameras, settings: Settings { gap: 0 })
   expect findings.only_curve().values[0] is some(at_midnight) and at_midnight < 1e-6
-  expect findings.warnings().is_empty()
+  expect findings.warnings().is_empty() and findings.species[0].is_doubtful
 }
 
 test "a barely watched hour gets a warning, unless it's beside well watched ones" {

@@ -75,7 +75,7 @@ pub fn hours_watched(findings: Findings) -> Html {
 }
 
 pub fn species(findings: Findings, index: Size) -> Html {
-  Activity { name, visits, curve } = findings.species[index]
+  Activity { name, visits, curve, .. } = findings.species[index]
   color = color_of(index)
   heading = title([(name, color)])
   caption = visits.size.with_noun("visit")

@@ -78,7 +78,10 @@ fn make_chart(options: Options) -> Text {
 
   var findings = activity.analyze(source, settings)
   if not options.species.is_empty() { findings.keep_only(options.species) }
-  for warning in findings.warnings() { io.print_error("waterhole: {warning}") }
+  for warning in findings.warnings() + findings.doubts() {
+    io.print_error("waterhole: {system.unquoted_line(warning)}")
+  }
+
   chart.draw(findings)
 }
 

@@ -1,6 +1,7 @@
 // These tests run the real main on a simulated machine.
 import server/scenarios { CommandResult, check_all_or_nothing, read_file, run_command, write_file }
-import ./helpers { all_june, clock, daily, june_sun, paths_of }
+import ./helpers { all_june, at, clock, daily, june_sun, paths_of, stamp }
+import ./local_time { hour }
 import ./sun { SunTime }
 
 const inputs = "seen.csv --sun sun.csv --cameras cameras.csv"
@@ -191,4 +192,109 @@ test "what can't be seen in a name changes nothing, wherever it's typed" (
     message: "the species is blank",
     ..,
   }
+}
+
+const dam_all_day = "Dam,2026-07-01 00:00,2026-07-04 00:00\n"
+const pan_all_day = "Pan,2026-07-01 00:00,2026-07-04 00:00\n"
+
+const dam_by_night =
+  "Dam,2026-07-01 18:00,2026-07-02 06:00\nDam,2026-07-02 18:00,2026-07-03 06:00\n"
+
+// Writes a row for each of the first three dates of July, which stand in for DATE.
+fn in_july(row: Str) -> Text {
+  [1, 2, 3].map(date => row.replace("DATE", "2026-07-0{date}") + "\n").join("")
+}
+
+fn by_day(camera: Str) -> Text { in_july("{camera},DATE 06:00,DATE 18:00") }
+
+fn seen_at(camera: Str, species: Str, times: [Str]) -> Text {
+  times.map(time => in_july("{camera},{species},DATE {time}")).join("")
+}
+
+fn by_day_at_pan(species: Str) -> Text { seen_at("Pan", species, ["08:00", "12:00", "16:00"]) }
+
+fn kudu_and_lion() -> Text {
+  by_day_at_pan("Kudu")
+    + seen_at("Dam", "Lion", ["04:00", "20:00"])
+    + seen_at("Pan", "Lion", ["07:00"])
+}
+
+fn run_july(seen: Str, cameras: Str, options: Str = "--min-visits 5") -> CommandResult {
+  write_file("seen.csv", "camera,species,time\n{seen}")
+  write_file("sun.csv", "date,sunrise,sunset\n{in_july("DATE,06:00,18:00")}")
+  write_file("cameras.csv", "camera,start,end\n{cameras}")
+  result = run_command("{inputs} {options}")
+  expect result.exit_code == 0 and result.stdout.ends_with("</svg>\n")
+  result
+}
+
+fn doubt_of(name: Str) -> Text {
+  "waterhole: {name}'s curve may reflect the cameras' hours, and not its habits\n"
+}
+
+test "an animal whose only camera is off at night is doubtful" with scenarios {
+  with_tool(() => {
+    expect run_july(kudu_and_lion(), by_day("Pan") + dam_all_day).stderr == doubt_of("Kudu")
+  })
+}
+
+test "a night camera makes an animal doubtful, unless it's as good a spot" with scenarios {
+  with_tool(() => {
+    at_pan = seen_at("Pan", "Kudu", ["03:00", "09:00", "15:00", "21:00"])
+    (each_night, stderr) = each((0, doubt_of("Kudu")), (12, doubt_of("Kudu")), (2, ""))
+
+    // Its visits to Dam are spread evenly over the night.
+    var at_dam = ""
+    for dusk in [at("2026-07-01 18:00"), at("2026-07-02 18:00")] {
+      for index in 0..each_night {
+        at_dam.add("Dam,Kudu,{stamp(dusk + (2 * index + 1) * 6 * hour / each_night)}\n")
+      }
+    }
+
+    expect run_july(at_pan + at_dam, pan_all_day + dam_by_night).stderr == stderr
+  })
+}
+
+test "an animal that shuns one of two cameras with the same hours isn't doubtful" with scenarios {
+  with_tool(() => {
+    expect run_july(by_day_at_pan("Kudu"), by_day("Pan") + by_day("Dam")).stderr == ""
+  })
+}
+
+test "doubts come last, in the order of the cards, and only for curves that are drawn"
+    with scenarios {
+  with_tool(() => {
+    seen = by_day_at_pan("Kudu")
+      + by_day_at_pan("Eland")
+      + by_day_at_pan("Plains zebra")
+      + seen_at("Pan", "Plains zebra", ["10:00", "23:00"])
+    cameras = by_day("Pan") + dam_all_day
+    left_out = "waterhole: Left out: 3 pictures from outside the cameras' working hours\n"
+    expect run_july(seen, cameras).stderr
+      == left_out + doubt_of("Plains zebra") + doubt_of("Eland") + doubt_of("Kudu")
+    expect run_july(seen, cameras, "--min-visits 10").stderr == left_out + doubt_of("Plains zebra")
+    expect run_july(seen, cameras, "--min-visits 5 --species kudu").stderr
+      == left_out + doubt_of("Kudu")
+  })
+}
+
+test "a doubt is one line, even if the name has a line break" with scenarios {
+  with_tool(() => {
+    expect run_july(by_day_at_pan("\"Greater\nkudu\""), by_day("Pan") + dam_all_day).stderr
+      == doubt_of(`Greater\x0akudu`)
+  })
+}
+
+const example_sightings: [u8] = embed "../example/sightings.csv"
+const example_sun: [u8] = embed "../example/sun.csv"
+const example_cameras: [u8] = embed "../example/cameras.csv"
+
+test "the example survey has no warnings" with scenarios {
+  with_tool(() => {
+    write_file("seen.csv", example_sightings)
+    write_file("sun.csv", example_sun)
+    write_file("cameras.csv", example_cameras)
+    result = run_command(inputs)
+    expect (result.exit_code, result.stderr) == (0, "")
+  })
 }
