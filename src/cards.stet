@@ -3,7 +3,7 @@ import markup
 import unicode
 import ./activity { Activity, Findings }
 import ./curves { Curve }
-import ./dial { faint_ink }
+import ./dial { faint_ink, warning_ink }
 import ./effort { slot_count, slot_length }
 import ./local_time { hour, hours_and_minutes }
 import ./pairs { Pair }
@@ -18,14 +18,20 @@ const palette = ["#c2491d", "#14707e", "#8a3f9e", "#4c7a1e", "#2f5fc0", "#b8306a
 fn color_of(species: Size) -> Str { palette[species % palette.size] }
 
 // Every card shares one face, which the page defines.
-fn card(heading: Html, clock: Html, caption: Str, detail: Str) -> Html {
+fn card(heading: Html, clock: Html, caption: Str, detail: Str, is_doubtful: Bool = false) -> Html {
+  warning: Html = if is_doubtful {
+    "\n<text y=\"353\" font-size=\"11\" fill=\"{warning_ink}\">may reflect the cameras' hours</text>"
+  } else {
+    ""
+  }
+
   """
     {heading}
     <g transform="translate(0,172)"><use href="#face"/>
     {clock}
     </g>
     <text y="324" font-size="14" font-weight="bold">{caption}</text>
-    <text y="340" font-size="11" fill="{faint_ink}">{detail}</text>
+    <text y="340" font-size="11" fill="{faint_ink}">{detail}</text>{warning}
     """
 }
 
@@ -75,7 +81,7 @@ pub fn hours_watched(findings: Findings) -> Html {
 }
 
 pub fn species(findings: Findings, index: Size) -> Html {
-  Activity { name, visits, curve, .. } = findings.species[index]
+  Activity { name, visits, curve, is_doubtful } = findings.species[index]
   color = color_of(index)
   heading = title([(name, color)])
   caption = visits.size.with_noun("visit")
@@ -91,11 +97,12 @@ pub fn species(findings: Findings, index: Size) -> Html {
     "{dial.curve(rates, peak, color, 0.45)}{ticks}",
     caption,
     "peak: {two_figures(100.0 * peak)} per 100 camera-hours",
+    is_doubtful,
   )
 }
 
 pub fn pair(findings: Findings, compared: Pair) -> Html {
-  Pair { first, second, overlap } = compared
+  Pair { first, second, overlap, is_doubtful } = compared
   percent = 100.0 * overlap.coefficient()
   detail = if percent < 0.5 {
     "almost no hours in common"
@@ -111,6 +118,7 @@ pub fn pair(findings: Findings, compared: Pair) -> Html {
     dial.overlay(overlap, color_of(first), color_of(second)),
     "{percent.to_fixed(0)}% overlap",
     detail,
+    is_doubtful,
   )
 }
 

@@ -2,14 +2,13 @@
 import markup
 import ./activity { Findings }
 import ./cards
-import ./dial { faint_ink, ink, paper }
+import ./dial { faint_ink, ink, paper, warning_ink }
 import ./local_time { hours_and_minutes }
 import ./pairs
 
 const margin = 30
 const columns = 4
 const width = 2 * margin + columns * cards.width
-const warning_ink = "#a8321a"
 
 // A page that's filled from the top down.
 type Page { parts: List<Html> = [], height: Int = margin }

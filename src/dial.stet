@@ -14,6 +14,7 @@ const hours_radius = 128.0
 pub const paper = "#fbf8f1"
 pub const ink = "#2a2722"
 pub const faint_ink = "#6b655a"
+pub const warning_ink = "#a8321a"
 const day_color = "#fff6d9"
 const night_color = "#dde3f0"
 

@@ -235,6 +235,55 @@ test "each pair's card has both curves in their colors, and shades the overlap t
   expect_pairs(sample.findings())
 }
 
+fn expect_marks(findings: Findings) {
+  svg = chart.draw(findings)
+  doubtful = findings.species.filter(one => one.is_doubtful).map(one => one.name)
+  marked = cards_of(svg).filter(card => names_on(card).any(name => doubtful.has(name)))
+  expect svg.count("may reflect") == marked.size
+
+  for card in marked {
+    expect card.contains(`fill="#a8321a">may reflect the cameras' hours</text>`)
+
+    // A line reaches at most 0.92 of its size above its baseline, and 0.22 below. The clock's
+    // lowest label ends at 306, and the card at 356.
+    var bottom = 306.0
+    for line in card.lines().filter(line => line.starts_with("<text y="))[1..] {
+      y = between(line, `y="`, `"`)[0].to_float() else panic("that's a number")
+      size = between(line, `font-size="`, `"`)[0].to_float() else panic("that's a number")
+      expect y - 0.92 * size >= bottom
+      bottom = y + 0.22 * size
+    }
+
+    expect bottom <= 356.0
+  }
+}
+
+test "exactly the cards with a doubtful species are marked, clear of all else" (sample: Sample) {
+  expect_marks(sample.findings())
+}
+
+test "a pair is marked if its first species is doubtful, or its second, or both" {
+  cameras = """
+    camera,start,end
+    Day,2026-06-01 06:00,2026-06-01 18:00
+    Night,2026-06-01 18:00,2026-06-02 06:00
+    """
+  var sightings = ""
+  for name in ["Bat", "Eland", "Kudu", "Lion"] {
+    second = if name == "Bat" or name == "Lion" {
+      "Night,{name},2026-06-01 20:00"
+    } else {
+      "Day,{name},2026-06-01 16:00"
+    }
+
+    sightings.add("Day,{name},2026-06-01 12:00\n{second}\n")
+  }
+
+  findings = helpers.findings_of(sightings, cameras, settings: Settings { min_visits: 2 })
+  expect findings.species.map(one => one.is_doubtful) == [false, true, true, false]
+  expect_marks(findings)
+}
+
 // With its points rounded to two decimals, this printed 93% and shaded 94.06%.
 test "a curve that's one thin wedge still shades what it prints" {
   both: List<(Animal, Seconds)> = [(:kudu, 2), (:eland, 2)]

@@ -194,6 +194,7 @@ test "what can't be seen in a name changes nothing, wherever it's typed" (
   }
 }
 
+const mark = "may reflect the cameras' hours"
 const dam_all_day = "Dam,2026-07-01 00:00,2026-07-04 00:00\n"
 const pan_all_day = "Pan,2026-07-01 00:00,2026-07-04 00:00\n"
 
@@ -225,6 +226,7 @@ fn run_july(seen: Str, cameras: Str, options: Str = "--min-visits 5") -> Command
   write_file("cameras.csv", "camera,start,end\n{cameras}")
   result = run_command("{inputs} {options}")
   expect result.exit_code == 0 and result.stdout.ends_with("</svg>\n")
+  expect result.stdout.contains(mark) == result.stderr.contains(mark)
   result
 }
 
@@ -234,7 +236,12 @@ fn doubt_of(name: Str) -> Text {
 
 test "an animal whose only camera is off at night is doubtful" with scenarios {
   with_tool(() => {
-    expect run_july(kudu_and_lion(), by_day("Pan") + dam_all_day).stderr == doubt_of("Kudu")
+    result = run_july(kudu_and_lion(), by_day("Pan") + dam_all_day)
+    expect result.stderr == doubt_of("Kudu")
+
+    // The cards are the hours watched, the kudu, the lion and their pair.
+    cards = result.stdout.split_text(`<use href="#face"/>`).list()[1..]
+    expect cards.map(card => card.contains(mark)) == [false, true, false, true]
   })
 }
 
@@ -295,6 +302,6 @@ test "the example survey has no warnings" with scenarios {
     write_file("sun.csv", example_sun)
     write_file("cameras.csv", example_cameras)
     result = run_command(inputs)
-    expect (result.exit_code, result.stderr) == (0, "")
+    expect (result.exit_code, result.stderr) == (0, "") and not result.stdout.contains(mark)
   })
 }

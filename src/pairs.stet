@@ -3,7 +3,7 @@ import ./activity { Activity }
 import ./curves { Overlap }
 
 // `first` and `second` are positions in the list of species.
-pub data Pair { first: Size, second: Size, overlap: Overlap }
+pub data Pair { first: Size, second: Size, overlap: Overlap, is_doubtful: Bool }
 
 // The pairs with the most in common come first.
 pub fn compare(species: [Activity]) -> List<Pair> {
@@ -20,6 +20,9 @@ pub fn compare(species: [Activity]) -> List<Pair> {
   // A pair's overlap is that of its own two species, in their order.
   claim every pair in result { has_own_overlap(pair, species) }
 
+  // A pair is doubtful exactly when one or both of its species are.
+  claim every pair in result { has_own_doubt(pair, species) }
+
   var pairs = List<Pair>()
   for first in 0..species.size {
     first_curve = species[first].curve else continue
@@ -32,7 +35,9 @@ pub fn compare(species: [Activity]) -> List<Pair> {
       }
 
       second_curve = species[second].curve else continue
-      pairs.push(Pair { first, second, overlap: curves.overlap(first_curve, second_curve) })
+      overlap = curves.overlap(first_curve, second_curve)
+      is_doubtful = species[first].is_doubtful or species[second].is_doubtful
+      pairs.push(Pair { first, second, overlap, is_doubtful })
     }
   }
 
@@ -54,4 +59,10 @@ spec fn has_own_overlap(pair: Pair, species: [Activity]) -> Bool {
   species.get(pair.first)?.curve is some(first)
     and species.get(pair.second)?.curve is some(second)
     and identical(pair.overlap, curves.overlap(first, second))
+}
+
+spec fn has_own_doubt(pair: Pair, species: [Activity]) -> Bool {
+  pair.is_doubtful == any index, one in species {
+    one.is_doubtful and (index == pair.first or index == pair.second)
+  }
 }
