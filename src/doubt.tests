@@ -1,5 +1,11 @@
+import math { tau }
+import ./activity { Settings }
 import ./effort { slot_length }
-import ./local_time { hour }
+import ./helpers { daily, findings_of, stamp, sun_file }
+import ./local_time { day, hour }
+import ./sun { Daylight }
+import ./bursts
+import ./survey { Survey }
 
 // A camera that works between these hours, on each of some days.
 fn camera(from: Int, until: Int, days: Int = 1) -> Effort {
@@ -41,4 +47,106 @@ test "hatched hours play no part" {
 test "a dip only counts if it's still there after smoothing" {
   seen = [(camera(0, 24), 240), (camera(12, 13), 0)]
   expect doubts(seen, smoothing: 5) and not doubts(seen, smoothing: 90)
+}
+
+type Animal = eland | kudu
+type Second = Int where 0 <= it < day
+
+// A camera works from `start` on the first date, for a second longer than `length`.
+data Shift { start: Second, length: Second }
+
+// A camera has its shifts and its pictures. Pictures may be from outside its hours, or in bursts.
+data Site { shifts: [Shift; 2], pictures: List<(Animal, Second)> }
+
+// The first camera always sees both animals.
+fn survey_of(sites: [Site], sun: [Daylight; 2]) -> Survey {
+  var sightings = "camera,species,time\n", cameras = "camera,start,end\n"
+  for name, site in sites {
+    for shift in site.shifts {
+      cameras.add("{name},{stamp(shift.start)},{stamp(shift.start + shift.length + 1)}\n")
+    }
+
+    for (animal, after) in site.pictures {
+      sightings.add("{name},{animal.name},{stamp(site.shifts[0].start + after)}\n")
+    }
+  }
+
+  for animal in Animal.all {
+    sightings.add("0,{animal.name},{stamp(sites[0].shifts[0].start)}\n")
+  }
+
+  survey.read_csv(sightings, sun_file(sun), cameras)
+}
+
+test "when all cameras keep the same hours, no species is doubtful, whichever it prefers" (
+  shifts: [Shift; 2],
+  pictures: [List<(Animal, Second)>; 3],
+  sun: [Daylight; 2],
+  smoothing: Smoothing,
+) {
+  source = survey_of(pictures.map(own => Site { shifts, pictures: own }), sun)
+  findings = activity.analyze(source, Settings { smoothing, min_visits: 1 })
+  expect findings.species.all(one => one.curve is not none and not one.is_doubtful)
+}
+
+// A plain model of the rule, which returns the steady animal's lowest point over its highest. It
+// takes the visits and each camera's seconds from the code, since those are proved.
+fn plain_ratio(source: Survey, species: Int, smoothing: Smoothing) -> F64 {
+  visits = bursts.visits(source.pictures, source.schedules, 30 * 60)
+  var watching = List<(Int, F64, F64)>()  // A slot, a camera's seconds there, and its rate.
+  for index, schedule in source.schedules {
+    var own = Effort {}
+    for period in schedule.periods { own.add(period, source.almanac) }
+    count = visits.count(visit => visit.species == species and visit.camera == index)
+    rate = F64(count) / F64(schedule.periods.sum(period => period.end - period.start))
+    for slot, seconds in own.seconds {
+      if seconds > 0 { watching.push((slot, F64(seconds), rate)) }
+    }
+  }
+
+  sharpness = (1440.0 / (tau * F64(smoothing))).powi(2)
+  bell = List.filled_by(288, apart => (sharpness * ((tau * F64(apart) / 288.0).cos() - 1.0)).exp())
+  var lowest = F64.infinity(), highest = 0.0
+  for here in Set.of(watching.map(row => row.0)) {
+    var seen = 0.0, watched = 0.0
+    for (slot, seconds, rate) in watching {
+      seen += bell[(slot - here).abs()] * seconds * rate
+      watched += bell[(slot - here).abs()] * seconds
+    }
+
+    lowest = min(lowest, seen / watched)
+    highest = max(highest, seen / watched)
+  }
+
+  lowest / highest
+}
+
+test "a species is doubtful when the plain model says so, with or without --species" (
+  sites: [Site; 3],
+  sun: [Daylight; 2],
+  smoothing: Smoothing,
+) {
+  source = survey_of(sites, sun)
+  findings = activity.analyze(source, Settings { smoothing, min_visits: 1 })
+  for index, name in source.species.spellings {
+    one = findings.species.first_where(one => one.name == name) else panic("it has a clock")
+    ratio = plain_ratio(source, index, smoothing)
+    expect one.is_doubtful == (ratio < 2.0 / 3.0) or ratio.is_near(2.0 / 3.0, 1e-9)
+
+    var alone = copy findings
+    alone.keep_only([name])
+    expect alone.doubts() == findings.doubts().filter(line => line.starts_with(name))
+  }
+}
+
+// README.md gives this as the rule's limit.
+test "nights that were only watched while the animal was away aren't noticed" {
+  var cameras = "camera,start,end\nNorth,2026-06-21 00:00,2026-07-01 00:00\n"
+  for date in 1..=20 {
+    cameras.add("North,2026-06-{date.zero_pad(2)} 06:00,2026-06-{date.zero_pad(2)} 18:00\n")
+  }
+
+  kudu = findings_of(daily("Kudu", "12:00", 20), cameras).species[0]
+  expect kudu.curve?.values[0] is some(at_midnight) and at_midnight < 1e-6
+  expect not kudu.is_doubtful
 }

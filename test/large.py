@@ -76,14 +76,17 @@ for before, now in zip([(-1, -1, 0)] + in_order, in_order):
         bursts.append([])
     if is_working(*now[1:]):
         bursts[-1].append(now)
-for (species, _, second), *_ in filter(None, bursts):
+at_all_day_cameras = [0] * SPECIES
+for (species, camera, second), *_ in filter(None, bursts):
     visits[species].append(angle(second))
+    at_all_day_cameras[species] += camera % 4 == 0
 
-# Each card has a title, and then its caption.
-captions = {}
+# Each card has a title, a caption, a detail, and perhaps a warning.
+captions, marks = {}, {}
 for card in xml.fromstring(run.stdout).findall("{*}g"):
-    title, caption, _ = ("".join(text.itertext()) for text in card.findall("{*}text"))
-    captions[frozenset(re.findall(r"S\d+", title))] = caption
+    title, caption, _, *mark = ("".join(text.itertext()) for text in card.findall("{*}text"))
+    names = frozenset(re.findall(r"S\d+", title))
+    captions[names], marks[names] = caption, mark
 assert len(captions) == 1 + SPECIES + SPECIES * (SPECIES - 1) // 2, len(captions)
 assert captions[frozenset()] == f"{DAYS * (25 * 24 + 75 * 16):,} camera-hours"
 for species in range(SPECIES):
@@ -110,3 +113,22 @@ for a, b in itertools.combinations(shares, 2):
     expected = 100 * sum(map(min, shares[a], shares[b]))
     printed = int(captions[frozenset([f"S{a}", f"S{b}"])].split("%")[0])
     assert abs(printed - expected) < 0.7, (a, b, printed, expected)
+
+# Cameras with the same hours can be taken together. No species here is near the limit.
+all_day = smoothed([(angle(t), 1) for t in samples])
+part_day = smoothed([(angle(t), 1) for t in samples if is_working(1, t)])
+doubtful = set()
+for species, count in enumerate(at_all_day_cameras):
+    rates = count / 24, (len(visits[species]) - count) / 16
+    steady = [(rates[0] * a + rates[1] * p) / w for a, p, w in zip(all_day, part_day, watched)]
+    ratio = min(steady) / max(steady)
+    assert abs(ratio - 2 / 3) > 0.005, (species, ratio)
+    if ratio < 2 / 3:
+        doubtful.add(f"S{species}")
+
+assert 0 < len(doubtful) < SPECIES, doubtful
+for names, mark in marks.items():
+    assert mark == (["may reflect the cameras' hours"] if names & doubtful else []), names
+assert run.stderr.decode().splitlines()[1:] == [
+    f"waterhole: {name}'s curve may reflect the cameras' hours, and not its habits"
+    for names in marks if len(names) == 1 for name in names & doubtful]
