@@ -38,6 +38,7 @@ pub fn Activity.new(
   // A species keeps all its visits for tick marks, and has a curve exactly when they're enough.
   claim result.visits == old visits
   claim result.has_right_curve(watched, settings)
+  claim result.has_right_doubt(by_camera, cameras, watched, settings)
 
   if visits.size < settings.min_visits {
     return Activity { name, visits, curve: none, is_doubtful: false }
@@ -130,11 +131,18 @@ pub fn analyze(source: Survey, settings: Settings) -> Findings {
     any index in 0..source.species.spellings.size { one.is_clock_of(index, source, settings) }
   }
 
+  // Its doubt is judged by its own visits at each camera, and by each camera's own hours.
+  claim every one in result.species {
+    any index in 0..source.species.spellings.size {
+      one.is_judged_as(index, source, result.watched, settings)
+    }
+  }
+
   claim result.anchors == source.almanac.anchors and result.settings == settings
   claim result.left_out
     == source.pictures.count(picture => not was_working(picture, source.schedules))
 
-  cameras = watching_by_camera(source.schedules, source.almanac)
+  cameras = source.schedules.map(schedule => add_up_watching(schedule, source.almanac))
   watched = effort.pool(cameras)
   prove every slot in 0..slot_count {
     (watched.seconds[slot] > 0) == was_watched(slot, source.schedules, source.almanac)
@@ -157,6 +165,7 @@ pub fn analyze(source: Survey, settings: Settings) -> Findings {
     invariant species.size == index
     invariant every one in species { one.has_right_curve(watched, settings) }
     invariant every done, one in species { one.is_clock_of(done, source, settings) }
+    invariant every done, one in species { one.is_judged_as(done, source, watched, settings) }
 
     in_order = visits[index].sorted()
     species.push(Activity(name, in_order, by_camera[index], cameras, watched, settings))
@@ -187,23 +196,16 @@ pub fn analyze(source: Survey, settings: Settings) -> Findings {
   }
 }
 
-fn watching_by_camera(schedules: [Schedule], almanac: Almanac) -> List<Effort> {
-  proved require every schedule in schedules { survey.is_known(schedule.periods, almanac) }
-  claim result.size == schedules.size
-  claim every camera, own in result {
-    every slot in 0..slot_count {
-      own.seconds[slot] == seconds_worked(slot, schedules[camera].periods, almanac)
-    }
+fn add_up_watching(schedule: Schedule, almanac: Almanac) -> Effort {
+  proved require survey.is_known(schedule.periods, almanac)
+  claim every slot in 0..slot_count {
+    result.seconds[slot] == seconds_worked(slot, schedule.periods, almanac)
   }
 
-  var cameras = List<Effort>()
-  for schedule in schedules {
-    var own = Effort {}
-    for period in schedule.periods { own.add(period, almanac) }
-    cameras.push(own)
-  }
+  var watched = Effort {}
+  for period in schedule.periods { watched.add(period, almanac) }
 
-  cameras
+  watched
 }
 
 fn place_by_species(
@@ -234,8 +236,16 @@ fn place_by_species(
 }
 
 fn count_by_camera(firsts: [Picture], species_count: Size) -> List<VisitsByCamera> {
+  claim result.size == species_count
+  claim every species, own in result { are_visits_of(own, species, firsts) }
+
   var counts = List.filled(species_count, Map<Size, Int>())
-  for visit in firsts { counts[visit.species].increment(visit.camera) }
+  for at, visit in firsts {
+    invariant counts.size == species_count
+    invariant every species, own in counts { are_visits_of(own, species, firsts[..at]) }
+
+    counts[visit.species].increment(visit.camera)
+  }
 
   counts
 }
@@ -293,4 +303,46 @@ spec fn Activity.has_right_curve(self, watched: Effort, settings: Settings) -> B
   @visits.size >= settings.min_visits
     and curve.is_rate_of(@visits, watched, settings.smoothing)
     and every slot in 0..slot_count { (curve.values[slot] is none) == (watched.seconds[slot] <= 0) }
+}
+
+spec fn are_hours_of(cameras: [Effort], schedules: [Schedule], almanac: Almanac) -> Bool {
+  cameras.size == schedules.size and every camera, own in cameras {
+    every slot in 0..slot_count {
+      own.seconds[slot] == seconds_worked(slot, schedules[camera].periods, almanac)
+    }
+  }
+}
+
+spec fn are_visits_of(counts: VisitsByCamera, species: Int, firsts: [Picture]) -> Bool {
+  every camera: Size {
+    (counts.get(camera) else 0)
+      == firsts.count(first => first.species == species and first.camera == camera)
+  }
+}
+
+spec fn Activity.has_right_doubt(
+  self,
+  by_camera: VisitsByCamera,
+  cameras: List<Effort>,
+  watched: Effort,
+  settings: Settings,
+) -> Bool {
+  @is_doubtful
+    == (@curve is not none and doubt.is_doubtful(by_camera, cameras, watched, settings.smoothing))
+}
+
+spec fn Activity.is_judged_as(
+  self,
+  species: Int,
+  source: Survey,
+  watched: Effort,
+  settings: Settings,
+) -> Bool {
+  firsts = first_pictures(source, Int(settings.gap) * minute)
+  source.species.spellings.get(species) == @name and any by_camera: VisitsByCamera {
+    are_visits_of(by_camera, species, firsts) and any cameras: List<Effort> {
+      are_hours_of(cameras, source.schedules, source.almanac)
+        and @has_right_doubt(by_camera, cameras, watched, settings)
+    }
+  }
 }
