@@ -26,8 +26,7 @@ None.
 - The average sunrise and sunset are taken over the dates on which any camera worked.
 - The clock has 5-minute slots, and a slot is hatched only if none of it was ever watched.
 - If part of the clock, after smoothing, was watched less than a tenth as long as the best part, the chart and standard error warn of it.
-- Cameras are pooled. A species with a curve is doubtful if an animal with no daily rhythm, which came to each camera at that species' rate there, would get a curve whose lowest point is under two thirds of its highest. Its card and its pairs' cards say so, and so does standard error.
-- The lines about doubtful species come after the other warnings, in the order of the cards, and aren't repeated at the top of the chart.
+- The lines about doubtful species come after the other warnings, in the order of the cards, and aren't repeated at the top of the chart. A line break or other control character in a name is escaped there.
 - Visits in the same minute of the clock share a tick mark, which stands at the earliest of them, unless the sun rose or set between them.
 - Species are ordered by their visits, and pairs by their overlap, most first.
 - With `--species`, the totals at the top still describe the whole survey.
