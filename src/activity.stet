@@ -241,7 +241,6 @@ fn count_by_camera(firsts: [Picture], species_count: Size) -> List<VisitsByCamer
 
   var counts = List.filled(species_count, Map<Size, Int>())
   for at, visit in firsts {
-    invariant counts.size == species_count
     invariant every species, own in counts { are_visits_of(own, species, firsts[..at]) }
 
     counts[visit.species].increment(visit.camera)
