@@ -1,7 +1,6 @@
 // Smooths visits around the clock, and measures what two species have in common.
 part proofs/curves
 
-import arrays
 import math { tau }
 import ./effort { Effort, Slot, slot_count, slot_length }
 import ./local_time { day, hour, minute }
@@ -56,7 +55,10 @@ pub fn per_hour_watched(counts: [F64; slot_count], watched: Effort, smoothing: S
 fn to_floats(amounts: [Int; slot_count]) -> [F64; slot_count] {
   claim identical(result[..], as_floats(amounts))
 
-  arrays.map(amounts, amount => F64(amount))
+  var floats = [0.0; slot_count]
+  for slot, amount in amounts { floats[slot] = F64(amount) }
+
+  floats
 }
 
 spec fn as_floats(amounts: [Int]) -> [F64] { amounts.map(amount => F64(Int.of(amount) else 0)) }
