@@ -13,20 +13,23 @@ None.
 7. When all cameras work the same hours on the same dates, no species is doubtful, however much it prefers one of them.
 8. A pair is marked as doubtful exactly when one or both of its species are.
 9. Adding empty rows to any file never changes the chart.
+10. When parts divide the survey with nothing shared or left out, their visits and their time watched add up exactly to the whole survey's.
+11. A comparison measures only hours that both parts watched, and the overlap that's printed is the one that's shaded.
+12. Without `--parts` and `--table`, every chart and warning is as it was before those options came.
 
 ## Other rules
 - A visit is timed by its first picture from the camera's hours. An animal that lingers is one visit, however long it stays.
 - A camera's period includes its start and not its end. Periods that overlap are counted once.
 - A picture from outside its camera's hours is left out of the visits, though it still keeps a burst going. The chart and standard error both say how many were left out.
-- A picture from a camera that has no hours at all is refused, as a likely typing mistake. So is a blank cell in any column that's used.
-- Names of species, cameras and columns ignore case, the amount and kind of space around their words, and characters that can't be seen. The spelling that sorts first is shown.
+- A picture from a camera that has no hours at all is refused, as a likely typing mistake. So is a blank cell in any column that's used, except for a part's camera and dates.
+- Names of species, cameras, parts and columns ignore case, the amount and kind of space around their words, and characters that can't be seen. The spelling that sorts first is shown.
 - Times have no zone, and one with an offset is refused. Cameras and the sun file have to keep one clock, with no change for summer time.
 - Each date's sunset has to come after its sunrise on that same date, so polar days and nights are refused. A date may be listed twice only with the same times.
 - A night that reaches into a date that isn't listed borrows the times of the date beside it.
 - The average sunrise and sunset are taken over the dates on which any camera worked.
 - The clock has 5-minute slots, and a slot is hatched only if none of it was ever watched.
 - If part of the clock, after smoothing, was watched less than a tenth as long as the best part, the chart and standard error warn of it.
-- The lines about doubtful species come after the other warnings, in the order of the cards, and aren't repeated at the top of the chart. A line break or other control character in a name is escaped there.
+- The lines about doubtful species come after the other warnings (of their part, if there are parts), in the order of the cards, and aren't repeated at the top of the chart or under a part's name. A line break or other control character in a name is escaped there.
 - Visits in the same minute of the clock share a tick mark, which stands at the earliest of them, unless the sun rose or set between them.
 - Species are ordered by their visits, and pairs by their overlap, most first.
 - With `--species`, the totals at the top still describe the whole survey.
@@ -34,4 +37,10 @@ None.
 - Files that aren't UTF-8, or whose lines end in CR alone, are refused.
 - A column that's used can't be in the header twice.
 - Semicolons, tabs or bars may separate a file's columns, and a T may separate a date from its time.
-- `--out` can't be one of the input files.
+- `--out` can't be one of the input files, which include the parts file.
+- A visit's date is that of the picture that times it. So one that runs past midnight, out of one part and into another, is only in the first.
+- A part's row may cover no working hours, so long as another of its rows does.
+- With parts, only parts are warned of for thin hours and doubts. The whole survey isn't, since its curves aren't drawn.
+- With parts, a species has the color that it would have without them. In a comparison both curves have that color, and the later part's is dashed.
+- For the table's `peak`, slots are tied if they differ by less than one part in a million million, which rounding alone can cause.
+- The table's lines end in LF, and its names are written as they were read, even if a spreadsheet would take one for a formula.
