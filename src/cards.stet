@@ -103,8 +103,8 @@ pub fn species(findings: Findings, index: Size) -> Html {
 
 pub fn pair(findings: Findings, compared: Pair) -> Html {
   Pair { first, second, overlap, is_doubtful } = compared
-  percent = 100.0 * overlap.coefficient()
-  detail = if percent < 0.5 {
+  percent = overlap.percentage()
+  detail = if percent == "0" {
     "almost no hours in common"
   } else {
     "most in common around {hours_and_minutes(overlap.common.peak_slot() * slot_length)}"
@@ -116,7 +116,7 @@ pub fn pair(findings: Findings, compared: Pair) -> Html {
       (findings.species[second].name, color_of(second)),
     ]),
     dial.overlay(overlap, color_of(first), color_of(second)),
-    "{percent.to_fixed(0)}% overlap",
+    "{percent}% overlap",
     detail,
     is_doubtful,
   )

@@ -203,6 +203,14 @@ pub fn Curve.peak_slot(self) -> Slot {
   @values.find(@peak()) else panic("the peak is one of the values")
 }
 
+// Returns the first of the slots that tie for the peak. Rounding can leave equal values a little
+// apart, so `peak_slot` may be any of them.
+pub fn Curve.earliest_peak_slot(self) -> Slot {
+  least = @peak() * (1.0 - 1e-12)
+  @values.find_where(value => value is some(rate) and rate >= least)
+    else panic("the peak is one of the values")
+}
+
 fn Curve.total(self) -> F64 { @known_values().sum() }
 
 // Scales the curve to add up to 1, so that a rare species can be compared with a common one.
@@ -251,3 +259,6 @@ pub fn overlap(first_rates: Curve, second_rates: Curve) -> Overlap {
 
 // The coefficient of overlap, from 0 for no hours in common to 1 for the same habits.
 pub fn Overlap.coefficient(self) -> F64 { @common.total() }
+
+// The figure that's printed, on a card and in the table.
+pub fn Overlap.percentage(self) -> Text { (100.0 * @coefficient()).to_fixed(0) }

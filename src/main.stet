@@ -1,10 +1,11 @@
-// The command line: reads the three files, and prints or saves the chart.
+// The command line: reads the three files, and prints or saves the chart or its table.
 import cli
 import io
 import system
 import ./activity { GapMinutes, MinVisits, Settings }
 import ./chart
 import ./curves { Smoothing }
+import ./figures
 import ./rows { Problem, Source }
 import ./survey
 
@@ -16,6 +17,7 @@ data Options {
   sun: cli.File,  // a row for each date: date,sunrise,sunset
   cameras: cli.File,  // a row for each time that a camera worked: camera,start,end
   out: cli.File?,  // save the chart here, in place of printing it
+  table: Bool,  // write the chart's figures as CSV, in place of the SVG
   species: List<Text>,  // draw only this species, and any others that are named
   gap: GapMinutes = defaults.gap,  // a longer pause than this between pictures ends a visit
   smoothing: Smoothing = defaults.smoothing,  // how far each visit is spread around the clock
@@ -82,7 +84,7 @@ fn make_chart(options: Options) -> Text {
     io.print_error("waterhole: {system.unquoted_line(warning)}")
   }
 
-  chart.draw(findings)
+  if options.table { figures.write(findings) } else { chart.draw(findings) }
 }
 
 fn main() -> u8 {
@@ -96,7 +98,7 @@ fn main() -> u8 {
   }
 
   options = cli.read<Options>("waterhole") catch e { return cli.report(e) }
-  svg = make_chart(options) catch e {
+  output = make_chart(options) catch e {
     return match e {
       Problem(problem) => report(1, options.describe(problem))
       io.Error(reason) => report(2, "{reason}")
@@ -105,9 +107,9 @@ fn main() -> u8 {
 
   {
     if options.would_overwrite_input() { return report(2, "--out is one of the input files") }
-    io.save_or_print(options.out?.path(), add => add(svg))
+    io.save_or_print(options.out?.path(), add => add(output))
   } catch e {
-    return report(3, "couldn't write the chart: {e}")
+    return report(3, "couldn't write the {if options.table { "table" } else { "chart" }}: {e}")
   }
 
   0

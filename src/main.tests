@@ -305,3 +305,47 @@ test "the example survey has no warnings" with scenarios {
     expect (result.exit_code, result.stderr) == (0, "") and not result.stdout.contains(mark)
   })
 }
+
+const table_header = "part,species,other_part,other_species,visits,hours,peak,overlap,doubtful\n"
+
+test "--table writes a row for each species and each pair" with scenarios {
+  with_tool(() => {
+    write_file(
+      "seen.csv",
+      """
+        camera,species,time
+        Pan,Kudu,2026-07-01 08:10
+        Pan,Kudu,2026-07-01 08:25
+        Pan,Kudu,2026-07-01 17:00
+        Pan,Kudu,2026-07-02 08:40
+        Pan,Kudu,2026-07-03 08:20
+        Pan,Lion,2026-07-01 21:00
+        Pan,Lion,2026-07-02 07:30
+        Pan,Lion,2026-07-02 21:30
+        Pan,"Hyena, spotted",2026-07-03 02:00
+        """,
+    )
+    write_file("sun.csv", "date,sunrise,sunset\n{in_july("DATE,06:00,18:00")}")
+    write_file("cameras.csv", "camera,start,end\nPan,2026-07-01 00:00,2026-07-03 22:15\n")
+    rows = """
+      ,Kudu,,,4,70.3,08:25,,no
+      ,Lion,,,3,70.3,21:20,,no
+      ,"Hyena, spotted",,,1,70.3,,,no
+      ,Kudu,,Lion,,,,26,no
+      """
+    expect run_command("{inputs} --min-visits 3 --table")
+      == CommandResult { stdout: "{table_header}{rows}\n" }
+    expect run_command("{inputs} --min-visits 3 --table -o figures.csv") == CommandResult {}
+    expect read_file("figures.csv") == "{table_header}{rows}\n"
+  })
+}
+
+test "--table gives the chart's warnings, and marks the same doubts" with scenarios {
+  with_tool(() => {
+    seen = kudu_and_lion() + "Pan,Lion,2026-07-01 23:00\n"
+    drawn = run_july(seen, by_day("Pan") + dam_all_day)
+    written = run_command("{inputs} --min-visits 5 --table")
+    expect written.stderr == drawn.stderr and drawn.stderr.lines().size == 2
+    expect written.stdout.lines()[1..].map(line => line.ends_with(",yes")) == [true, false, true]
+  })
+}

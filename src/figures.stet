@@ -1,0 +1,65 @@
+// Writes the chart's figures as CSV, with a row for each card.
+import ./activity { Findings }
+import ./effort { slot_length }
+import ./local_time { hour, hours_and_minutes }
+import ./pairs
+
+const header = "part,species,other_part,other_species,visits,hours,peak,overlap,doubtful\n"
+
+data Row {
+  part: Str = "",
+  species: Str,
+  other_part: Str = "",
+  other_species: Str = "",
+  visits: Text = "",
+  hours: Text = "",
+  peak: Text = "",
+  overlap: Text = "",
+  is_doubtful: Bool,
+}
+
+fn Row.line(self) -> Text {
+  names = [@part, @species, @other_part, @other_species].map(name => quoted(name)).join(",")
+  "{names},{@visits},{@hours},{@peak},{@overlap},{if @is_doubtful { "yes" } else { "no" }}\n"
+}
+
+// The csv library would also quote a name that starts with a byte-order mark.
+fn quoted(cell: Str) -> Text {
+  needs_quotes = cell.bytes.any(byte => byte is ',' | '"' | '\n' | '\r')
+  if needs_quotes { "\"{cell.replace("\"", "\"\"")}\"" } else { cell }
+}
+
+// Keeps one decimal, and rounds halves up.
+fn as_hours(seconds: Int) -> Text {
+  tenths = (seconds + hour / 20) / (hour / 10)
+  "{tenths / 10}.{tenths % 10}"
+}
+
+pub fn write(findings: Findings) -> Text {
+  var text = "{header}"
+  for one in findings.species {
+    peak = one.curve.map(curve => hours_and_minutes(curve.earliest_peak_slot() * slot_length))
+    row = Row {
+      species: one.name,
+      visits: "{one.visits.size}",
+      hours: as_hours(findings.watched.total()),
+      peak: peak else "",
+      is_doubtful: one.is_doubtful,
+    }
+
+    text.add(row.line())
+  }
+
+  for pair in pairs.compare(findings.species) {
+    row = Row {
+      species: findings.species[pair.first].name,
+      other_species: findings.species[pair.second].name,
+      overlap: pair.overlap.percentage(),
+      is_doubtful: pair.is_doubtful,
+    }
+
+    text.add(row.line())
+  }
+
+  text
+}
