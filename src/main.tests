@@ -1,4 +1,6 @@
 // These tests run the real main on a simulated machine.
+import codec
+import sha256
 import server/scenarios { CommandResult, check_all_or_nothing, read_file, run_command, write_file }
 import ./helpers { all_june, at, clock, daily, june_sun, paths_of, stamp }
 import ./local_time { hour }
@@ -296,11 +298,29 @@ const example_sightings: [u8] = embed "../example/sightings.csv"
 const example_sun: [u8] = embed "../example/sun.csv"
 const example_cameras: [u8] = embed "../example/cameras.csv"
 
+fn write_example() {
+  write_file("seen.csv", example_sightings)
+  write_file("sun.csv", example_sun)
+  write_file("cameras.csv", example_cameras)
+}
+
+// These digests are of the charts from before there were parts.
+test "without parts, the example's charts are byte for byte as they were" with scenarios {
+  with_tool(() => {
+    write_example()
+    digests = ["", " --species lion --species leopard --min-visits 5"].map(
+      options => codec.hex(sha256.sha256(run_command(inputs + options).stdout))
+    )
+    expect digests == [
+      "cc4773c980b4a4adb5f54dd4df7c5929122a763e1ca37fc247a527e0083973da",
+      "62ba9d3f28b7cc1e0568f1d80c7afe1b2c84a8f1d43a61f8407fa37fa7c70b1f",
+    ]
+  })
+}
+
 test "the example survey has no warnings" with scenarios {
   with_tool(() => {
-    write_file("seen.csv", example_sightings)
-    write_file("sun.csv", example_sun)
-    write_file("cameras.csv", example_cameras)
+    write_example()
     result = run_command(inputs)
     expect (result.exit_code, result.stderr) == (0, "") and not result.stdout.contains(mark)
   })
