@@ -51,109 +51,32 @@ pub fn Activity.new(
 
 fn Activity.is_named(self, name: Str) -> Bool { key_of(@name) == key_of(name) }
 
-pub type Findings {
-  pub readonly settings: Settings,
-  pub readonly first_date: time.Date,
-  pub readonly last_date: time.Date,
-  pub readonly camera_count: Size,
-  pub readonly picture_count: Size,
-  pub readonly visit_count: Int,
-  // This counts the pictures from outside their camera's working hours.
-  pub readonly left_out: Int,
-  pub readonly anchors: Daylight,
+// What some cameras saw in some of their hours.
+pub type Clocks {
   pub readonly watched: Effort,
   pub readonly species: List<Activity>,  // The most frequent visitors come first.
 }
   // No tick mark stands in an hour that's hatched as never watched.
   claim every one in @species { are_watched(one.visits, @watched) }
-  claim every one in @species { one.has_right_curve(@watched, @settings) }
 
-// What a reader should know before trusting the chart.
-pub fn Findings.warnings(self) -> List<Text> {
-  var found = List<Text>()
-  if @left_out > 0 {
-    found.push("Left out: {@left_out.with_noun("picture")} from outside the cameras' working hours")
-  }
+// Takes one picture for each visit, and each camera's hours.
+fn Clocks.new(
+  firsts: [Picture],
+  schedules: [Schedule],
+  source: Survey,
+  settings: Settings,
+) -> Clocks {
+  proved require every schedule in schedules { survey.is_known(schedule.periods, source.almanac) }
+  proved require every first in firsts { was_working(first, schedules) }
+  claim result.are_made_of(firsts, schedules, source, settings)
+  claim result.have_right_curves(settings)
 
-  if curves.has_thin_hours(@watched, @settings.smoothing) {
-    found.push(
-      "Some hours were watched less than a tenth as long as others, "
-        + "so a few visits there can swing a curve and its overlaps"
-    )
-  }
-
-  found
-}
-
-// A line for each doubtful species, in the order of their cards.
-pub fn Findings.doubts(self) -> List<Text> {
-  @species
-    .filter(one => one.is_doubtful)
-    .map(one => "{one.name}'s curve may reflect the cameras' hours, and not its habits")
-}
-
-// Drops the clocks of all other species. The totals still describe the whole survey.
-pub fn Findings.keep_only(edit self, names: [Text]) {
-  claim fails == any name in names { not (old @species).any(one => one.is_named(name)) }
-  claim if succeeds {
-    identical(@species, (old @species).filter(one => names.any(name => one.is_named(name))))
-  }
-
-  claim @watched == old @watched and @anchors == old @anchors and @settings == old @settings
-
-  for name in names {
-    if not @species.any(one => one.is_named(name)) {
-      fail Problem { source: :sightings, message: "there's no species named \"{name}\"" }
-    }
-  }
-
-  @species.retain(one => names.any(name => one.is_named(name)))
-}
-
-pub fn analyze(source: Survey, settings: Settings) -> Findings {
-  // Each slot has exactly the seconds for which the cameras watched it.
-  claim every slot in 0..slot_count {
-    result.watched.seconds[slot] == seconds_watched(slot, source.schedules, source.almanac)
-  }
-
-  // So it's hatched exactly when no camera ever worked in it.
-  claim every slot in 0..slot_count {
-    (result.watched.seconds[slot] > 0) == was_watched(slot, source.schedules, source.almanac)
-  }
-
-  // Each species has one clock, which has each of its visits once and in its place, and no others.
-  claim result.species.size == source.species.spellings.size
-  claim every index in 0..source.species.spellings.size {
-    any one in result.species { one.is_clock_of(index, source, settings) }
-  }
-
-  claim every one in result.species {
-    any index in 0..source.species.spellings.size { one.is_clock_of(index, source, settings) }
-  }
-
-  // Its doubt is judged by its own visits at each camera, and by each camera's own hours.
-  claim every one in result.species {
-    any index in 0..source.species.spellings.size {
-      one.is_judged_as(index, source, result.watched, settings)
-    }
-  }
-
-  claim result.anchors == source.almanac.anchors and result.settings == settings
-  claim result.left_out
-    == source.pictures.count(picture => not was_working(picture, source.schedules))
-
-  cameras = source.schedules.map(schedule => add_up_watching(schedule, source.almanac))
+  cameras = schedules.map(schedule => add_up_watching(schedule, source.almanac))
   watched = effort.pool(cameras)
   prove every slot in 0..slot_count {
-    (watched.seconds[slot] > 0) == was_watched(slot, source.schedules, source.almanac)
+    (watched.seconds[slot] > 0) == was_watched(slot, schedules, source.almanac)
   } by {
-    watching_shows(slot, source.schedules, source.almanac)
-  }
-
-  gap = Int(settings.gap) * minute
-  firsts = bursts.visits(source.pictures, source.schedules, gap)
-  prove is_permutation(firsts, first_pictures(source, gap)) by {
-    prove every picture: Picture { firsts.count_of(picture) == Int(firsts.has(picture)) }
+    watching_shows(slot, schedules, source.almanac)
   }
 
   names = source.species.spellings
@@ -164,35 +87,108 @@ pub fn analyze(source: Survey, settings: Settings) -> Findings {
   for index, name in names {
     invariant species.size == index
     invariant every one in species { one.has_right_curve(watched, settings) }
-    invariant every done, one in species { one.is_clock_of(done, source, settings) }
-    invariant every done, one in species { one.is_judged_as(done, source, watched, settings) }
+    invariant every done, one in species { one.is_clock_of(done, firsts, source) }
+    invariant every done, one in species {
+      one.is_judged_as(done, firsts, schedules, source, watched, settings)
+    }
 
     in_order = visits[index].sorted()
     species.push(Activity(name, in_order, by_camera[index], cameras, watched, settings))
-
-    prove every place: SunTime {
-      visits_at(place, index, firsts, source.almanac)
-        == visits_at(place, index, first_pictures(source, gap), source.almanac)
-    }
-
-    proof visits_are_watched(species[index], index, source, settings, watched)
+    proof visits_are_watched(species[index], index, firsts, schedules, source, watched)
   }
 
   species.sort_by(one => (-one.visits.size, key_of(one.name)))
+  Clocks { watched, species }
+}
 
+// What a reader should know before trusting these clocks.
+pub fn Clocks.warnings(self, settings: Settings) -> List<Text> {
+  if not curves.has_thin_hours(@watched, settings.smoothing) { return [] }
+  [
+    "Some hours were watched less than a tenth as long as others, "
+      + "so a few visits there can swing a curve and its overlaps",
+  ]
+}
+
+// A line for each doubtful species, in the order of their cards.
+pub fn Clocks.doubts(self) -> List<Text> {
+  @species
+    .filter(one => one.is_doubtful)
+    .map(one => "{one.name}'s curve may reflect the cameras' hours, and not its habits")
+}
+
+fn Clocks.keep_only(edit self, names: [Text]) {
+  claim @are_chosen_from(old self, names)
+
+  @species.retain(one => names.any(name => one.is_named(name)))
+}
+
+pub type Findings {
+  pub readonly settings: Settings,
+  pub readonly first_date: time.Date,
+  pub readonly last_date: time.Date,
+  pub readonly camera_count: Size,
+  pub readonly picture_count: Size,
+  pub readonly visit_count: Int,
+  // This counts the pictures from outside their camera's working hours.
+  pub readonly left_out: Int,
+  pub readonly anchors: Daylight,
+  pub readonly whole: Clocks,
+}
+  claim @whole.have_right_curves(@settings)
+
+// What a reader should know before trusting the chart.
+pub fn Findings.warnings(self) -> List<Text> {
+  var found = List<Text>()
+  if @left_out > 0 {
+    found.push("Left out: {@left_out.with_noun("picture")} from outside the cameras' working hours")
+  }
+
+  found + @whole.warnings(@settings)
+}
+
+// Drops the clocks of all other species. The totals still describe the whole survey.
+pub fn Findings.keep_only(edit self, names: [Text]) {
+  claim fails == any name in names { not (old @whole).species.any(one => one.is_named(name)) }
+  claim if succeeds { @whole.are_chosen_from(old @whole, names) }
+  claim @whole.watched == (old @whole).watched
+  claim @anchors == old @anchors and @settings == old @settings
+
+  for name in names {
+    if not @whole.species.any(one => one.is_named(name)) {
+      fail Problem { source: :sightings, message: "there's no species named \"{name}\"" }
+    }
+  }
+
+  @whole.keep_only(names)
+}
+
+pub fn analyze(source: Survey, settings: Settings) -> Findings {
+  spec visits = first_pictures(source, Int(settings.gap) * minute)
+  claim result.whole.are_made_of(visits, source.schedules, source, settings)
+  claim result.anchors == source.almanac.anchors and result.settings == settings
+  claim result.left_out
+    == source.pictures.count(picture => not was_working(picture, source.schedules))
+
+  gap = Int(settings.gap) * minute
+  firsts = bursts.visits(source.pictures, source.schedules, gap)
+  prove is_permutation(firsts, visits) by {
+    prove every picture: Picture { firsts.count_of(picture) == Int(firsts.has(picture)) }
+  }
+
+  whole = Clocks(firsts, source.schedules, source, settings)
   Findings {
     settings,
     first_date: source.dates.first() else panic("some camera worked"),
     last_date: source.dates.last() else panic("some camera worked"),
     camera_count: source.schedules.size,
     picture_count: source.pictures.size,
-    visit_count: species.sum(one => one.visits.size),
+    visit_count: whole.species.sum(one => one.visits.size),
     left_out: source.pictures.count(
       picture => not source.schedules[picture.camera].is_working(picture.time)
     ),
     anchors: source.almanac.anchors,
-    watched,
-    species,
+    whole,
   }
 }
 
@@ -249,6 +245,50 @@ fn count_by_camera(firsts: [Picture], species_count: Size) -> List<VisitsByCamer
   counts
 }
 
+// Says that the clocks show exactly these visits and these hours.
+spec fn Clocks.are_made_of(
+  self,
+  firsts: [Picture],
+  schedules: [Schedule],
+  source: Survey,
+  settings: Settings,
+) -> Bool {
+  // Each slot has exactly the seconds for which the cameras watched it, so it's hatched exactly
+  // when no camera ever worked in it.
+  has_right_hours = every slot in 0..slot_count {
+    @watched.seconds[slot] == seconds_watched(slot, schedules, source.almanac)
+      and (@watched.seconds[slot] > 0) == was_watched(slot, schedules, source.almanac)
+  }
+
+  // Each species has one clock, which has each of its visits once and in its place, and no others.
+  count = source.species.spellings.size
+  has_right_visits = @species.size == count
+    and (every index in 0..count {
+      any one in @species { one.is_clock_of(index, firsts, source) }
+    })
+    and (every one in @species {
+      any index in 0..count { one.is_clock_of(index, firsts, source) }
+    })
+
+  // Its doubt is judged by its own visits at each camera, and by each camera's own hours.
+  has_right_doubts = every one in @species {
+    any index in 0..count {
+      one.is_judged_as(index, firsts, schedules, source, @watched, settings)
+    }
+  }
+
+  has_right_hours and has_right_visits and has_right_doubts
+}
+
+spec fn Clocks.have_right_curves(self, settings: Settings) -> Bool {
+  every one in @species { one.has_right_curve(@watched, settings) }
+}
+
+spec fn Clocks.are_chosen_from(self, all: Clocks, names: [Text]) -> Bool {
+  @watched == all.watched
+    and identical(@species, all.species.filter(one => names.any(name => one.is_named(name))))
+}
+
 spec fn seconds_worked(slot: Int, periods: [Period], almanac: Almanac) -> Int {
   periods.sum(period => effort.seconds_in(slot, period.start, period.end, almanac))
 }
@@ -284,8 +324,7 @@ spec fn visits_at(place: Int, species: Int, firsts: [Picture], almanac: Almanac)
   firsts.count(first => first.species == species and almanac.place_of(first.time) == place)
 }
 
-spec fn Activity.is_clock_of(self, species: Int, source: Survey, settings: Settings) -> Bool {
-  firsts = first_pictures(source, Int(settings.gap) * minute)
+spec fn Activity.is_clock_of(self, species: Int, firsts: [Picture], source: Survey) -> Bool {
   source.species.spellings.get(species) == @name and every place: SunTime {
     @visits.count_of(place) == visits_at(place, species, firsts, source.almanac)
   }
@@ -333,14 +372,15 @@ spec fn Activity.has_right_doubt(
 spec fn Activity.is_judged_as(
   self,
   species: Int,
+  firsts: [Picture],
+  schedules: [Schedule],
   source: Survey,
   watched: Effort,
   settings: Settings,
 ) -> Bool {
-  firsts = first_pictures(source, Int(settings.gap) * minute)
   source.species.spellings.get(species) == @name and any by_camera: VisitsByCamera {
     are_visits_of(by_camera, species, firsts) and any cameras: List<Effort> {
-      are_hours_of(cameras, source.schedules, source.almanac)
+      are_hours_of(cameras, schedules, source.almanac)
         and @has_right_doubt(by_camera, cameras, watched, settings)
     }
   }

@@ -1,11 +1,11 @@
 import ./helpers { all_june, clock, daily, findings_of }
 import ./local_time { hour }
 
-fn Findings.only_curve(self) -> Curve { @species[0].curve else panic("it has enough visits") }
+fn Findings.only_curve(self) -> Curve { @whole.species[0].curve else panic("it has enough visits") }
 
 test "a curve needs enough visits, however many pictures there are" {
   findings = findings_of(daily("Zebra", "10:00", 20) + daily("Lion", "22:00", 19).repeat(5))
-  expect findings.species.map(one => (one.name, one.visits.size, one.curve is not none))
+  expect findings.whole.species.map(one => (one.name, one.visits.size, one.curve is not none))
     == [("Zebra", 20, true), ("Lion", 19, false)]
 }
 
@@ -15,7 +15,7 @@ test "a picture from outside working hours is left out, and doesn't swallow the 
     "camera,start,end\nNorth,2026-06-01 10:00,2026-06-01 12:00",
   )
   expect findings.left_out == 2
-  expect findings.species.map(one => one.visits) == [[clock("10:01")], []]
+  expect findings.whole.species.map(one => one.visits) == [[clock("10:01")], []]
 }
 
 test "a burst is one visit, even if it runs through a break in its camera's listed hours" {
@@ -26,14 +26,14 @@ test "a burst is one visit, even if it runs through a break in its camera's list
     """
   sightings = ["10:00", "10:20", "10:40", "11:00"].map(time => daily("Elephant", time, 1))
   findings = findings_of(sightings.join(""), cameras)
-  expect findings.species[0].visits == [clock("10:00")]
+  expect findings.whole.species[0].visits == [clock("10:00")]
   expect findings.left_out == 2
 }
 
 test "names that look the same on the chart are one species" {
   spellings = ["Brown hyena", "Brown  hyena", "Brown\u{a0}hyena", "Brown hyena\u{200b}"]
   findings = findings_of(spellings.map(name => daily(name, "22:00", 1)).join(""))
-  expect findings.species.map(one => one.visits.size) == [1]
+  expect findings.whole.species.map(one => one.visits.size) == [1]
 }
 
 test "an animal that comes at sunrise is always at the sunrise mark" {
@@ -43,12 +43,12 @@ test "an animal that comes at sunrise is always at the sunrise mark" {
     sightings.add("North,Dove,2026-06-{(index + 1).zero_pad(2)} {sunrise}\n")
   }
 
-  expect findings_of(sightings, shift: 4).species[0].visits == List.filled(30, clock("05:02"))
+  expect findings_of(sightings, shift: 4).whole.species[0].visits == List.filled(30, clock("05:02"))
 }
 
 test "a camera that's listed twice isn't counted twice" {
   findings = findings_of("", all_june + "north,2026-06-10 00:00,2026-06-20 00:00\n")
-  expect (findings.camera_count, findings.watched.total()) == (1, 30 * 24 * hour)
+  expect (findings.camera_count, findings.whole.watched.total()) == (1, 30 * 24 * hour)
 }
 
 // A night camera runs all month, and a day camera for the first `days`. Both see an animal that
@@ -119,7 +119,7 @@ test "cameras are pooled, so an animal looks absent whenever its only camera is 
     """
   findings = findings_of(sightings.join(""), cameras, settings: Settings { gap: 0 })
   expect findings.only_curve().values[0] is some(at_midnight) and at_midnight < 1e-6
-  expect findings.warnings().is_empty() and findings.species[0].is_doubtful
+  expect findings.warnings().is_empty() and findings.whole.species[0].is_doubtful
 }
 
 test "a barely watched hour gets a warning, unless it's beside well watched ones" {

@@ -61,11 +61,11 @@ fn title(names: [(Str, Str)]) -> Html {
 
 pub fn hours_watched(findings: Findings) -> Html {
   var seconds = Curve { values: [none; slot_count] }
-  for slot, amount in findings.watched.seconds {
-    if findings.watched.is_watched(slot) { seconds.values[slot] = F64(amount) }
+  for slot, amount in findings.whole.watched.seconds {
+    if findings.whole.watched.is_watched(slot) { seconds.values[slot] = F64(amount) }
   }
 
-  total = findings.watched.total()
+  total = findings.whole.watched.total()
   hours = if total < 100 * hour {
     number(F64(total) / F64(hour))
   } else {
@@ -81,7 +81,7 @@ pub fn hours_watched(findings: Findings) -> Html {
 }
 
 pub fn species(findings: Findings, index: Size) -> Html {
-  Activity { name, visits, curve, is_doubtful } = findings.species[index]
+  Activity { name, visits, curve, is_doubtful } = findings.whole.species[index]
   color = color_of(index)
   heading = title([(name, color)])
   caption = visits.size.with_noun("visit")
@@ -112,8 +112,8 @@ pub fn pair(findings: Findings, compared: Pair) -> Html {
 
   card(
     title([
-      (findings.species[first].name, color_of(first)),
-      (findings.species[second].name, color_of(second)),
+      (findings.whole.species[first].name, color_of(first)),
+      (findings.whole.species[second].name, color_of(second)),
     ]),
     dial.overlay(overlap, color_of(first), color_of(second)),
     "{percent}% overlap",

@@ -66,7 +66,7 @@ pub fn draw(findings: Findings) -> Text {
   page.add_header(findings)
 
   var clocks: List<Html> = [cards.hours_watched(findings)]
-  for index in 0..findings.species.size { clocks.push(cards.species(findings, index)) }
+  for index in 0..findings.whole.species.size { clocks.push(cards.species(findings, index)) }
   page.add_section(
     "When each species visits",
     "Ticks mark visits. Area shows visits per hour watched, smoothed over {findings.settings.smoothing} minutes, "
@@ -74,7 +74,7 @@ pub fn draw(findings: Findings) -> Text {
     clocks,
   )
 
-  overlaps = pairs.compare(findings.species).map(pair => cards.pair(findings, pair))
+  overlaps = pairs.compare(findings.whole.species).map(pair => cards.pair(findings, pair))
   explanation = if overlaps.is_empty() {
     "No pair of species has enough visits to be compared."
   } else {
@@ -91,7 +91,7 @@ pub fn draw(findings: Findings) -> Text {
     <defs>
     {dial.hatching()}
     <g id="face">
-    {dial.face(findings.anchors, findings.watched)}
+    {dial.face(findings.anchors, findings.whole.watched)}
     </g>
     </defs>
     <rect width="{width}" height="{height}" fill="{paper}"/>

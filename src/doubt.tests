@@ -86,7 +86,7 @@ test "when all cameras keep the same hours, no species is doubtful, whichever it
 ) {
   source = survey_of(pictures.map(own => Site { shifts, pictures: own }), sun)
   findings = activity.analyze(source, Settings { smoothing, min_visits: 1 })
-  expect findings.species.all(one => one.curve is not none and not one.is_doubtful)
+  expect findings.whole.species.all(one => one.curve is not none and not one.is_doubtful)
 }
 
 // A plain model of the rule, which returns the steady animal's lowest point over its highest. It
@@ -129,13 +129,13 @@ test "a species is doubtful when the plain model says so, with or without --spec
   source = survey_of(sites, sun)
   findings = activity.analyze(source, Settings { smoothing, min_visits: 1 })
   for index, name in source.species.spellings {
-    one = findings.species.first_where(one => one.name == name) else panic("it has a clock")
+    one = findings.whole.species.first_where(one => one.name == name) else panic("it has a clock")
     ratio = plain_ratio(source, index, smoothing)
     expect one.is_doubtful == (ratio < 2.0 / 3.0) or ratio.is_near(2.0 / 3.0, 1e-9)
 
     var alone = copy findings
     alone.keep_only([name])
-    expect alone.doubts() == findings.doubts().filter(line => line.starts_with(name))
+    expect alone.whole.doubts() == findings.whole.doubts().filter(line => line.starts_with(name))
   }
 }
 
@@ -146,7 +146,7 @@ test "nights that were only watched while the animal was away aren't noticed" {
     cameras.add("North,2026-06-{date.zero_pad(2)} 06:00,2026-06-{date.zero_pad(2)} 18:00\n")
   }
 
-  kudu = findings_of(daily("Kudu", "12:00", 20), cameras).species[0]
+  kudu = findings_of(daily("Kudu", "12:00", 20), cameras).whole.species[0]
   expect kudu.curve?.values[0] is some(at_midnight) and at_midnight < 1e-6
   expect not kudu.is_doubtful
 }

@@ -126,7 +126,7 @@ test "exactly the hours that weren't watched are hatched" (sample: Sample) {
     }
   }
 
-  for slot, seconds in findings.watched.seconds {
+  for slot, seconds in findings.whole.watched.seconds {
     expect hatched.count(each => each == slot) == Int(seconds == 0)
   }
 }
@@ -169,7 +169,7 @@ test "every card has the face, and a place of its own on the page" (sample: Samp
 test "the first card shows the hours watched" (sample: Sample) {
   findings = sample.findings()
   var seconds = Curve { values: [none; slot_count] }
-  for slot, amount in findings.watched.seconds {
+  for slot, amount in findings.whole.watched.seconds {
     if amount > 0 { seconds.values[slot] = F64(amount) }
   }
 
@@ -183,7 +183,7 @@ test "each species' card has its own name, count, ticks and curve" (
 ) {
   findings = sample.findings(min_visits)
   cards = cards_of(chart.draw(findings))
-  for index, one in findings.species {
+  for index, one in findings.whole.species {
     card = cards[1 + index]
     expect names_on(card) == [one.name] and card.contains(">{one.visits.size.with_noun("visit")}<")
 
@@ -196,14 +196,15 @@ test "each species' card has its own name, count, ticks and curve" (
 }
 
 fn expect_pairs(findings: Findings) {
-  cards = cards_of(chart.draw(findings))[1 + findings.species.size..].map(card => card)
-  with_curves = findings.species.count(one => one.curve is not none)
+  cards = cards_of(chart.draw(findings))[1 + findings.whole.species.size..].map(card => card)
+  with_curves = findings.whole.species.count(one => one.curve is not none)
   expect cards.size == with_curves * (with_curves - 1) / 2
   expect Set.of(cards.map(card => names_on(card).sorted())).size == cards.size
 
   for card in cards {
     shares = names_on(card).map(name => {
-      one = findings.species.first_where(one => one.name == name) else panic("that's a species")
+      one = findings.whole.species.first_where(one => one.name == name)
+        else panic("that's a species")
       (one.curve else panic("only species with curves are paired")).shares()
     })
 
@@ -237,7 +238,7 @@ test "each pair's card has both curves in their colors, and shades the overlap t
 
 fn expect_marks(findings: Findings) {
   svg = chart.draw(findings)
-  doubtful = findings.species.filter(one => one.is_doubtful).map(one => one.name)
+  doubtful = findings.whole.species.filter(one => one.is_doubtful).map(one => one.name)
   marked = cards_of(svg).filter(card => names_on(card).any(name => doubtful.has(name)))
   expect svg.count("may reflect") == marked.size
 
@@ -280,7 +281,7 @@ test "a pair is marked if its first species is doubtful, or its second, or both"
   }
 
   findings = helpers.findings_of(sightings, cameras, settings: Settings { min_visits: 2 })
-  expect findings.species.map(one => one.is_doubtful) == [false, true, true, false]
+  expect findings.whole.species.map(one => one.is_doubtful) == [false, true, true, false]
   expect_marks(findings)
 }
 

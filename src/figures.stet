@@ -37,12 +37,12 @@ fn as_hours(seconds: Int) -> Text {
 
 pub fn write(findings: Findings) -> Text {
   var text = "{header}"
-  for one in findings.species {
+  for one in findings.whole.species {
     peak = one.curve.map(curve => hours_and_minutes(curve.earliest_peak_slot() * slot_length))
     row = Row {
       species: one.name,
       visits: "{one.visits.size}",
-      hours: as_hours(findings.watched.total()),
+      hours: as_hours(findings.whole.watched.total()),
       peak: peak else "",
       is_doubtful: one.is_doubtful,
     }
@@ -50,10 +50,10 @@ pub fn write(findings: Findings) -> Text {
     text.add(row.line())
   }
 
-  for pair in pairs.compare(findings.species) {
+  for pair in pairs.compare(findings.whole.species) {
     row = Row {
-      species: findings.species[pair.first].name,
-      other_species: findings.species[pair.second].name,
+      species: findings.whole.species[pair.first].name,
+      other_species: findings.whole.species[pair.second].name,
       overlap: pair.overlap.percentage(),
       is_doubtful: pair.is_doubtful,
     }

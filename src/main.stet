@@ -80,7 +80,7 @@ fn make_chart(options: Options) -> Text {
 
   var findings = activity.analyze(source, settings)
   if not options.species.is_empty() { findings.keep_only(options.species) }
-  for warning in findings.warnings() + findings.doubts() {
+  for warning in findings.warnings() + findings.whole.doubts() {
     io.print_error("waterhole: {system.unquoted_line(warning)}")
   }
 

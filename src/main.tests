@@ -177,7 +177,7 @@ fn visits_with(heading: Str, camera: Str, species: Str, option: Str) -> List<Lis
   var findings = activity.analyze(source, Settings {})
   findings.keep_only([option])
   expect findings.visit_count == 2
-  findings.species.map(one => one.visits)
+  findings.whole.species.map(one => one.visits)
 }
 
 test "what can't be seen in a name changes nothing, wherever it's typed" (

@@ -35,24 +35,25 @@ proof fn seconds_show(slot: Int, start: Int, end: Int, almanac: Almanac) {
 proof fn visits_are_watched(
   one: Activity,
   species: Int,
+  firsts: [Picture],
+  schedules: [Schedule],
   source: Survey,
-  settings: Settings,
   watched: Effort,
 ) {
-  require one.is_clock_of(species, source, settings)
+  require one.is_clock_of(species, firsts, source)
+  require every first in firsts { was_working(first, schedules) }
   require every slot in 0..slot_count {
-    (watched.seconds[slot] > 0) == was_watched(slot, source.schedules, source.almanac)
+    (watched.seconds[slot] > 0) == was_watched(slot, schedules, source.almanac)
   }
 
   claim are_watched(one.visits, watched)
 
-  spec firsts = first_pictures(source, Int(settings.gap) * minute)
   prove every visit in one.visits {
-    was_watched(visit / slot_length, source.schedules, source.almanac)
+    was_watched(visit / slot_length, schedules, source.almanac)
   } by {
     if firsts.first_where(first => source.almanac.place_of(first.time) == visit) is some(first) {
       prove firsts.count_of(first) > 0
-      prove was_working(first, source.schedules)
+      prove was_working(first, schedules)
     }
   }
 }
