@@ -34,24 +34,25 @@ Options is cli.Cli {
   smoothing as "--smoothing MINUTES"
 }
 
-fn Options.file(self, source: Source) -> cli.File {
+fn Options.file(self, source: Source) -> cli.File? {
   match source {
     :sightings => @sightings
     :sun => @sun
     :cameras => @cameras
+    :parts => none
   }
 }
 
 fn Options.would_overwrite_input(self) -> Bool {
   claim if succeeds and not result and @out is some(out) {
     every source: Source {
-      io.is_same_file(out.path(), @file(source).path()) returned false
+      if @file(source) is some(input) { io.is_same_file(out.path(), input.path()) returned false }
     }
   }
 
   out = @out else return false
   for source in Source.all {
-    if io.is_same_file(out.path(), @file(source).path()) { return true }
+    if @file(source) is some(input) and io.is_same_file(out.path(), input.path()) { return true }
   }
 
   false
@@ -59,7 +60,8 @@ fn Options.would_overwrite_input(self) -> Bool {
 
 fn Options.describe(self, problem: Problem) -> Text {
   line = if problem.line is some(number) { ", line {number}" } else { "" }
-  "{@file(problem.source).text()}{line}: {problem.message}"
+  file = @file(problem.source) else panic("only a file that was given can have a mistake")
+  "{file.text()}{line}: {problem.message}"
 }
 
 fn report(exit_code: u8, message: Str) -> u8 {

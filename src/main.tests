@@ -129,15 +129,20 @@ test "whatever fails, the saved chart is the old one or the new one" with scenar
 }
 
 test "a damaged file gives a chart or a message" (source: Source, position: u16, byte: u8?) {
-  var files = [sightings(), june_sun(shift: 1), "{all_june}"].map(text => copy text.bytes)
+  part_rows = "part,camera,from,to\nEarly,,,2026-06-20\nAll,North,2026-06-01,\n"
+  var files =
+    [sightings(), june_sun(shift: 1), "{all_june}", part_rows].map(text => copy text.bytes)
   edit damaged = files[Int(source)]
   index = Int(position) % damaged.size
   if byte is some(new) { damaged[index] = new } else { damaged.truncate(index) }
 
   texts = files.map(bytes => bytes.utf8_lossy())
-  read = survey.read_csv(texts[0], texts[1], texts[2]) catch Problem(_) { return }
-  svg = chart.draw(activity.analyze(read, Settings {}))
-  expect not svg.contains("NaN") and not svg.contains("Infinity")
+  for has_parts in [false, true] {
+    given: Str? = if has_parts { texts[3] } else { none }
+    read = survey.read_csv(texts[0], texts[1], texts[2], given) catch Problem(_) { return }
+    svg = chart.draw(activity.analyze(read, Settings {}))
+    expect not svg.contains("NaN") and not svg.contains("Infinity")
+  }
 }
 
 // What a reader can't see, in or around a name.

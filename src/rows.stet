@@ -7,9 +7,9 @@ import ./names { key_of }
 
 const separators: List<csv.Separator> = [',', ';', '\t', '|']
 
-pub type Source = sightings | sun | cameras
+pub type Source = sightings | sun | cameras | parts
 
-// A mistake in one of the three files, with its line if it has one.
+// A mistake in one of the files, with its line if it has one.
 pub data Problem { source: Source, line: Int? = none, message: Text }
 
 pub type Row { source: Source, header: [Text], reader: read csv.Reader }
@@ -79,15 +79,21 @@ pub fn Row.problem(self, message: Str) -> Problem {
   Problem { source: @source, line: @reader.line, message }
 }
 
-pub fn Row.text(self, column: Str) -> Text {
+fn Row.cell(self, column: Str) -> Str {
   at = @header.find(column) else panic("the header was checked for this column")
-  cell = unicode.trim(@reader.row[at])
+  unicode.trim(@reader.row[at])
+}
+
+pub fn Row.has(self, column: Str) -> Bool { not is_blank(@cell(column)) }
+
+pub fn Row.text(self, column: Str) -> Text {
+  cell = @cell(column)
   if is_blank(cell) { fail @problem("the {column} is blank") }
   cell
 }
 
 pub fn Row.date(self, column: Str) -> time.Date {
-  time.Date.parse(@text(column)) else fail @unlike(column, "2026-06-01")
+  time.Date.parse(@text(column)) else fail @unlike(column, "2026-06-01", noun: "date")
 }
 
 pub fn Row.time_of_day(self, column: Str) -> TimeOfDay {
@@ -98,6 +104,6 @@ pub fn Row.local_time(self, column: Str) -> LocalTime {
   local_time.parse(@text(column)) else fail @unlike(column, "2026-06-01 05:42")
 }
 
-fn Row.unlike(self, column: Str, example: Str) -> Problem {
-  @problem("can't read the {column} \"{@text(column)}\": expected one like {example}")
+fn Row.unlike(self, column: Str, example: Str, noun: Str? = none) -> Problem {
+  @problem("can't read the {noun else column} \"{@text(column)}\": expected one like {example}")
 }

@@ -1,10 +1,11 @@
-// Reads the rangers' three files, and checks that they fit together.
+// Reads the rangers' files, and checks that they fit together.
 import time
 import ./bursts { Picture }
 import ./effort { Period, Schedule }
 import ./local_time { LocalTime, day }
 import ./names { Names }
-import ./rows { Problem }
+import ./parts { Part, Scope }
+import ./rows { Problem, Row }
 import ./sun { Almanac, Daylight }
 
 pub type Survey {
@@ -13,6 +14,7 @@ pub type Survey {
   pub readonly schedules: List<Schedule>,  // There's one for each camera.
   pub readonly dates: List<time.Date>,     // These are the dates on which any worked, in order.
   pub readonly almanac: Almanac,
+  pub readonly parts: List<Part>,  // This is empty if there's no parts file.
 }
   claim every picture in @pictures {
     picture.camera < @schedules.size and picture.species < @species.spellings.size
@@ -32,13 +34,19 @@ spec fn is_listed(periods: [Period], daylights: Map<time.Date, Daylight>) -> Boo
   }
 }
 
-pub fn read_csv(sightings: Str, sun_times: Str, camera_hours: Str) -> Survey {
+pub fn read_csv(
+  sightings: Str,
+  sun_times: Str,
+  camera_hours: Str,
+  part_rows: Str? = none,
+) -> Survey {
   (cameras, schedules) = read_cameras(camera_hours)
   daylights = read_sun(sun_times)
   watched = watched_dates(schedules, daylights)
   almanac = Almanac { dates: daylights, anchors: sun.average(watched.values()) }
   (species, pictures) = read_sightings(sightings, cameras)
-  Survey { species, pictures, schedules, dates: watched.keys(), almanac }
+  listed = if part_rows is some(text) { read_parts(text, cameras, schedules) } else { [] }
+  Survey { species, pictures, schedules, dates: watched.keys(), almanac, parts: listed }
 }
 
 fn read_cameras(text: Str) -> (Names, List<Schedule>) {
@@ -116,11 +124,55 @@ fn read_sightings(text: Str, cameras: Names) -> (Names, List<Picture>) {
 
   var species = Names(), pictures = List<Picture>()
   rows.each_row(:sightings, text, ["camera", "species", "time"], row => {
-    name = row.text("camera")
-    camera = cameras.find(name) else fail row.problem("camera \"{name}\" has no working hours")
+    camera = camera_in(row, cameras)
     kind = species.add(row.text("species"))
     pictures.push(Picture { species: kind, camera, time: row.local_time("time") })
   })
 
   (species, pictures)
+}
+
+fn camera_in(row: Row, cameras: Names) -> Size {
+  name = row.text("camera")
+  cameras.find(name) else fail row.problem("camera \"{name}\" has no working hours")
+}
+
+// Returns the parts in the order in which they first appear.
+fn read_parts(text: Str, cameras: Names, schedules: [Schedule]) -> List<Part> {
+  var part_names = Names(), scopes = List<List<Scope>>()
+  rows.each_row(:parts, text, ["part", "camera", "from", "to"], row => {
+    index = part_names.add(row.text("part"))
+    scopes.grow_to(index + 1, [])
+    scopes[index].push(read_scope(row, cameras))
+  })
+
+  if scopes.is_empty() {
+    fail Problem { source: :parts, message: "no part is listed" }
+  }
+
+  var found = List<Part>()
+  for index, name in part_names.spellings {
+    one = Part { name, scopes: scopes[index] }
+    if one.cut(schedules).all(schedule => schedule.periods.is_empty()) {
+      fail Problem { source: :parts, message: "no camera worked in part \"{name}\"" }
+    }
+
+    found.push(one)
+  }
+
+  found
+}
+
+fn read_scope(row: Row, cameras: Names) -> Scope {
+  scope = Scope {
+    camera: if row.has("camera") { camera_in(row, cameras) } else { none },
+    from: if row.has("from") { row.date("from") } else { none },
+    to: if row.has("to") { row.date("to") } else { none },
+  }
+
+  if scope.from is some(from) and scope.to is some(to) and to < from {
+    fail row.problem("\"to\" can't come before \"from\"")
+  }
+
+  scope
 }

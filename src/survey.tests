@@ -5,8 +5,13 @@ const no_sightings = "camera,species,time\n"
 const two_dates = "date,sunrise,sunset\n2026-06-01,06:00,18:00\n2026-06-02,06:10,17:40\n"
 const one_day = "camera,start,end\nNorth,2026-06-01 00:00,2026-06-02 00:00\n"
 
-fn problem_in(sightings: Str = no_sightings, sun: Str = two_dates, cameras: Str = one_day) -> Text {
-  _ = read_csv(sightings, sun, cameras) catch e {
+fn problem_in(
+  sightings: Str = no_sightings,
+  sun: Str = two_dates,
+  cameras: Str = one_day,
+  part_rows: Str? = none,
+) -> Text {
+  _ = read_csv(sightings, sun, cameras, part_rows) catch e {
     return "{e.source.name} {e.line else 0}: {e.message}"
   }
 
@@ -214,4 +219,56 @@ test "empty rows change nothing about a mistake but its line" (
   no_species = with_empty_rows(no_sightings + "North,,2026-06-01 05:00\n", runs, separator)
   line = 1 + no_species.cut_text("North").0.count("\n")
   expect problem_in(no_species) == "sightings {line}: the species is blank"
+}
+
+const no_parts = "part,camera,from,to\n"
+
+test "a part is all the rows with its name, and parts are in the order of their first rows" {
+  cameras = one_day + "South,2026-06-02 00:00,2026-06-03 00:00\n"
+  part_rows = """
+    To;from;Notes;camera;part
+    ;2026-06-02;; ;wet  season
+    ;;;;
+    2026-06-01;\u{200b};;;Dry
+    2026-06-02;2026-06-02;moved;SOUTH;Wet season
+    """
+  (first, second) = (time.Date.of(2026, 6, 1), time.Date.of(2026, 6, 2))
+  expect read_csv(no_sightings, two_dates, cameras, part_rows).parts == [
+    Part {
+      name: "Wet season",
+      scopes: [
+        Scope { camera: none, from: second, to: none },
+        Scope { camera: 1, from: second, to: second },
+      ],
+    },
+    Part { name: "Dry", scopes: [Scope { camera: none, from: none, to: first }] },
+  ]
+}
+
+test "mistakes in the parts" {
+  (part_rows, problem) = each(
+    ("", "parts 0: no part is listed"),
+    (",,,", "parts 0: no part is listed"),
+    ("A,,,\nB,South,,", `parts 3: camera "South" has no working hours`),
+    (" ,North,,", "parts 2: the part is blank"),
+    ("A,,1/6/26,", `parts 2: can't read the date "1/6/26": expected one like 2026-06-01`),
+    ("A,,,2026-06-31", `parts 2: can't read the date "2026-06-31": expected one like 2026-06-01`),
+    ("A,,2026-06-02,2026-06-01", `parts 2: "to" can't come before "from"`),
+    ("Dry,,,\nWet,,2026-06-02,", `parts 0: no camera worked in part "Wet"`),
+    ("Wet,,2026-06-02,\nWet,North,2026-06-01,2026-06-01", "none"),
+  )
+  expect problem_in(part_rows: no_parts + part_rows) == problem
+  expect problem_in(part_rows: "part,camera,from\n") == `parts 0: there's no column named "to"`
+}
+
+test "empty rows and other columns change nothing about the parts" (
+  runs: List<EmptyRows>,
+  spares: List<(u8, Spare, Spare)>,
+  separator: Separator,
+) {
+  plain = no_parts + "All,,,\nDry,North,2026-06-01,\n"
+  for file in [with_empty_rows(plain, runs, separator), with_spares(plain, spares, separator)] {
+    expect read_csv(no_sightings, two_dates, one_day, file)
+      == read_csv(no_sightings, two_dates, one_day, plain)
+  }
 }
