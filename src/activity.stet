@@ -8,6 +8,7 @@ import ./doubt { VisitsByCamera }
 import ./effort { Effort, Period, Schedule, slot_count, slot_length }
 import ./local_time { minute }
 import ./names { key_of }
+import ./parts { Part }
 import ./rows { Problem }
 import ./sun { Almanac, Daylight, SunTime }
 import ./survey { Survey }
@@ -51,8 +52,9 @@ pub fn Activity.new(
 
 fn Activity.is_named(self, name: Str) -> Bool { key_of(@name) == key_of(name) }
 
-// What some cameras saw in some of their hours.
+// What the cameras saw in the whole survey, or in one part of it.
 pub type Clocks {
+  pub readonly part_name: Text?,
   pub readonly watched: Effort,
   pub readonly species: List<Activity>,  // The most frequent visitors come first.
 }
@@ -61,6 +63,7 @@ pub type Clocks {
 
 // Takes one picture for each visit, and each camera's hours.
 fn Clocks.new(
+  part_name: Str?,
   firsts: [Picture],
   schedules: [Schedule],
   source: Survey,
@@ -69,7 +72,7 @@ fn Clocks.new(
   proved require every schedule in schedules { survey.is_known(schedule.periods, source.almanac) }
   proved require every first in firsts { was_working(first, schedules) }
   claim result.are_made_of(firsts, schedules, source, settings)
-  claim result.have_right_curves(settings)
+  claim result.have_right_curves(settings) and result.part_name == part_name
 
   cameras = schedules.map(schedule => add_up_watching(schedule, source.almanac))
   watched = effort.pool(cameras)
@@ -98,7 +101,17 @@ fn Clocks.new(
   }
 
   species.sort_by(one => (-one.visits.size, key_of(one.name)))
-  Clocks { watched, species }
+  Clocks { part_name, watched, species }
+}
+
+// Takes the whole survey's visits, so that a burst across the part's edge is still one visit.
+fn Clocks.of_part(one: Part, firsts: [Picture], source: Survey, settings: Settings) -> Clocks {
+  proved require every first in firsts { was_working(first, source.schedules) }
+  claim result.are_of_part(one, firsts, source, settings) and result.have_right_curves(settings)
+
+  hours = one.cut(source.schedules)
+  own = firsts.filter(first => hours[first.camera].is_working(first.time))
+  Clocks(one.name, own, hours, source, settings)
 }
 
 // What a reader should know before trusting these clocks.
@@ -134,8 +147,10 @@ pub type Findings {
   pub readonly left_out: Int,
   pub readonly anchors: Daylight,
   pub readonly whole: Clocks,
+  pub readonly parts: List<Clocks>,
 }
   claim @whole.have_right_curves(@settings)
+  claim every clocks in @parts { clocks.have_right_curves(@settings) }
 
 // What a reader should know before trusting the chart.
 pub fn Findings.warnings(self) -> List<Text> {
@@ -151,6 +166,11 @@ pub fn Findings.warnings(self) -> List<Text> {
 pub fn Findings.keep_only(edit self, names: [Text]) {
   claim fails == any name in names { not (old @whole).species.any(one => one.is_named(name)) }
   claim if succeeds { @whole.are_chosen_from(old @whole, names) }
+  claim if succeeds {
+    @parts.size == (old @parts).size
+      and every index, clocks in @parts { clocks.are_chosen_from((old @parts)[index], names) }
+  }
+
   claim @whole.watched == (old @whole).watched
   claim @anchors == old @anchors and @settings == old @settings
 
@@ -161,11 +181,17 @@ pub fn Findings.keep_only(edit self, names: [Text]) {
   }
 
   @whole.keep_only(names)
+  for edit clocks in @parts { clocks.keep_only(names) }
 }
 
 pub fn analyze(source: Survey, settings: Settings) -> Findings {
   spec visits = first_pictures(source, Int(settings.gap) * minute)
   claim result.whole.are_made_of(visits, source.schedules, source, settings)
+  claim result.parts.size == source.parts.size
+  claim every index, clocks in result.parts {
+    clocks.are_of_part(source.parts[index], visits, source, settings)
+  }
+
   claim result.anchors == source.almanac.anchors and result.settings == settings
   claim result.left_out
     == source.pictures.count(picture => not was_working(picture, source.schedules))
@@ -176,7 +202,7 @@ pub fn analyze(source: Survey, settings: Settings) -> Findings {
     prove every picture: Picture { firsts.count_of(picture) == Int(firsts.has(picture)) }
   }
 
-  whole = Clocks(firsts, source.schedules, source, settings)
+  whole = Clocks(none, firsts, source.schedules, source, settings)
   Findings {
     settings,
     first_date: source.dates.first() else panic("some camera worked"),
@@ -189,6 +215,7 @@ pub fn analyze(source: Survey, settings: Settings) -> Findings {
     ),
     anchors: source.almanac.anchors,
     whole,
+    parts: source.parts.map(one => Clocks.of_part(one, firsts, source, settings)),
   }
 }
 
@@ -280,12 +307,27 @@ spec fn Clocks.are_made_of(
   has_right_hours and has_right_visits and has_right_doubts
 }
 
+// Says that the clocks show exactly the visits and the hours that the part holds.
+spec fn Clocks.are_of_part(
+  self,
+  one: Part,
+  firsts: [Picture],
+  source: Survey,
+  settings: Settings,
+) -> Bool {
+  own = firsts.filter(first => one.holds(first.camera, first.time))
+  @part_name == one.name and any hours: List<Schedule> {
+    one.has_hours(hours, source.schedules) and @are_made_of(own, hours, source, settings)
+  }
+}
+
 spec fn Clocks.have_right_curves(self, settings: Settings) -> Bool {
   every one in @species { one.has_right_curve(@watched, settings) }
 }
 
 spec fn Clocks.are_chosen_from(self, all: Clocks, names: [Text]) -> Bool {
-  @watched == all.watched
+  @part_name == all.part_name
+    and @watched == all.watched
     and identical(@species, all.species.filter(one => names.any(name => one.is_named(name))))
 }
 

@@ -134,3 +134,31 @@ test "a barely watched hour gets a warning, unless it's beside well watched ones
   at_noon = findings_of("", nights + "North,2026-06-12 12:00,2026-06-12 12:05").warnings()
   expect at_noon.size == 1 and at_noon[0].starts_with("Some hours were watched less than a tenth")
 }
+
+const halves = "Early,,,2026-06-15\nLate,,2026-06-16,\n"
+
+fn Clocks.counts(self) -> List<(Text, Int)> { @species.map(one => (one.name, one.visits.size)) }
+
+test "a visit that runs past a part's last midnight isn't counted again in the next part" {
+  sightings =
+    "North,Kudu,2026-06-15 23:50\nNorth,Kudu,2026-06-16 00:10\nNorth,Lion,2026-06-16 00:00"
+  expect findings_of(sightings, parts: halves).parts.map(clocks => clocks.counts())
+    == [[("Kudu", 1), ("Lion", 0)], [("Lion", 1), ("Kudu", 0)]]
+}
+
+test "a part has the whole survey's sunrise mark, and its own count for a curve" {
+  findings = findings_of(
+    daily("Dove", "06:00", 20),
+    shift: 4,
+    settings: Settings { min_visits: 15 },
+    parts: halves,
+  )
+  expect findings.parts[0].species[0].visits.first() == clock("05:02")
+  expect findings.parts.map(clocks => clocks.species[0].curve is not none) == [true, false]
+}
+
+test "--species applies to every part" {
+  var findings = findings_of(daily("Kudu", "10:00", 20) + daily("Lion", "22:00", 3), parts: halves)
+  findings.keep_only(["lion"])
+  expect findings.parts.map(clocks => clocks.counts()) == [[("Lion", 3)], [("Lion", 0)]]
+}

@@ -68,8 +68,10 @@ pub fn findings_of(
   cameras: Str = all_june,
   shift: Int = 0,
   settings: Settings = Settings {},
+  parts: Str? = none,
 ) -> Findings {
-  source = survey.read_csv("camera,species,time\n{sightings}", june_sun(shift), cameras)
+  part_rows = parts.map(listed => "part,camera,from,to\n{listed}")
+  source = survey.read_csv("camera,species,time\n{sightings}", june_sun(shift), cameras, part_rows)
   activity.analyze(source, settings)
 }
 
