@@ -152,14 +152,22 @@ pub type Findings {
   claim @whole.have_right_curves(@settings)
   claim every clocks in @parts { clocks.have_right_curves(@settings) }
 
-// What a reader should know before trusting the chart.
+// The clocks that get cards: each part's, or the whole survey's if it has no parts.
+pub fn Findings.shown(self) -> List<read Clocks> {
+  var shown = List<read Clocks>()
+  for clocks in @parts { shown.push(clocks) }
+  if @parts.is_empty() { shown.push(@whole) }
+  shown
+}
+
+// What a reader should know before trusting the chart, apart from each part's own warnings.
 pub fn Findings.warnings(self) -> List<Text> {
   var found = List<Text>()
   if @left_out > 0 {
     found.push("Left out: {@left_out.with_noun("picture")} from outside the cameras' working hours")
   }
 
-  found + @whole.warnings(@settings)
+  if @parts.is_empty() { found + @whole.warnings(@settings) } else { found }
 }
 
 // Drops the clocks of all other species. The totals still describe the whole survey.

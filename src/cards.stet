@@ -1,10 +1,10 @@
 // A card is one clock with its name and its figures.
 import markup
 import unicode
-import ./activity { Activity, Findings }
+import ./activity { Activity, Clocks, Findings }
 import ./curves { Curve }
 import ./dial { faint_ink, warning_ink }
-import ./effort { slot_count, slot_length }
+import ./effort { Effort, slot_count, slot_length }
 import ./local_time { hour, hours_and_minutes }
 import ./pairs { Pair }
 import ./shapes { number }
@@ -15,10 +15,26 @@ pub const height = 356
 // These are dark enough to be read as text. With more species than this, they repeat.
 const palette = ["#c2491d", "#14707e", "#8a3f9e", "#4c7a1e", "#2f5fc0", "#b8306a", "#8a6410"]
 
-fn color_of(species: Size) -> Str { palette[species % palette.size] }
+// A species' color goes by its place in the whole survey, so it's the same in every part.
+pub type Colors { by_name: Map<Text, Text> }
 
-// Every card shares one face, which the page defines.
-fn card(heading: Html, clock: Html, caption: Str, detail: Str, is_doubtful: Bool = false) -> Html {
+pub fn Colors.new(findings: Findings) -> Colors {
+  var by_name = Map<Text, Text>()
+  for index, one in findings.whole.species { by_name[one.name] = palette[index % palette.size] }
+  Colors { by_name }
+}
+
+fn Colors.of(self, name: Str) -> Str { @by_name.get(name) else panic("every species has a color") }
+
+// Cards with the same hatching share a face. The page defines it, and `face` is its number.
+fn card(
+  face: Size,
+  heading: Html,
+  clock: Html,
+  caption: Str,
+  detail: Str,
+  is_doubtful: Bool = false,
+) -> Html {
   warning: Html = if is_doubtful {
     "\n<text y=\"353\" font-size=\"11\" fill=\"{warning_ink}\">may reflect the cameras' hours</text>"
   } else {
@@ -27,7 +43,7 @@ fn card(heading: Html, clock: Html, caption: Str, detail: Str, is_doubtful: Bool
 
   """
     {heading}
-    <g transform="translate(0,172)"><use href="#face"/>
+    <g transform="translate(0,172)">{dial.use_face(face)}
     {clock}
     </g>
     <text y="324" font-size="14" font-weight="bold">{caption}</text>
@@ -59,13 +75,13 @@ fn title(names: [(Str, Str)]) -> Html {
   "<text y=\"24\" font-size=\"{number(size)}\" fill=\"{faint_ink}\">{spans}</text>"
 }
 
-pub fn hours_watched(findings: Findings) -> Html {
+pub fn hours_watched(watched: Effort, face: Size) -> Html {
   var seconds = Curve { values: [none; slot_count] }
-  for slot, amount in findings.whole.watched.seconds {
-    if findings.whole.watched.is_watched(slot) { seconds.values[slot] = F64(amount) }
+  for slot, amount in watched.seconds {
+    if watched.is_watched(slot) { seconds.values[slot] = F64(amount) }
   }
 
-  total = findings.whole.watched.total()
+  total = watched.total()
   hours = if total < 100 * hour {
     number(F64(total) / F64(hour))
   } else {
@@ -73,6 +89,7 @@ pub fn hours_watched(findings: Findings) -> Html {
   }
 
   card(
+    face,
     title([("Hours watched", faint_ink)]),
     dial.curve(seconds, seconds.peak(), faint_ink, 0.25),
     "{hours} camera-hours",
@@ -80,19 +97,20 @@ pub fn hours_watched(findings: Findings) -> Html {
   )
 }
 
-pub fn species(findings: Findings, index: Size) -> Html {
-  Activity { name, visits, curve, is_doubtful } = findings.whole.species[index]
-  color = color_of(index)
+pub fn species(one: Activity, findings: Findings, colors: Colors, face: Size) -> Html {
+  Activity { name, visits, curve, is_doubtful } = one
+  color = colors.of(name)
   heading = title([(name, color)])
   caption = visits.size.with_noun("visit")
   ticks = dial.ticks(visits, findings.anchors, color, stand_alone: curve is none)
   rates = curve else {
     detail = "too few for a curve, which needs {findings.settings.min_visits.with_commas()}"
-    return card(heading, ticks, caption, detail)
+    return card(face, heading, ticks, caption, detail)
   }
 
   peak = rates.peak()
   card(
+    face,
     heading,
     "{dial.curve(rates, peak, color, 0.45)}{ticks}",
     caption,
@@ -101,8 +119,10 @@ pub fn species(findings: Findings, index: Size) -> Html {
   )
 }
 
-pub fn pair(findings: Findings, compared: Pair) -> Html {
+pub fn pair(compared: Pair, clocks: Clocks, colors: Colors, face: Size) -> Html {
   Pair { first, second, overlap, is_doubtful } = compared
+  (first_name, second_name) = (clocks.species[first].name, clocks.species[second].name)
+  (first_color, second_color) = (colors.of(first_name), colors.of(second_name))
   percent = overlap.percentage()
   detail = if percent == "0" {
     "almost no hours in common"
@@ -111,11 +131,9 @@ pub fn pair(findings: Findings, compared: Pair) -> Html {
   }
 
   card(
-    title([
-      (findings.whole.species[first].name, color_of(first)),
-      (findings.whole.species[second].name, color_of(second)),
-    ]),
-    dial.overlay(overlap, color_of(first), color_of(second)),
+    face,
+    title([(first_name, first_color), (second_name, second_color)]),
+    dial.overlay(overlap, first_color, second_color),
     "{percent}% overlap",
     detail,
     is_doubtful,

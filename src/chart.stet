@@ -1,35 +1,50 @@
 // Lays the cards out on one page of SVG.
 import markup
-import ./activity { Findings }
-import ./cards
+import ./activity { Clocks, Findings }
+import ./cards { Colors }
 import ./dial { faint_ink, ink, paper, warning_ink }
+import ./effort { Effort }
 import ./local_time { hours_and_minutes }
 import ./pairs
+import ./sun { Daylight }
 
 const margin = 30
 const columns = 4
 const width = 2 * margin + columns * cards.width
 
 // A page that's filled from the top down.
-type Page { parts: List<Html> = [], height: Int = margin }
+type Page { faces: List<Html> = [], elements: List<Html> = [], height: Int = margin }
+
+// Defines a face for cards to use, and returns its number.
+fn Page.add_face(edit self, anchors: Daylight, watched: Effort) -> Size {
+  face = @faces.size
+  @faces.push(dial.define_face(face, anchors, watched))
+  face
+}
 
 fn Page.add_line(edit self, text: Str, size: Int, color: Str) {
   @height += size * 3 / 2
-  @parts.push(
+  @elements.push(
     "<text x=\"{margin + 16}\" y=\"{@height}\" font-size=\"{size}\" fill=\"{color}\">{text}</text>\n"
   )
 }
 
+fn Page.add_warnings(edit self, warnings: [Text]) {
+  for warning in warnings { @add_line("{warning}.", 13, warning_ink) }
+}
+
 fn Page.add_section(edit self, heading: Str, explanation: Str, contents: [Html]) {
   @height += 22
-  @parts.push("<path d=\"M{margin + 16},{@height}H{width - margin - 16}\" stroke=\"#d9d3c5\"/>\n")
+  @elements.push(
+    "<path d=\"M{margin + 16},{@height}H{width - margin - 16}\" stroke=\"#d9d3c5\"/>\n"
+  )
   @add_line(heading, 20, ink)
   @add_line(explanation, 13, faint_ink)
   @height += 18
   for row in contents.chunks(columns) {
     for column, card in row {
       x = margin + column * cards.width + cards.width / 2
-      @parts.push(
+      @elements.push(
         "<g transform=\"translate({x},{@height})\" text-anchor=\"middle\">\n{card}\n</g>\n"
       )
     }
@@ -58,23 +73,31 @@ fn Page.add_header(edit self, findings: Findings) {
     13,
     faint_ink,
   )
-  for warning in findings.warnings() { @add_line("{warning}.", 13, warning_ink) }
+  @add_warnings(findings.warnings())
 }
 
-pub fn draw(findings: Findings) -> Text {
-  var page = Page {}
-  page.add_header(findings)
+fn Page.add_part_name(edit self, name: Str, warnings: [Text]) {
+  @height += 30
+  @elements.push(
+    "<path d=\"M{margin + 16},{@height}H{width - margin - 16}\" stroke=\"{ink}\" stroke-width=\"2\"/>\n"
+  )
+  @add_line(name, 26, ink)
+  @add_warnings(warnings)
+}
 
-  var clocks: List<Html> = [cards.hours_watched(findings)]
-  for index in 0..findings.whole.species.size { clocks.push(cards.species(findings, index)) }
-  page.add_section(
+// Adds the section of species and the section of pairs.
+fn Page.add_clocks(edit self, clocks: Clocks, findings: Findings, colors: Colors) {
+  face = @add_face(findings.anchors, clocks.watched)
+  var singles: List<Html> = [cards.hours_watched(clocks.watched, face)]
+  for one in clocks.species { singles.push(cards.species(one, findings, colors, face)) }
+  @add_section(
     "When each species visits",
     "Ticks mark visits. Area shows visits per hour watched, smoothed over {findings.settings.smoothing} minutes, "
       + "with each species' peak on the dotted ring. Any hatched hours were never watched.",
-    clocks,
+    singles,
   )
 
-  overlaps = pairs.compare(findings.whole.species).map(pair => cards.pair(findings, pair))
+  overlaps = pairs.compare(clocks.species).map(pair => cards.pair(pair, clocks, colors, face))
   explanation = if overlaps.is_empty() {
     "No pair of species has enough visits to be compared."
   } else {
@@ -82,7 +105,21 @@ pub fn draw(findings: Findings) -> Text {
       + "The overlap is the share of that area that's shaded dark, and covers only the hours that were watched."
   }
 
-  page.add_section("Where species overlap", explanation, overlaps)
+  @add_section("Where species overlap", explanation, overlaps)
+}
+
+pub fn draw(findings: Findings) -> Text {
+  var page = Page {}
+  page.add_header(findings)
+
+  colors = Colors(findings)
+  for clocks in findings.shown() {
+    if clocks.part_name is some(name) {
+      page.add_part_name(name, clocks.warnings(findings.settings))
+    }
+
+    page.add_clocks(clocks, findings, colors)
+  }
 
   height = page.height + margin
   svg: Html = """
@@ -90,12 +127,9 @@ pub fn draw(findings: Findings) -> Text {
     <title>Waterhole activity clocks</title>
     <defs>
     {dial.hatching()}
-    <g id="face">
-    {dial.face(findings.anchors, findings.whole.watched)}
-    </g>
-    </defs>
+    {page.faces}</defs>
     <rect width="{width}" height="{height}" fill="{paper}"/>
-    {page.parts}</svg>
+    {page.elements}</svg>
     """
   svg.xml() + "\n"
 }

@@ -68,3 +68,23 @@ test "a short survey's hours keep their fraction" {
   cameras = "camera,start,end\nNorth,2026-06-01 10:00,2026-06-01 12:15"
   expect draw(findings_of("", cameras)).contains(">2.25 camera-hours<")
 }
+
+test "with parts, the heading is the whole survey's, and a part's warning is under its name" {
+  var cameras = "camera,start,end\nNorth,2026-06-12 12:00,2026-06-12 12:05\n"
+  for date in 10..22 {
+    cameras.add("North,2026-06-{date} 18:00,2026-06-{date + 1} 06:00\n")
+  }
+
+  sightings = "North,Lion,2026-06-11 20:00\nNorth,Lion,2026-06-11 12:00"
+  svg = draw(findings_of(sightings, cameras, parts: "Late,,2026-06-22,\n<Early>,,,2026-06-21"))
+
+  [heading, late, early, ..] =
+    svg.split_text(`font-size="26"`).list() else panic("it has two parts")
+  expect heading.contains("2026-06-10 to 2026-06-22  ·  1 camera  ·  2 pictures  ·  1 visit<")
+  expect heading.contains("Left out: 1 picture") and svg.count("Left out") == 1
+  expect early.contains("Some hours were watched less") and svg.count("Some hours") == 1
+  expect late.contains(">Late<")
+    and late.contains(">6 camera-hours<")
+    and late.contains(">0 visits<")
+  expect early.contains(">&lt;Early&gt;<") and early.contains(">138 camera-hours<")
+}

@@ -27,8 +27,18 @@ pub fn hatching() -> Html {
     """
 }
 
+// A page defines each face once, and numbers them from 0.
+pub fn define_face(index: Size, anchors: Daylight, watched: Effort) -> Html {
+  id: Text = if index == 0 { "face" } else { "face-{index}" }
+  "<g id=\"{id}\">\n{face(anchors, watched)}\n</g>\n"
+}
+
+pub fn use_face(index: Size) -> Html {
+  if index == 0 { "<use href=\"#face\"/>" } else { "<use href=\"#face-{index}\"/>" }
+}
+
 // The day and the night, the hours, the two suns, and hatching where no camera ever watched.
-pub fn face(anchors: Daylight, watched: Effort) -> Html {
+fn face(anchors: Daylight, watched: Effort) -> Html {
   (sunrise, sunset) = (anchors.sunrise, anchors.sunset)
   unwatched = shapes
     .runs(slot => not watched.is_watched(slot))

@@ -1,12 +1,13 @@
 // The proofs stop at the findings. These tests measure the finished SVG, with none of the code that
 // drew it, and compare it with them.
 import math { tau }
-import ./activity { Findings, MinVisits, Settings }
+import ./activity { Clocks, Findings, MinVisits, Settings }
 import ./chart
 import ./curves { Curve, Smoothing }
 import ./effort { slot_count, slot_length }
 import ./helpers { area_of, paths_of, stamp }
 import ./local_time { day, hour, minute }
+import ./samples { Piece }
 import ./sun { Daylight, SunTime }
 import ./survey
 
@@ -114,9 +115,7 @@ fn expect_ticks(path: Str, visits: [SunTime], anchors: Daylight) {
   }
 }
 
-test "exactly the hours that weren't watched are hatched" (sample: Sample) {
-  findings = sample.findings()
-  [path] = paths_of(chart.draw(findings), "unwatched") else panic("the cards share one face")
+fn expect_hatching(path: Str, is_unwatched: fn(Int) -> Bool) {
   var hatched = List<Int>()
   for wedge in pieces_of(path) {
     var slot = wedge[0].time_in(slot_length)
@@ -126,9 +125,15 @@ test "exactly the hours that weren't watched are hatched" (sample: Sample) {
     }
   }
 
-  for slot, seconds in findings.whole.watched.seconds {
-    expect hatched.count(each => each == slot) == Int(seconds == 0)
+  for slot in 0..slot_count {
+    expect hatched.count(each => each == slot) == Int(is_unwatched(slot))
   }
+}
+
+test "exactly the hours that weren't watched are hatched" (sample: Sample) {
+  findings = sample.findings()
+  [path] = paths_of(chart.draw(findings), "unwatched") else panic("the cards share one face")
+  expect_hatching(path, slot => findings.whole.watched.seconds[slot] == 0)
 }
 
 test "the suns, the day and the night are at the survey's sunrise and sunset" (sample: Sample) {
@@ -195,16 +200,17 @@ test "each species' card has its own name, count, ticks and curve" (
   }
 }
 
-fn expect_pairs(findings: Findings) {
-  cards = cards_of(chart.draw(findings))[1 + findings.whole.species.size..].map(card => card)
-  with_curves = findings.whole.species.count(one => one.curve is not none)
+fn expect_pairs(findings: Findings) { expect_pairs_in(chart.draw(findings), findings.whole) }
+
+fn expect_pairs_in(svg: Str, clocks: Clocks) {
+  cards = cards_of(svg)[1 + clocks.species.size..].map(card => card)
+  with_curves = clocks.species.count(one => one.curve is not none)
   expect cards.size == with_curves * (with_curves - 1) / 2
   expect Set.of(cards.map(card => names_on(card).sorted())).size == cards.size
 
   for card in cards {
     shares = names_on(card).map(name => {
-      one = findings.whole.species.first_where(one => one.name == name)
-        else panic("that's a species")
+      one = clocks.species.first_where(one => one.name == name) else panic("that's a species")
       (one.curve else panic("only species with curves are paired")).shares()
     })
 
@@ -356,4 +362,60 @@ test "any names stay on their own card" (first: List<Letter>, second: List<Lette
   }) else panic("there are two")
 
   expect_titles_fit(["a{a}", "b{b}"])
+}
+
+// Returns what's drawn under each large heading, which is a part's name.
+fn sections_of(svg: Str) -> List<Text> {
+  svg.split_text(`font-size="26" fill="#2a2722">`).list()[1..].map(section => "{section}")
+}
+
+// Returns the hatching of the face that a card uses.
+fn hatching_of(card: Str, svg: Str) -> Text {
+  [id] = between(card, `<use href="#`, `"`) else panic("a card has one face")
+  [face] = between(svg, "<g id=\"{id}\">", "</defs>") else panic("it's defined once")
+  paths_of(face, "unwatched")[0]
+}
+
+fn colors_on(card: Str) -> List<Text> { between(card, `<tspan font-weight="bold" fill="`, `"`) }
+
+test "each part has its own name, hatching, species, pairs and marks" (
+  sample: samples.Sample,
+  pieces: [Piece; 3],
+) {
+  findings = sample.findings(pieces)
+  svg = chart.draw(findings)
+  sections = sections_of(svg)
+  for index, clocks in findings.parts {
+    expect sections[index].cut('<').0 == clocks.part_name
+    cards = cards_of(sections[index])
+    doubtful = clocks.species.filter(one => one.is_doubtful).map(one => one.name)
+    for card in cards {
+      expect_hatching(hatching_of(card, svg), slot => clocks.watched.seconds[slot] == 0)
+      expect card.contains("may reflect") == names_on(card).any(name => doubtful.has(name))
+    }
+
+    for at, one in clocks.species {
+      card = cards[1 + at]
+      expect names_on(card) == [one.name]
+        and card.contains(">{one.visits.size.with_noun("visit")}<")
+      expect_ticks(paths_of(card, "ticks")[0], one.visits, findings.anchors)
+      expect paths_of(card, "curve").size == Int(one.curve is not none)
+      if one.curve is some(curve) { expect_line(paths_of(card, "curve")[0], curve, curve.peak()) }
+    }
+
+    expect_pairs_in(sections[index], clocks)
+  }
+}
+
+test "in every part, a species has the color that it has without parts" (
+  sample: samples.Sample,
+  pieces: [Piece; 3],
+) {
+  var colors = Map<Text, Text>()
+  for card in cards_of(chart.draw(sample.findings([])))
+      + cards_of(chart.draw(sample.findings(pieces))) {
+    for index, name in names_on(card) {
+      expect colors.get_or_insert(name, colors_on(card)[index]) == colors_on(card)[index]
+    }
+  }
 }
