@@ -170,6 +170,15 @@ pub fn Findings.warnings(self) -> List<Text> {
   if @parts.is_empty() { found + @whole.warnings(@settings) } else { found }
 }
 
+// The chart's warnings, and then each part's warnings and doubts, after its name.
+pub fn Findings.all_warnings(self) -> List<Text> {
+  if @parts.is_empty() { return @warnings() + @whole.doubts() }
+  @warnings() + @parts.flat_map(clocks => {
+    name = clocks.part_name else panic("a part has a name")
+    (clocks.warnings(@settings) + clocks.doubts()).map(line => "{name}: {line}")
+  })
+}
+
 // Drops the clocks of all other species. The totals still describe the whole survey.
 pub fn Findings.keep_only(edit self, names: [Text]) {
   claim fails == any name in names { not (old @whole).species.any(one => one.is_named(name)) }

@@ -1,5 +1,5 @@
 // Writes the chart's figures as CSV, with a row for each card.
-import ./activity { Findings }
+import ./activity { Clocks, Findings }
 import ./effort { slot_length }
 import ./local_time { hour, hours_and_minutes }
 import ./pairs
@@ -7,7 +7,7 @@ import ./pairs
 const header = "part,species,other_part,other_species,visits,hours,peak,overlap,doubtful\n"
 
 data Row {
-  part: Str = "",
+  part: Str,
   species: Str,
   other_part: Str = "",
   other_species: Str = "",
@@ -35,14 +35,15 @@ fn as_hours(seconds: Int) -> Text {
   "{tenths / 10}.{tenths % 10}"
 }
 
-pub fn write(findings: Findings) -> Text {
-  var text = "{header}"
-  for one in findings.whole.species {
+fn add_clocks(edit text: Text, clocks: Clocks) {
+  part = clocks.part_name else ""
+  for one in clocks.species {
     peak = one.curve.map(curve => hours_and_minutes(curve.earliest_peak_slot() * slot_length))
     row = Row {
+      part,
       species: one.name,
       visits: "{one.visits.size}",
-      hours: as_hours(findings.whole.watched.total()),
+      hours: as_hours(clocks.watched.total()),
       peak: peak else "",
       is_doubtful: one.is_doubtful,
     }
@@ -50,16 +51,23 @@ pub fn write(findings: Findings) -> Text {
     text.add(row.line())
   }
 
-  for pair in pairs.compare(findings.whole.species) {
+  for pair in pairs.compare(clocks.species) {
     row = Row {
-      species: findings.whole.species[pair.first].name,
-      other_species: findings.whole.species[pair.second].name,
+      part,
+      species: clocks.species[pair.first].name,
+      other_part: part,
+      other_species: clocks.species[pair.second].name,
       overlap: pair.overlap.percentage(),
       is_doubtful: pair.is_doubtful,
     }
 
     text.add(row.line())
   }
+}
+
+pub fn write(findings: Findings) -> Text {
+  var text = "{header}"
+  for clocks in findings.shown() { add_clocks(edit text, clocks) }
 
   text
 }

@@ -1,4 +1,4 @@
-// The command line: reads the three files, and prints or saves the chart or its table.
+// The command line: reads the survey's files, and prints or saves the chart or its table.
 import cli
 import io
 import system
@@ -16,6 +16,7 @@ data Options {
   sightings: cli.File,  // a row for each picture: camera,species,time
   sun: cli.File,  // a row for each date: date,sunrise,sunset
   cameras: cli.File,  // a row for each time that a camera worked: camera,start,end
+  parts: cli.File?,  // compare these parts of the survey: part,camera,from,to
   out: cli.File?,  // save the chart here, in place of printing it
   table: Bool,  // write the chart's figures as CSV, in place of the SVG
   species: List<Text>,  // draw only this species, and any others that are named
@@ -28,6 +29,7 @@ Options is cli.Cli {
   sightings as "SIGHTINGS",
   sun as "--sun FILE",
   cameras as "--cameras FILE",
+  parts as "--parts FILE",
   out as "-o --out FILE",
   species as "--species NAME",
   gap as "--gap MINUTES",
@@ -39,7 +41,7 @@ fn Options.file(self, source: Source) -> cli.File? {
     :sightings => @sightings
     :sun => @sun
     :cameras => @cameras
-    :parts => none
+    :parts => @parts
   }
 }
 
@@ -73,6 +75,7 @@ fn make_chart(options: Options) -> Text {
     io.read_text(options.sightings.path()),
     io.read_text(options.sun.path()),
     io.read_text(options.cameras.path()),
+    if options.parts is some(file) { io.read_text(file.path()) } else { none },
   )
   settings = Settings {
     gap: options.gap,
@@ -82,7 +85,7 @@ fn make_chart(options: Options) -> Text {
 
   var findings = activity.analyze(source, settings)
   if not options.species.is_empty() { findings.keep_only(options.species) }
-  for warning in findings.warnings() + findings.whole.doubts() {
+  for warning in findings.all_warnings() {
     io.print_error("waterhole: {system.unquoted_line(warning)}")
   }
 

@@ -374,3 +374,65 @@ test "--table gives the chart's warnings, and marks the same doubts" with scenar
     expect written.stdout.lines()[1..].map(line => line.ends_with(",yes")) == [true, false, true]
   })
 }
+
+fn run_parts(seen: Str, cameras: Str, part_rows: Str, options: Str = "--table") -> CommandResult {
+  write_file("seen.csv", "camera,species,time\n{seen}")
+  write_file("sun.csv", "date,sunrise,sunset\n{in_july("DATE,06:00,18:00")}")
+  write_file("cameras.csv", "camera,start,end\n{cameras}")
+  write_file("parts.csv", "part,camera,from,to\n{part_rows}")
+  run_command("{inputs} --min-visits 3 --parts parts.csv {options}")
+}
+
+test "--parts refuses an unknown camera, and a part in which no camera worked" with scenarios {
+  with_tool(() => {
+    seen = "Pan,Kudu,2026-07-01 08:00\n"
+    cameras = "Pan,2026-07-01 00:00,2026-07-02 00:00\n"
+    expect run_parts(seen, cameras, "North,Pan,,\nSouth,Dam,,\n", "") == CommandResult {
+      exit_code: 1,
+      stderr: "waterhole: parts.csv, line 3: camera \"Dam\" has no working hours\n",
+    }
+
+    expect run_parts(seen, cameras, "Dry,,,2026-07-01\nWet,,2026-07-02,\n") == CommandResult {
+      exit_code: 1,
+      stderr: "waterhole: parts.csv: no camera worked in part \"Wet\"\n",
+    }
+  })
+}
+
+test "the parts file has to be there, and is never overwritten" with scenarios {
+  with_tool(() => {
+    expect run_command("{inputs} --parts parts.csv").exit_code == 2
+    expect run_parts("", pan_all_day, "All,,,\n", "--table -o ./parts.csv")
+      == CommandResult { exit_code: 2, stderr: "waterhole: --out is one of the input files\n" }
+  })
+}
+
+test "each part has rows for its species and its pairs" with scenarios {
+  with_tool(() => {
+    seen = seen_at("Pan", "Kudu", ["08:00"]) + seen_at("Pan", "Lion", ["08:00", "20:00"])
+    rows = """
+      "Pan, all",Lion,,,6,72.0,08:00,,no
+      "Pan, all",Kudu,,,3,72.0,08:00,,no
+      "Pan, all",Lion,"Pan, all",Kudu,,,,50,no
+      Dam,Kudu,,,0,24.0,,,no
+      Dam,Lion,,,0,24.0,,,no
+      """
+    expect run_parts(seen, pan_all_day + dam_by_night, "\"Pan, all\",Pan,,\nDam,Dam,,\n")
+      == CommandResult { stdout: "{table_header}{rows}\n" }
+  })
+}
+
+test "warnings go part by part, after the pictures that were left out" with scenarios {
+  with_tool(() => {
+    seen = by_day_at_pan("Kudu") + "Pan,Kudu,2026-07-01 23:00\n"
+    cameras = by_day("Pan") + dam_all_day + "Hill,2026-07-01 00:00,2026-07-01 00:05\n"
+    part_rows = "Thin,Pan,,\nThin,Hill,,\nPan,Pan,,\nBoth,,,\n"
+    expect run_parts(seen, cameras, part_rows, each("", "--table")).stderr.lines() == [
+      "waterhole: Left out: 1 picture from outside the cameras' working hours",
+      "waterhole: Thin: Some hours were watched less than a tenth as long as others, "
+        + "so a few visits there can swing a curve and its overlaps",
+      "waterhole: Thin: Kudu's curve may reflect the cameras' hours, and not its habits",
+      "waterhole: Both: Kudu's curve may reflect the cameras' hours, and not its habits",
+    ]
+  })
+}
