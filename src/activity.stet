@@ -152,6 +152,10 @@ pub type Findings {
   claim @whole.have_right_curves(@settings)
   claim every clocks in @parts { clocks.have_right_curves(@settings) }
 
+pub fn Findings.part_name(self, index: Size) -> Str {
+  @parts[index].part_name else panic("only the whole survey has no name")
+}
+
 // The clocks that get cards: each part's, or the whole survey's if it has no parts.
 pub fn Findings.shown(self) -> List<read Clocks> {
   var shown = List<read Clocks>()
@@ -173,10 +177,14 @@ pub fn Findings.warnings(self) -> List<Text> {
 // The chart's warnings, and then each part's warnings and doubts, after its name.
 pub fn Findings.all_warnings(self) -> List<Text> {
   if @parts.is_empty() { return @warnings() + @whole.doubts() }
-  @warnings() + @parts.flat_map(clocks => {
-    name = clocks.part_name else panic("a part has a name")
-    (clocks.warnings(@settings) + clocks.doubts()).map(line => "{name}: {line}")
-  })
+  var found = @warnings()
+  for index, clocks in @parts {
+    for line in clocks.warnings(@settings) + clocks.doubts() {
+      found.push("{@part_name(index)}: {line}")
+    }
+  }
+
+  found
 }
 
 // Drops the clocks of all other species. The totals still describe the whole survey.

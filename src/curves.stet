@@ -213,6 +213,20 @@ pub fn Curve.earliest_peak_slot(self) -> Slot {
 
 fn Curve.total(self) -> F64 { @known_values().sum() }
 
+// Drops the values of the slots that `watched` lacks.
+pub fn Curve.cut_to(self, watched: Effort) -> Curve {
+  claim every slot in 0..slot_count {
+    identical(result.values[slot], if watched.seconds[slot] > 0 { @values[slot] } else { none })
+  }
+
+  var cut = copy self
+  for slot in 0..slot_count {
+    if not watched.is_watched(slot) { cut.values[slot] = none }
+  }
+
+  cut
+}
+
 // Scales the curve to add up to 1, so that a rare species can be compared with a common one.
 pub fn Curve.shares(self) -> Curve {
   // Scaling gives no value to an hour that wasn't watched, and takes none away.

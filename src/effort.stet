@@ -84,6 +84,16 @@ pub fn pool(cameras: [Effort]) -> Effort {
   pooled
 }
 
+// Keeps only the slots that both watched, each with the smaller of their seconds.
+pub fn in_common(first: Effort, second: Effort) -> Effort {
+  var common = Effort {}
+  for slot in 0..slot_count {
+    common.seconds[slot] = min(first.seconds[slot], second.seconds[slot])
+  }
+
+  common
+}
+
 // Counts, one by one, the seconds from `start` until `end` that belong in a slot.
 pub spec fn seconds_in(slot: Int, start: Int, end: Int, almanac: Almanac) -> Int {
   range_list(start, end).count(moment => is_in_slot(almanac.place_of(moment), slot))

@@ -1,5 +1,6 @@
 // Writes the chart's figures as CSV, with a row for each card.
 import ./activity { Clocks, Findings }
+import ./comparisons
 import ./effort { slot_length }
 import ./local_time { hour, hours_and_minutes }
 import ./pairs
@@ -68,6 +69,19 @@ fn add_clocks(edit text: Text, clocks: Clocks) {
 pub fn write(findings: Findings) -> Text {
   var text = "{header}"
   for clocks in findings.shown() { add_clocks(edit text, clocks) }
+
+  for one in comparisons.list(findings) {
+    row = Row {
+      part: findings.part_name(one.first),
+      species: one.name(findings),
+      other_part: findings.part_name(one.second),
+      other_species: one.name(findings),
+      overlap: one.overlap(findings).percentage(),
+      is_doubtful: one.is_doubtful(findings),
+    }
+
+    text.add(row.line())
+  }
 
   text
 }
