@@ -359,9 +359,9 @@ test "--table writes a row for each species and each pair" with scenarios {
       ,Kudu,,Lion,,,,26,no
       """
     expect run_command("{inputs} --min-visits 3 --table")
-      == CommandResult { stdout: "{table_header}{rows}\n" }
+      == CommandResult { stdout: table_of(rows) }
     expect run_command("{inputs} --min-visits 3 --table -o figures.csv") == CommandResult {}
-    expect read_file("figures.csv") == "{table_header}{rows}\n"
+    expect read_file("figures.csv") == table_of(rows)
   })
 }
 
@@ -418,7 +418,7 @@ test "each part has rows for its species and its pairs" with scenarios {
       Dam,Lion,,,0,24.0,,,no
       """
     expect run_parts(seen, pan_all_day + dam_by_night, "\"Pan, all\",Pan,,\nDam,Dam,,\n")
-      == CommandResult { stdout: "{table_header}{rows}\n" }
+      == CommandResult { stdout: table_of(rows) }
   })
 }
 
@@ -434,5 +434,163 @@ test "warnings go part by part, after the pictures that were left out" with scen
       "waterhole: Thin: Kudu's curve may reflect the cameras' hours, and not its habits",
       "waterhole: Both: Kudu's curve may reflect the cameras' hours, and not its habits",
     ]
+  })
+}
+
+fn table_of(rows: Str) -> Text { "{table_header}{rows}\n" }
+
+test "two seasons share their sunrise mark, and a visit across their midnight" with scenarios {
+  with_tool(() => {
+    write_file(
+      "seen.csv",
+      """
+        camera,species,time
+        Pan,Kudu,2026-07-01 07:25
+        Pan,Kudu,2026-07-01 16:00
+        Pan,Kudu,2026-07-02 07:50
+        Pan,Kudu,2026-07-02 23:50
+        Pan,Kudu,2026-07-03 00:10
+        Pan,Kudu,2026-07-03 00:35
+        Pan,Kudu,2026-07-03 05:35
+        Pan,Kudu,2026-07-03 12:00
+        Pan,Kudu,2026-07-04 06:10
+        """,
+    )
+    write_file(
+      "sun.csv",
+      """
+        date,sunrise,sunset
+        2026-07-01,07:00,17:00
+        2026-07-02,07:00,17:00
+        2026-07-03,05:00,19:00
+        2026-07-04,05:00,19:00
+        """,
+    )
+    write_file("cameras.csv", "camera,start,end\nPan,2026-07-01 00:00,2026-07-04 12:00\n")
+    write_file("parts.csv", "part,camera,from,to\nDry,,,2026-07-02\nWet,,2026-07-03,\n")
+    rows = """
+      Dry,Kudu,,,4,48.0,06:50,,no
+      Wet,Kudu,,,3,36.0,06:40,,no
+      Dry,Kudu,Wet,Kudu,,,,53,no
+      """
+    expect run_command("{inputs} --min-visits 3 --table --parts parts.csv")
+      == CommandResult { stdout: table_of(rows) }
+  })
+}
+
+// Pan only works by day, when the kudu keeps the same hours at both waterholes.
+fn run_pan_and_dam(options: Str) -> CommandResult {
+  seen = """
+    Pan,Kudu,2026-07-01 10:00
+    Pan,Kudu,2026-07-02 10:20
+    Pan,Kudu,2026-07-03 14:00
+    Dam,Kudu,2026-07-01 10:00
+    Dam,Kudu,2026-07-02 10:20
+    Dam,Kudu,2026-07-03 14:00
+    Dam,Kudu,2026-07-01 23:00
+    Dam,Kudu,2026-07-02 23:10
+    Dam,Kudu,2026-07-02 00:00
+    Dam,Kudu,2026-07-03 23:20
+    Pan,Lion,2026-07-01 07:00
+    Pan,Lion,2026-07-02 07:20
+    Pan,Lion,2026-07-03 16:30
+    Dam,Lion,2026-07-01 21:00
+    Dam,Lion,2026-07-02 21:20
+    Dam,Lion,2026-07-03 07:00
+    Dam,Lion,2026-07-03 04:00
+    """
+  run_parts(seen, dam_all_day + by_day("Pan"), "Pan,Pan,,\nDam,Dam,,\n", options)
+}
+
+test "two waterholes are compared over the hours that both watched" with scenarios {
+  with_tool(() => {
+    rows = """
+      Pan,Kudu,,,3,36.0,10:10,,no
+      Pan,Lion,,,3,36.0,07:05,,no
+      Pan,Kudu,Pan,Lion,,,,7,no
+      Dam,Kudu,,,7,72.0,23:20,,no
+      Dam,Lion,,,4,72.0,21:10,,no
+      Dam,Kudu,Dam,Lion,,,,10,no
+      Pan,Kudu,Dam,Kudu,,,,100,no
+      """
+    expect run_pan_and_dam("--table") == CommandResult { stdout: table_of(rows) }
+  })
+}
+
+test "a comparison is doubtful if its species is in either part" with scenarios {
+  with_tool(() => {
+    seen = """
+      Pan,Kudu,2026-07-01 08:00
+      Pan,Kudu,2026-07-01 12:00
+      Pan,Kudu,2026-07-02 08:20
+      Pan,Kudu,2026-07-02 16:00
+      Pan,Kudu,2026-07-03 09:00
+      Dam,Lion,2026-07-01 21:00
+      """
+    rows = """
+      Both,Kudu,,,5,108.0,08:25,,yes
+      Both,Lion,,,1,108.0,,,no
+      Pan,Kudu,,,5,36.0,08:25,,no
+      Pan,Lion,,,0,36.0,,,no
+      Both,Kudu,Pan,Kudu,,,,99,yes
+      """
+    expect run_parts(seen, dam_all_day + by_day("Pan"), "Both,,,\nPan,Pan,,\n")
+      == CommandResult { stdout: table_of(rows), stderr: doubt_of("Both: Kudu") }
+  })
+}
+
+test "parts may overlap, and --species applies to the comparisons too" with scenarios {
+  with_tool(() => {
+    write_file(
+      "seen.csv",
+      """
+        camera,species,time
+        Pan,Kudu,2026-07-01 08:00
+        Pan,Kudu,2026-07-02 08:20
+        Pan,Kudu,2026-07-03 09:00
+        Pan,Kudu,2026-07-04 00:00
+        Pan,Kudu,2026-07-04 15:00
+        Dam,Kudu,2026-07-01 09:00
+        Dam,Kudu,2026-07-02 15:20
+        Dam,Kudu,2026-07-03 15:00
+        Dam,Kudu,2026-07-04 16:10
+        Dam,Kudu,2026-07-05 01:00
+        Dam,Lion,2026-07-01 21:00
+        Dam,Lion,2026-07-02 21:20
+        Dam,Lion,2026-07-03 04:00
+        """,
+    )
+    write_file(
+      "sun.csv",
+      "date,sunrise,sunset\n{in_july("DATE,06:00,18:00")}2026-07-04,06:00,18:00",
+    )
+    write_file(
+      "cameras.csv",
+      "camera,start,end\nDam,2026-07-01 00:00,2026-07-05 00:00\nPan,2026-07-01 00:00,2026-07-05 00:00\n",
+    )
+    write_file(
+      "parts.csv",
+      """
+        to;from;camera;part
+        2026-07-02;2026-07-01;pan;West
+        ;;Dam;East
+        ;;;
+        2026-07-03;2026-07-02;PAN;west
+        2026-07-04;2026-07-04;;Last day
+        """,
+    )
+    rows = """
+      West,Kudu,,,3,72.0,08:25,,no
+      East,Kudu,,,4,96.0,15:25,,no
+      Last day,Kudu,,,3,48.0,15:35,,no
+      West,Kudu,East,Kudu,,,,25,no
+      West,Kudu,Last day,Kudu,,,,0,no
+      East,Kudu,Last day,Kudu,,,,65,no
+      """
+    expect run_command("{inputs} --min-visits 3 --table --parts parts.csv --species kudu")
+      == CommandResult {
+        stdout: table_of(rows),
+        stderr: "waterhole: Left out: 1 picture from outside the cameras' working hours\n",
+      }
   })
 }
