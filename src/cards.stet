@@ -2,7 +2,8 @@
 import markup
 import unicode
 import ./activity { Activity, Clocks, Findings }
-import ./curves { Curve }
+import ./comparisons { Comparison }
+import ./curves { Curve, Overlap }
 import ./dial { faint_ink, warning_ink }
 import ./effort { Effort, slot_count, slot_length }
 import ./local_time { hour, hours_and_minutes }
@@ -11,6 +12,7 @@ import ./shapes { number }
 
 pub const width = 300
 pub const height = 356
+pub const comparison_height = height + 38
 
 // These are dark enough to be read as text. With more species than this, they repeat.
 const palette = ["#c2491d", "#14707e", "#8a3f9e", "#4c7a1e", "#2f5fc0", "#b8306a", "#8a6410"]
@@ -60,12 +62,17 @@ fn width_of(letter: Char) -> F64 {
   }
 }
 
+fn width_of_text(text: Str) -> F64 { text.char_list().sum(letter => width_of(letter)) }
+
+fn font_size(text_width: F64, room: Int, largest: F64) -> F64 {
+  min(largest, (100.0 * (F64(room) / text_width)).floor() / 100.0)
+}
+
 // Writes names in their colors. Long ones shrink to fit.
 fn title(names: [(Str, Str)]) -> Html {
   separator = " and "
-  letters = names.map(((name, _)) => name).join(separator).char_list()
-  fitting = F64(width - 20) / letters.sum(letter => width_of(letter))
-  size = min(17.0, (100.0 * fitting).floor() / 100.0)
+  text = names.map(((name, _)) => name).join(separator)
+  size = font_size(width_of_text(text), room: width - 20, largest: 17.0)
   var spans = List<Html>()
   for index, (name, color) in names {
     if index > 0 { spans.push("{separator}") }
@@ -119,10 +126,8 @@ pub fn species(one: Activity, findings: Findings, colors: Colors, face: Size) ->
   )
 }
 
-pub fn pair(compared: Pair, clocks: Clocks, colors: Colors, face: Size) -> Html {
-  Pair { first, second, overlap, is_doubtful } = compared
-  (first_name, second_name) = (clocks.species[first].name, clocks.species[second].name)
-  (first_color, second_color) = (colors.of(first_name), colors.of(second_name))
+// Returns the caption and the detail of a card with two curves.
+fn describe(overlap: Overlap) -> (Text, Text) {
   percent = overlap.percentage()
   detail = if percent == "0" {
     "almost no hours in common"
@@ -130,14 +135,54 @@ pub fn pair(compared: Pair, clocks: Clocks, colors: Colors, face: Size) -> Html 
     "most in common around {hours_and_minutes(overlap.common.peak_slot() * slot_length)}"
   }
 
+  ("{percent}% overlap", detail)
+}
+
+pub fn pair(compared: Pair, clocks: Clocks, colors: Colors, face: Size) -> Html {
+  Pair { first, second, overlap, is_doubtful } = compared
+  (first_name, second_name) = (clocks.species[first].name, clocks.species[second].name)
+  (first_color, second_color) = (colors.of(first_name), colors.of(second_name))
+  (caption, detail) = describe(overlap)
   card(
     face,
     title([(first_name, first_color), (second_name, second_color)]),
     dial.overlay(overlap, first_color, second_color),
-    "{percent}% overlap",
+    caption,
     detail,
     is_doubtful,
   )
+}
+
+// Says which line is which part's, with a row for each. Long names shrink to fit.
+fn key(part_names: [Str; 2], color: Str) -> Html {
+  (sample, space) = (28, 8)
+  widest = max(width_of_text(part_names[0]), width_of_text(part_names[1]))
+  size = font_size(widest, room: width - 20 - sample - space, largest: 13.0)
+  sample_end = F64(sample) - (F64(sample + space) + size * widest) / 2.0
+  var rows = List<Html>()
+  for index, name in part_names {
+    rows.push("""
+      <g class="key" transform="translate({number(sample_end)},{41 + 17 * index})">{dial.line_sample(sample, color, is_second: index == 1)}<text x="{space}" y="4.5" text-anchor="start" font-size="{number(size)}">{name}</text></g>
+
+      """)
+  }
+
+  "{rows}"
+}
+
+// Both curves have the species' color, so a key tells them apart. It pushes the clock down.
+pub fn comparison(compared: Comparison, findings: Findings, colors: Colors, face: Size) -> Html {
+  name = compared.name(findings)
+  color = colors.of(name)
+  overlap = compared.overlap(findings)
+  (caption, detail) = describe(overlap)
+  clock = dial.overlay(overlap, color, color)
+  part_names = [findings.part_name(compared.first), findings.part_name(compared.second)]
+  """
+    {title([(name, color)])}
+    {key(part_names, color)}<g transform="translate(0,{comparison_height - height})">{card(face, "", clock, caption, detail, compared.is_doubtful(findings))}
+    </g>
+    """
 }
 
 // Keeps two significant figures, or the whole part if that has more.

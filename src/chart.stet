@@ -2,6 +2,7 @@
 import markup
 import ./activity { Clocks, Findings }
 import ./cards { Colors }
+import ./comparisons
 import ./dial { faint_ink, ink, paper, warning_ink }
 import ./effort { Effort }
 import ./local_time { hours_and_minutes }
@@ -33,7 +34,13 @@ fn Page.add_warnings(edit self, warnings: [Text]) {
   for warning in warnings { @add_line("{warning}.", 13, warning_ink) }
 }
 
-fn Page.add_section(edit self, heading: Str, explanation: Str, contents: [Html]) {
+fn Page.add_section(
+  edit self,
+  heading: Str,
+  explanation: Str,
+  contents: [Html],
+  card_height: Int = cards.height,
+) {
   @height += 22
   @elements.push(
     "<path d=\"M{margin + 16},{@height}H{width - margin - 16}\" stroke=\"#d9d3c5\"/>\n"
@@ -49,7 +56,7 @@ fn Page.add_section(edit self, heading: Str, explanation: Str, contents: [Html])
       )
     }
 
-    @height += cards.height
+    @height += card_height
   }
 }
 
@@ -76,13 +83,12 @@ fn Page.add_header(edit self, findings: Findings) {
   @add_warnings(findings.warnings())
 }
 
-fn Page.add_part_name(edit self, name: Str, warnings: [Text]) {
+fn Page.add_large_heading(edit self, text: Str) {
   @height += 30
   @elements.push(
     "<path d=\"M{margin + 16},{@height}H{width - margin - 16}\" stroke=\"{ink}\" stroke-width=\"2\"/>\n"
   )
-  @add_line(name, 26, ink)
-  @add_warnings(warnings)
+  @add_line(text, 26, ink)
 }
 
 // Adds the section of species and the section of pairs.
@@ -108,6 +114,44 @@ fn Page.add_clocks(edit self, clocks: Clocks, findings: Findings, colors: Colors
   @add_section("Where species overlap", explanation, overlaps)
 }
 
+fn Page.add_comparisons(edit self, findings: Findings, colors: Colors) {
+  var faces = Map<(Size, Size), Size>(), drawn = List<Html>()
+  for one in comparisons.list(findings) {
+    face = faces.get_or_insert_by((one.first, one.second), () => {
+      @add_face(findings.anchors, one.watched(findings))
+    })
+
+    drawn.push(cards.comparison(one, findings, colors, face))
+  }
+
+  explanation = if drawn.is_empty() {
+    why_no_comparison(findings)
+  } else {
+    "Only the hours that both parts watched count, and the rest are hatched. "
+      + "Both curves are cut to those hours and scaled to the same area, and the overlap is the share that's shaded dark."
+  }
+
+  @add_large_heading("Between the parts")
+  @add_section("How each species compares with itself", explanation, drawn, cards.comparison_height)
+}
+
+fn why_no_comparison(findings: Findings) -> Text {
+  if findings.parts.size == 1 {
+    return "There's only one part, so there's nothing to compare it with."
+  }
+
+  for index, first in findings.parts {
+    if findings.parts[..index].any(
+      second => effort.in_common(first.watched, second.watched).total() > 0
+    ) {
+      return "No species has at least {findings.settings.min_visits.with_noun("visit")} in each of two parts, "
+        + "within the hours that both watched."
+    }
+  }
+
+  "No two parts watched any of the same hours, so there's nothing to compare."
+}
+
 pub fn draw(findings: Findings) -> Text {
   var page = Page {}
   page.add_header(findings)
@@ -115,11 +159,14 @@ pub fn draw(findings: Findings) -> Text {
   colors = Colors(findings)
   for clocks in findings.shown() {
     if clocks.part_name is some(name) {
-      page.add_part_name(name, clocks.warnings(findings.settings))
+      page.add_large_heading(name)
+      page.add_warnings(clocks.warnings(findings.settings))
     }
 
     page.add_clocks(clocks, findings, colors)
   }
+
+  if not findings.parts.is_empty() { page.add_comparisons(findings, colors) }
 
   height = page.height + margin
   svg: Html = """

@@ -88,3 +88,20 @@ test "with parts, the heading is the whole survey's, and a part's warning is und
     and late.contains(">0 visits<")
   expect early.contains(">&lt;Early&gt;<") and early.contains(">138 camera-hours<")
 }
+
+test "if there's no comparison, the last section says why" {
+  cameras = """
+    camera,start,end
+    North,2026-06-01 06:00,2026-06-01 18:00
+    South,2026-06-01 18:00,2026-06-02 06:00
+    """
+  (parts, reason) = each(
+    ("All,,,", "only one part"),
+    ("Day,North,,\nNight,South,,", "No two parts watched any of the same hours"),
+    (
+      "Day,North,,\nNight,South,,\nAll,,,",
+      "No species has at least 20 visits in each of two parts",
+    ),
+  )
+  expect draw(findings_of(daily("Kudu", "12:00", 1), cameras, parts: parts)).contains(reason)
+}

@@ -88,7 +88,9 @@ pub fn curve(values: Curve, peak: F64, color: Str, opacity: F64) -> Html {
     """
 }
 
-// Lays two species over each other on one scale, and shades what they have in common. The second
+fn dashed(lines: Html) -> Html { "<g stroke-dasharray=\"5 2.5\">{lines}</g>" }
+
+// Lays two curves over each other on one scale, and shades what they have in common. The second
 // line is dashed, so that the two can be told apart without their colors.
 pub fn overlay(overlap: Overlap, first_color: Str, second_color: Str) -> Html {
   peak = max(overlap.first.peak(), overlap.second.peak())
@@ -96,8 +98,14 @@ pub fn overlay(overlap: Overlap, first_color: Str, second_color: Str) -> Html {
   """
     <path class="shared" d="{shaded}" fill="{ink}" fill-opacity="0.62"/>
     {curve(overlap.first, peak, first_color, 0.16)}
-    <g stroke-dasharray="5 2.5">{curve(overlap.second, peak, second_color, 0.16)}</g>
+    {dashed(curve(overlap.second, peak, second_color, 0.16))}
     """
+}
+
+// A short piece of one of an overlay's lines, for a key. It ends at 0,0.
+pub fn line_sample(length: Int, color: Str, is_second: Bool) -> Html {
+  line: Html = "<path d=\"M0,0h-{length}\" stroke=\"{color}\" stroke-width=\"1.8\"/>"
+  if is_second { dashed(line) } else { line }
 }
 
 // Marks that stand alone are all that their clock shows, so they're drawn longer and heavier.

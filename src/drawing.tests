@@ -1,10 +1,13 @@
 // The proofs stop at the findings. These tests measure the finished SVG, with none of the code that
 // drew it, and compare it with them.
+import csv
 import math { tau }
 import ./activity { Clocks, Findings, MinVisits, Settings }
 import ./chart
+import ./comparisons
 import ./curves { Curve, Smoothing }
 import ./effort { slot_count, slot_length }
+import ./figures
 import ./helpers { area_of, paths_of, stamp }
 import ./local_time { day, hour, minute }
 import ./samples { Piece }
@@ -200,6 +203,15 @@ test "each species' card has its own name, count, ticks and curve" (
   }
 }
 
+fn expect_shading(card: Str) {
+  caption = between(card, "font-weight=\"bold\">", "% overlap")[0]
+  printed = caption.to_float() else panic("that's a number")
+  shaded = area_of(paths_of(card, "shared")[0])
+  for whole in paths_of(card, "area") {
+    expect (100.0 * shaded / area_of(whole)).is_near(printed, 1.0)
+  }
+}
+
 fn expect_pairs(findings: Findings) { expect_pairs_in(chart.draw(findings), findings.whole) }
 
 fn expect_pairs_in(svg: Str, clocks: Clocks) {
@@ -227,12 +239,7 @@ fn expect_pairs_in(svg: Str, clocks: Clocks) {
       .map(text => text.to_float() else panic("that's a number"))
     expect opacities[0] > 0.5 and opacities[1..].all(opacity => opacity < 0.25)
 
-    caption = between(card, "font-weight=\"bold\">", "% overlap")[0]
-    printed = caption.to_float() else panic("that's a number")
-    shaded = area_of(paths_of(card, "shared")[0])
-    for whole in paths_of(card, "area") {
-      expect (100.0 * shaded / area_of(whole)).is_near(printed, 1.0)
-    }
+    expect_shading(card)
   }
 }
 
@@ -336,17 +343,21 @@ const letter_widths: List<(Int, Text)> = [
   (944, "W"),
 ]
 
+fn width_of(text: Str) -> F64 {
+  thousandths = text.bytes.sum(letter => {
+    (letter_widths.first_where(row => row.1.bytes.has(letter)) else panic("it's listed")).0
+  })
+
+  F64(thousandths) / 1000.0
+}
+
 // Cards are 300 apart, and their titles need some space between them.
 fn expect_titles_fit(names: [Str]) {
   sightings = names.map(name => helpers.daily(name, "12:00", 1)).join("")
   svg = chart.draw(helpers.findings_of(sightings, settings: Settings { min_visits: 1 }))
   for card in cards_of(svg) {
     size = between(card, "font-size=\"", "\"")[0].to_float() else panic("that's a number")
-    thousandths = names_on(card).join(" and ").bytes.sum(letter => {
-      (letter_widths.first_where(row => row.1.bytes.has(letter)) else panic("it's listed")).0
-    })
-
-    expect size * F64(thousandths) / 1000.0 <= 290.0
+    expect size * width_of(names_on(card).join(" and ")) <= 290.0
   }
 }
 
@@ -364,7 +375,8 @@ test "any names stay on their own card" (first: List<Letter>, second: List<Lette
   expect_titles_fit(["a{a}", "b{b}"])
 }
 
-// Returns what's drawn under each large heading, which is a part's name.
+// Returns what's drawn under each large heading, which is a part's name or the comparisons'
+// heading.
 fn sections_of(svg: Str) -> List<Text> {
   svg.split_text(`font-size="26" fill="#2a2722">`).list()[1..].map(section => "{section}")
 }
@@ -418,4 +430,85 @@ test "in every part, a species has the color that it has without parts" (
       expect colors.get_or_insert(name, colors_on(card)[index]) == colors_on(card)[index]
     }
   }
+}
+
+test "a comparison draws and keys both curves, hatches the rest, and shades what it prints" (
+  sample: samples.Sample,
+  pieces: [Piece; 4],
+) {
+  findings = sample.findings(pieces)
+  svg = chart.draw(findings)
+  cards = cards_of(sections_of(svg).last() else "")
+  listed = comparisons.list(findings)
+  expect cards.size == listed.size
+
+  for index, one in listed {
+    card = cards[index]
+    (first, second) = (findings.parts[one.first], findings.parts[one.second])
+    expect names_on(card) == [findings.whole.species[one.species].name]
+    expect card.contains("may reflect") == one.is_doubtful(findings)
+    expect_hatching(hatching_of(card, svg), slot => {
+      first.watched.seconds[slot] == 0 or second.watched.seconds[slot] == 0
+    })
+
+    overlap = one.overlap(findings)
+    lines = paths_of(card, "curve")
+    peak = max(overlap.first.peak(), overlap.second.peak())
+    expect_line(lines[0], overlap.first, peak)
+    expect_line(lines[1], overlap.second, peak)
+    expect_shading(card)
+    expect between(card, ` stroke="`, `"`) == List.filled(4, colors_on(card)[0])
+
+    // Only the second part's key and its curve are dashed.
+    keys = between(card, `<g class="key"`, "</text>")
+    expect keys.map(key => key.cut_last('>').1) == [first.part_name, second.part_name]
+    expect keys.map(key => key.contains("dasharray")) == [false, true]
+    expect between(card, "<g stroke-dasharray=", "</g>").map(part => paths_of(part, "curve"))
+      == [[], [lines[1]]]
+  }
+}
+
+test "the table has a row for each card, in the same order and with the same figures" (
+  sample: samples.Sample,
+  pieces: List<Piece>,
+) {
+  findings = sample.findings(pieces)
+  cards = cards_of(chart.draw(findings)).filter(card => names_on(card) != ["Hours watched"])
+  rows = csv.rows(figures.write(findings), ',')
+  expect rows.size == 1 + cards.size
+  for index, card in cards {
+    [part, species, other_part, other_species, visits, _, peak, overlap, doubtful] =
+      rows[1 + index] else panic("a row has nine cells")
+    expect card.contains("may reflect") == (doubtful == "yes")
+    expect paths_of(card, "curve").size == Int(peak != "") + 2 * Int(overlap != "")
+    expect card.contains(if overlap == "" { ">{visits} visit" } else { ">{overlap}% overlap<" })
+    expect names_on(card) == Set.of([species, other_species].filter(name => name != "")).keys()
+    if species == other_species {
+      expect card.contains(">{part}<") and card.contains(">{other_part}<")
+    }
+  }
+}
+
+test "any parts' names stay on their own card, and comparisons don't run into each other" (
+  letters: List<Letter>,
+  repeats: u8,
+) {
+  name = "a" + letters.map(letter => "{Char(letter)}").join("").repeat(Int(repeats) % 40) + "a"
+  svg = chart.draw(
+    helpers.findings_of(helpers.daily("Kudu", "12:00", 20), parts: "b,,,\n{name},,,\nc,,,\nd,,,")
+  )
+  for key in between(svg, `<g class="key"`, "</text>") {
+    start = pieces_of(between(key, "translate(", ")")[0])[0][0].x
+    size = between(key, `font-size="`, `"`)[0].to_float() else panic("that's a number")
+    expect start - 28.0 >= -145.0
+    expect start + 8.0 + size * width_of(key.cut_last('>').1 else "") <= 145.0
+  }
+
+  // A comparison's card is 394 high, and six of them make two rows.
+  page = pieces_of(between(svg, `viewBox="0 0 `, `"`)[0].replace(" ", ","))[0][0]
+  tops = svg.lines()
+    .filter(line => line.ends_with(`text-anchor="middle">`))
+    .map(line => pieces_of(between(line, "translate(", ")")[0])[0][0].y)
+  last = tops.last_items(6)
+  expect last[4] - last[0] >= 394.0 and page.y - last[5] >= 394.0
 }

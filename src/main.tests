@@ -517,6 +517,22 @@ test "two waterholes are compared over the hours that both watched" with scenari
   })
 }
 
+test "their chart has one comparison, whose night is hatched" with scenarios {
+  with_tool(() => {
+    expect run_pan_and_dam("-o clocks.svg") == CommandResult {}
+    svg = read_file("clocks.svg") else panic("it was saved")
+    last = svg.cut_text(">Between the parts<").1 else panic("it has that section")
+    expect paths_of(last, "shared").size == 1 and last.contains(">100% overlap<")
+    expect last.contains(`<use href="#face-2"/>`)
+      and last.contains(">Pan<")
+      and last.contains(">Dam<")
+
+    // The faces are Pan's, Dam's and the comparison's.
+    night = "M108,0A108,108 0 0 1 0,108A108,108 0 0 1 -108,0L0,0Z"
+    expect paths_of(svg, "unwatched") == [night, "", night]
+  })
+}
+
 test "a comparison is doubtful if its species is in either part" with scenarios {
   with_tool(() => {
     seen = """
