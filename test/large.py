@@ -2,6 +2,8 @@
 # Runs the built program on a year of pictures from a large reserve, and checks its figures against
 # a plain model that shares no code with it. The model takes exact times and no slots.
 import bisect
+import collections
+import csv
 import datetime
 import itertools
 import math
@@ -64,9 +66,15 @@ save("sun.csv", "date,sunrise,sunset",
      [f"{stamp(a).replace(' ', ',')},{stamp(b)[11:]}" for a, b in zip(events[::2], events[1::2])])
 save("cameras.csv", "camera,start,end", periods)
 save("seen.csv", "camera,species,time", [f"C{c},S{s},{stamp(t)}" for s, c, t in pictures])
-run = subprocess.run(
-    [os.environ["PROGRAM"], "seen.csv", "--sun", "sun.csv", "--cameras", "cameras.csv"],
-    capture_output=True, check=True, timeout=60)
+
+
+def run_with(*options):
+    return subprocess.run(
+        [os.environ["PROGRAM"], "seen.csv", "--sun", "sun.csv", "--cameras", "cameras.csv", *options],
+        capture_output=True, check=True, timeout=60)
+
+
+run = run_with()
 
 counted = [picture for picture in pictures if is_working(*picture[1:])]
 assert f"Left out: {len(pictures) - len(counted):,} pictures" in run.stderr.decode(), run.stderr
@@ -93,12 +101,12 @@ for species in range(SPECIES):
     assert captions[frozenset([f"S{species}"])] == f"{len(visits[species]):,} visits", species
 
 
-def smoothed(weighted_angles):
+def smoothed(weighted_angles, places=[math.tau * step / 96 for step in range(96)]):
     sharpness = (math.tau * 45 * 60 / DAY) ** -2
     return [
-        sum(weight * math.exp(sharpness * (math.cos(a - math.tau * step / 96) - 1))
+        sum(weight * math.exp(sharpness * (math.cos(a - place) - 1))
             for a, weight in weighted_angles)
-        for step in range(96)]
+        for place in places]
 
 
 samples = range(600, DAYS * DAY, 1200)
@@ -132,3 +140,50 @@ for names, mark in marks.items():
 assert run.stderr.decode().splitlines()[1:] == [
     f"waterhole: {name}'s curve may reflect the cameras' hours, and not its habits"
     for names in marks if len(names) == 1 for name in names & doubtful]
+
+# Parts. One waterhole for each camera makes well over 100,000 comparisons.
+firsts = [burst[0] for burst in bursts if burst]
+
+
+def table_of(parts):
+    save("parts.csv", "part,camera,from,to", parts)
+    return list(csv.DictReader(run_with("--parts", "parts.csv", "--table").stdout.decode().splitlines()))
+
+
+rows = table_of([f"At {camera},C{camera},," for camera in range(CAMERAS)])
+counts = collections.Counter((f"At {camera}", f"S{species}") for species, camera, _ in firsts)
+assert {(row["part"], row["species"]): (row["visits"], row["hours"]) for row in rows if row["visits"]} == {
+    (f"At {camera}", f"S{species}"):
+        (str(counts[f"At {camera}", f"S{species}"]), f"{DAYS * (16 if camera % 4 else 24)}.0")
+    for camera in range(CAMERAS) for species in range(SPECIES)}
+assert sum(row["species"] == row["other_species"] for row in rows) > 100_000
+
+# The cameras that are off at midday, in two seasons, which hatch different hours.
+SEASONS = {"Early": range(0, 90 * DAY), "Late": range(90 * DAY, 270 * DAY)}
+rows = table_of([
+    f"{name},C{camera},{stamp(season[0])[:10]},{stamp(season[-1])[:10]}"
+    for name, season in SEASONS.items() for camera in range(CAMERAS) if camera % 4])
+minutes = {name: [angle(t) for t in season[30::60] if is_working(1, t)] for name, season in SEASONS.items()}
+slots = [collections.Counter(int(a / math.tau * 288) % 288 for a in own) for own in minutes.values()]
+in_both = sorted(slots[0].keys() & slots[1].keys())
+assert len(in_both) < max(map(len, slots))
+
+
+def at_shared_slots(weighted_angles):
+    return smoothed(weighted_angles, [math.tau * (slot + 0.5) / 288 for slot in in_both])
+
+
+watched = [at_shared_slots([(math.tau * (slot + 0.5) / 288, n) for slot, n in own.items()]) for own in slots]
+for species in [0, 9, 12, 21]:
+    curves = []
+    for season, hours in zip(SEASONS.values(), watched):
+        seen = at_shared_slots([(angle(t), 1) for s, c, t in firsts if s == species and c % 4 and t in season])
+        rates = [n / w for n, w in zip(seen, hours)]
+        curves.append([rate / sum(rates) for rate in rates])
+    [printed] = [row["overlap"] for row in rows if row["species"] == row["other_species"] == f"S{species}"]
+    assert abs(int(printed) - 100 * sum(map(min, *curves))) < 0.7, (species, printed)
+
+# The chart has those rows' figures, in their order.
+drawn = run_with("--parts", "parts.csv").stdout.decode()
+assert re.findall(r">(\d+)% overlap<", drawn) == [row["overlap"] for row in rows if row["overlap"]]
+xml.fromstring(drawn)
