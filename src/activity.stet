@@ -106,12 +106,17 @@ fn Clocks.new(
 
 // Takes the whole survey's visits, so that a burst across the part's edge is still one visit.
 fn Clocks.of_part(one: Part, firsts: [Picture], source: Survey, settings: Settings) -> Clocks {
+  spec visits = first_pictures(source, Int(settings.gap) * minute)
+  proved require is_permutation(firsts, visits)
   proved require every first in firsts { was_working(first, source.schedules) }
-  claim result.are_of_part(one, firsts, source, settings) and result.have_right_curves(settings)
+  claim result.are_of_part(one, visits, source, settings) and result.have_right_curves(settings)
 
   hours = one.cut(source.schedules)
   own = firsts.filter(first => hours[first.camera].is_working(first.time))
-  Clocks(one.name, own, hours, source, settings)
+  clocks = Clocks(one.name, own, hours, source, settings)
+  spec held = visits.filter(first => one.holds(first.camera, first.time))
+  proof order_is_ignored(clocks, own, held, hours, source, settings)
+  clocks
 }
 
 // What a reader should know before trusting these clocks.
@@ -228,6 +233,19 @@ pub fn analyze(source: Survey, settings: Settings) -> Findings {
   }
 
   whole = Clocks(none, firsts, source.schedules, source, settings)
+  proof order_is_ignored(whole, firsts, visits, source.schedules, source, settings)
+
+  var by_part = List<Clocks>()
+  for index, one in source.parts {
+    invariant by_part.size == index
+    invariant every clocks in by_part { clocks.have_right_curves(settings) }
+    invariant every done, clocks in by_part {
+      clocks.are_of_part(source.parts[done], visits, source, settings)
+    }
+
+    by_part.push(Clocks.of_part(one, firsts, source, settings))
+  }
+
   Findings {
     settings,
     first_date: source.dates.first() else panic("some camera worked"),
@@ -240,7 +258,7 @@ pub fn analyze(source: Survey, settings: Settings) -> Findings {
     ),
     anchors: source.almanac.anchors,
     whole,
-    parts: source.parts.map(one => Clocks.of_part(one, firsts, source, settings)),
+    parts: by_part,
   }
 }
 

@@ -14,16 +14,18 @@ pub fn list(findings: Findings) -> List<Comparison> {
   claim every one: Comparison { result.has(one) == one.is_due(findings) }
 
   // None is there twice, or out of order.
-  claim every j in 0..result.size {
-    every i in 0..j {
-      result[i].is_before(result[j].species, result[j].first, result[j].second)
-    }
-  }
+  claim are_in_order(result)
 
   var found = List<Comparison>()
   for species in 0..findings.whole.species.size {
+    invariant are_listed_until(found, species, 0, 0, findings)
+
     for first in 0..findings.parts.size {
+      invariant are_listed_until(found, species, first, 0, findings)
+
       for second in first + 1..findings.parts.size {
+        invariant are_listed_until(found, species, first, second, findings)
+
         one = Comparison { species, first, second }
         if one.has_enough_visits(findings) { found.push(one) }
       }
@@ -37,7 +39,8 @@ pub fn Comparison.name(self, findings: Findings) -> Str { findings.whole.species
 
 // The species' clock in one of the parts, each of which has its own order.
 fn Comparison.clock_in(self, part: Size, findings: Findings) -> read Activity {
-  claim result.name == @name(findings) and findings.parts[part].species.has(result)
+  claim result.name == @name(findings)
+  claim any one in findings.parts[part].species { identical(one, result) }
 
   findings.parts[part].species.first_where(one => one.name == @name(findings))
     else panic("every species has a clock in every part")
@@ -51,6 +54,8 @@ pub fn Comparison.watched(self, findings: Findings) -> Effort {
 }
 
 fn Comparison.has_enough_visits(self, findings: Findings) -> Bool {
+  claim result == (@has_enough_in(@first, findings) and @has_enough_in(@second, findings))
+
   watched = @watched(findings)
   [@first, @second].all(part => {
     visits = @clock_in(part, findings).visits
@@ -83,6 +88,8 @@ pub fn Comparison.overlap(self, findings: Findings) -> Overlap {
 }
 
 pub fn Comparison.is_doubtful(self, findings: Findings) -> Bool {
+  claim result == any part in [@first, @second] { @clock_in(part, findings).is_doubtful }
+
   @clock_in(@first, findings).is_doubtful or @clock_in(@second, findings).is_doubtful
 }
 
@@ -109,4 +116,24 @@ spec fn Comparison.is_due(self, findings: Findings) -> Bool {
 spec fn Comparison.is_before(self, species: Int, first: Int, second: Int) -> Bool {
   @species < species
     or (@species == species and (@first < first or (@first == first and @second < second)))
+}
+
+spec fn are_in_order(found: [Comparison]) -> Bool {
+  every j in 0..found.size {
+    every i in 0..j {
+      found[i].is_before(found[j].species, found[j].first, found[j].second)
+    }
+  }
+}
+
+spec fn are_listed_until(
+  found: [Comparison],
+  species: Int,
+  first: Int,
+  second: Int,
+  findings: Findings,
+) -> Bool {
+  are_in_order(found) and every one: Comparison {
+    found.has(one) == (one.is_due(findings) and one.is_before(species, first, second))
+  }
 }

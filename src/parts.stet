@@ -27,8 +27,12 @@ fn Scope.cut(self, period: Period) -> Period? {
 
 pub data Part { name: Text, scopes: List<Scope> }
 
+spec fn any_holds(scopes: [Scope], camera: Int, moment: Int) -> Bool {
+  any scope in scopes { scope.holds(camera, moment) }
+}
+
 pub spec fn Part.holds(self, camera: Int, moment: Int) -> Bool {
-  any scope in @scopes { scope.holds(camera, moment) }
+  any_holds(@scopes, camera, moment)
 }
 
 // Says that `hours` has just the seconds of `schedules` that the part holds, camera by camera.
@@ -54,9 +58,20 @@ fn Part.cut_camera(self, camera: Size, schedule: Schedule) -> Schedule {
   }
 
   var pieces = List<Period>()
-  for scope in @scopes {
+  for done, scope in @scopes {
+    invariant every moment: Int {
+      covers(pieces, moment)
+        == (covers(schedule.periods, moment) and any_holds(@scopes[..done], camera, moment))
+    }
+
     if scope.camera is some(only) and only != camera { continue }
-    for period in schedule.periods {
+    for at, period in schedule.periods {
+      invariant every moment: Int {
+        covers(pieces, moment)
+          == ((covers(schedule.periods, moment) and any_holds(@scopes[..done], camera, moment))
+            or (covers(schedule.periods[..at], moment) and scope.holds(camera, moment)))
+      }
+
       if scope.cut(period) is some(piece) { pieces.push(piece) }
     }
   }

@@ -57,3 +57,28 @@ proof fn visits_are_watched(
     }
   }
 }
+
+proof fn order_is_ignored(
+  clocks: Clocks,
+  firsts: [Picture],
+  reordered: [Picture],
+  schedules: [Schedule],
+  source: Survey,
+  settings: Settings,
+) {
+  require is_permutation(firsts, reordered), clocks.are_made_of(firsts, schedules, source, settings)
+  claim clocks.are_made_of(reordered, schedules, source, settings)
+
+  prove every species: Int {
+    every place: SunTime {
+      visits_at(place, species, firsts, source.almanac)
+        == visits_at(place, species, reordered, source.almanac)
+    }
+  }
+
+  prove every species: Int {
+    every counts: VisitsByCamera {
+      are_visits_of(counts, species, firsts) == are_visits_of(counts, species, reordered)
+    }
+  }
+}
