@@ -1,5 +1,5 @@
 // Turns a survey into each species' visits and curve.
-part proofs/activity
+part proofs/activity, proofs/parts
 
 import time
 import ./bursts { Picture, starts_visit, was_working }
@@ -260,6 +260,55 @@ pub fn analyze(source: Survey, settings: Settings) -> Findings {
     whole,
     parts: by_part,
   }
+}
+
+// When parts divide the survey with nothing shared or left out, their visits and their time watched
+// add up exactly to the whole survey's.
+pub proof fn parts_add_up(source: Survey, settings: Settings) {
+  require divide(source.parts, source.schedules)
+  claim if analyze(source, settings) returns findings {
+    findings.whole.are_sum_of(findings.parts, source.species.spellings)
+  }
+
+  firsts = first_pictures(source, Int(settings.gap) * minute)
+  prove every first in firsts { was_working(first, source.schedules) } by {
+    prove firsts.count_of(first) > 0
+  }
+
+  if analyze(source, settings) returns findings {
+    clocks_add_up(findings.whole, findings.parts, firsts, source, settings)
+  }
+}
+
+// Each second that a camera worked is in exactly one part.
+spec fn divide(listed: [Part], schedules: [Schedule]) -> Bool {
+  every camera, schedule in schedules {
+    every moment: Int {
+      if effort.covers(schedule.periods, moment) {
+        listed.count(one => one.holds(camera, moment)) == 1
+      }
+    }
+  }
+}
+
+spec fn Clocks.count_visits(self, name: Text, place: SunTime) -> Int {
+  if @species.first_where(one => one.name == name) is some(one) {
+    one.visits.count_of(place)
+  } else {
+    0
+  }
+}
+
+// The time adds up in each slot, and each species' visits at each second of the clock.
+spec fn Clocks.are_sum_of(self, by_part: [Clocks], names: [Text]) -> Bool {
+  (every slot in 0..slot_count {
+    by_part.sum(clocks => clocks.watched.seconds[slot]) == @watched.seconds[slot]
+  })
+    and every name in names {
+      every place: SunTime {
+        by_part.sum(clocks => clocks.count_visits(name, place)) == @count_visits(name, place)
+      }
+    }
 }
 
 fn add_up_watching(schedule: Schedule, almanac: Almanac) -> Effort {

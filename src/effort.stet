@@ -23,7 +23,7 @@ pub spec fn covers(periods: [Period], moment: Int) -> Bool {
   any period in periods { period.start <= moment < period.end }
 }
 
-spec fn are_apart(periods: [Period]) -> Bool {
+pub spec fn are_apart(periods: [Period]) -> Bool {
   every j in 0..periods.size {
     every i in 0..j { periods[i].end < periods[j].start }
   }
