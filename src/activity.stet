@@ -90,7 +90,6 @@ fn Clocks.new(
   for index, name in names {
     invariant species.size == index
     invariant every one in species { one.has_right_curve(watched, settings) }
-    invariant every done, one in species { one.is_clock_of(done, firsts, source) }
     invariant every done, one in species {
       one.is_judged_as(done, firsts, schedules, source, watched, settings)
     }
@@ -238,7 +237,6 @@ pub fn analyze(source: Survey, settings: Settings) -> Findings {
   var by_part = List<Clocks>()
   for index, one in source.parts {
     invariant by_part.size == index
-    invariant every clocks in by_part { clocks.have_right_curves(settings) }
     invariant every done, clocks in by_part {
       clocks.are_of_part(source.parts[done], visits, source, settings)
     }
@@ -271,9 +269,6 @@ pub proof fn parts_add_up(source: Survey, settings: Settings) {
   }
 
   firsts = first_pictures(source, Int(settings.gap) * minute)
-  prove every first in firsts { was_working(first, source.schedules) } by {
-    prove firsts.count_of(first) > 0
-  }
 
   if analyze(source, settings) returns findings {
     clocks_add_up(findings.whole, findings.parts, firsts, source, settings)

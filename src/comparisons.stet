@@ -18,11 +18,7 @@ pub fn list(findings: Findings) -> List<Comparison> {
 
   var found = List<Comparison>()
   for species in 0..findings.whole.species.size {
-    invariant are_listed_until(found, species, 0, 0, findings)
-
     for first in 0..findings.parts.size {
-      invariant are_listed_until(found, species, first, 0, findings)
-
       for second in first + 1..findings.parts.size {
         invariant are_listed_until(found, species, first, second, findings)
 

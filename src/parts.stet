@@ -59,11 +59,6 @@ fn Part.cut_camera(self, camera: Size, schedule: Schedule) -> Schedule {
 
   var pieces = List<Period>()
   for done, scope in @scopes {
-    invariant every moment: Int {
-      covers(pieces, moment)
-        == (covers(schedule.periods, moment) and any_holds(@scopes[..done], camera, moment))
-    }
-
     if scope.camera is some(only) and only != camera { continue }
     for at, period in schedule.periods {
       invariant every moment: Int {

@@ -48,14 +48,7 @@ proof fn visits_are_watched(
 
   claim are_watched(one.visits, watched)
 
-  prove every visit in one.visits {
-    was_watched(visit / slot_length, schedules, source.almanac)
-  } by {
-    if firsts.first_where(first => source.almanac.place_of(first.time) == visit) is some(first) {
-      prove firsts.count_of(first) > 0
-      prove was_working(first, schedules)
-    }
-  }
+  prove every visit in one.visits { was_watched(visit / slot_length, schedules, source.almanac) }
 }
 
 proof fn order_is_ignored(

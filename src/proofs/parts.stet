@@ -74,8 +74,6 @@ proof fn cut_hours_are_held(
     camera = hours.size - 1
     cut_hours_are_held(slot, one, hours[..camera], schedules[..camera], almanac)
     periods_add_up(slot, last.periods, last_moment, almanac)
-    prove seconds_covered(slot, last.periods, first_moment, last_moment, almanac)
-      == seconds_held_at(slot, one, camera, schedules[camera].periods, last_moment, almanac)
   }
 }
 
@@ -177,21 +175,6 @@ proof fn visits_add_up(
   }
 }
 
-proof fn clocks_count_visits(
-  clocks: Clocks,
-  species: Int,
-  place: SunTime,
-  firsts: [Picture],
-  schedules: [Schedule],
-  source: Survey,
-  settings: Settings,
-) {
-  require 0 <= species < source.species.spellings.size
-  require clocks.are_made_of(firsts, schedules, source, settings)
-  claim clocks.count_visits(source.species.spellings[species], place)
-    == visits_at(place, species, firsts, source.almanac)
-}
-
 proof fn part_counts(
   clocks: Clocks,
   one: Part,
@@ -221,21 +204,6 @@ proof fn part_counts(
   } by {
     if one.has_hours(hours, source.schedules) {
       cut_hours_are_held(slot, one, hours, source.schedules, source.almanac)
-    }
-  }
-
-  prove every hours: List<Schedule> {
-    every species, name in source.species.spellings {
-      every place: SunTime {
-        if clocks.are_made_of(held_by(one, firsts), hours, source, settings) {
-          clocks.count_visits(name, place)
-            == visits_at(place, species, held_by(one, firsts), source.almanac)
-        }
-      }
-    }
-  } by {
-    if clocks.are_made_of(held_by(one, firsts), hours, source, settings) {
-      clocks_count_visits(clocks, species, place, held_by(one, firsts), hours, source, settings)
     }
   }
 }
@@ -282,13 +250,6 @@ proof fn clocks_add_up(
     }
   } by {
     visits_add_up(place, species, source.parts, firsts, source.almanac)
-    clocks_count_visits(whole, species, place, firsts, source.schedules, source, settings)
-    prove every index, clocks in by_part {
-      clocks.count_visits(name, place)
-        == visits_at(place, species, held_by(source.parts[index], firsts), source.almanac)
-    } by {
-      part_counts(clocks, source.parts[index], firsts, source, settings)
-    }
 
     sums_match(
       by_part,
