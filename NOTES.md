@@ -10,7 +10,7 @@ None.
 4. The curve joins smoothly across midnight.
 5. A species with too few visits gets tick marks, and no curve or overlap.
 6. The overlap that's printed is the overlap that's shaded.
-7. When all cameras work the same hours on the same dates, no species is doubtful, however much it prefers one of them.
+7. When all cameras work the same hours on the same dates, no species is doubtful, however much it prefers one of them. In a part, that goes by the hours and dates that the part gives each camera.
 8. A pair is marked as doubtful exactly when one or both of its species are.
 9. Adding empty rows to any file never changes the chart.
 10. When parts divide the survey with nothing shared or left out, their visits and their time watched add up exactly to the whole survey's.

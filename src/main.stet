@@ -11,13 +11,13 @@ import ./survey
 
 const defaults = Settings {}
 
-// Draws an SVG of when each species visits a waterhole, from three CSV files.
+// Draws an SVG of when each species visits a waterhole, from CSV files.
 data Options {
   sightings: cli.File,  // a row for each picture: camera,species,time
   sun: cli.File,  // a row for each date: date,sunrise,sunset
   cameras: cli.File,  // a row for each time that a camera worked: camera,start,end
   parts: cli.File?,  // compare these parts of the survey: part,camera,from,to
-  out: cli.File?,  // save the chart here, in place of printing it
+  out: cli.File?,  // save the chart or the table here, in place of printing it
   table: Bool,  // write the chart's figures as CSV, in place of the SVG
   species: List<Text>,  // draw only this species, and any others that are named
   gap: GapMinutes = defaults.gap,  // a longer pause than this between pictures ends a visit

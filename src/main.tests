@@ -610,3 +610,25 @@ test "parts may overlap, and --species applies to the comparisons too" with scen
       }
   })
 }
+
+const example_seasons: [u8] = embed "../example/seasons.csv"
+
+// README.md quotes this table.
+test "the example's two seasons are compared" with scenarios {
+  with_tool(() => {
+    write_example()
+    write_file("seasons.csv", example_seasons)
+    rows = """
+      Cool,Elephant,,,43,3402.8,18:05,,no
+      Cool,Lion,,,41,3402.8,06:00,,no
+      Cool,Elephant,Cool,Lion,,,,32,no
+      Hot,Elephant,,,36,2642.3,19:15,,no
+      Hot,Lion,,,23,2642.3,20:35,,no
+      Hot,Elephant,Hot,Lion,,,,36,no
+      Cool,Elephant,Hot,Elephant,,,,72,no
+      Cool,Lion,Hot,Lion,,,,82,no
+      """
+    expect run_command("{inputs} --parts seasons.csv --species elephant --species lion --table")
+      == CommandResult { stdout: table_of(rows) }
+  })
+}
