@@ -1,12 +1,12 @@
 # Notes
 
 ## Open questions about the spec
-None.
+- **Is the share by night meant to be corrected for hours watched?** The ticket counts visits ("six of its eight"), and in all its cases the cameras work round the clock. Where they don't, a plain count breaks rule 3: a night camera would make every animal look more nocturnal, and a camera that's off at night would make a lion 0% by night. So rule 3 wins there. Visits are weighted by how long their hours were watched, and there's no share if some hours never were. The figure can then differ from a count of tick marks, as it does in the example's cool season.
 
 ## Rules that must always hold
 1. A burst of one species at one camera counts as one visit, and no other visit is lost.
 2. Every day's sunrise falls at one place on the clock, and so does every sunset. A visit by day never shows in the night, nor the other way round.
-3. Hours without a working camera never count as quiet, and hours with more cameras never count as busier.
+3. Hours without a working camera never count as quiet, and hours with more cameras never count as busier. That goes for the share by night too.
 4. The curve joins smoothly across midnight.
 5. A species with too few visits gets tick marks, and no curve or overlap.
 6. The overlap that's printed is the overlap that's shaded.
@@ -16,6 +16,9 @@ None.
 10. When parts divide the survey with nothing shared or left out, their visits and their time watched add up exactly to the whole survey's.
 11. A comparison measures only hours that both parts watched, and the overlap that's printed is the one that's shaded.
 12. Without `--parts` and `--table`, every chart and warning is as it was before those options came.
+13. A species' card and its row in the table give the same share by night.
+14. Neither `--smoothing` nor `--species` ever changes a share by night.
+15. Without `--night`, every chart, table and warning is as it was before that option came.
 
 ## Other rules
 - A visit is timed by its first picture from the camera's hours. An animal that lingers is one visit, however long it stays.
@@ -44,3 +47,6 @@ None.
 - With parts, a species has the color that it would have without them. In a comparison both curves have that color, and the later part's is dashed.
 - For the table's `peak`, slots are tied if they differ by less than one part in a million million, which rounding alone can cause.
 - The table's lines end in LF, and its names are written as they were read, even if a spreadsheet would take one for a formula.
+- For the share by night, a visit's weight is how long its 5-minute slot would have been watched if each camera had worked the whole of its dates, over how long it was. So with cameras that work whole dates the share is a plain count, in any season.
+- If a slot came round on those dates and was never watched, no species has a share by night, and `--night` warns of that, after any warning of thin hours. Each part goes by its own hours.
+- A doubtful species still has its share by night. On a card, the share comes after the peak and before the mark of doubt.
