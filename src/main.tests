@@ -632,3 +632,20 @@ test "the example's two seasons are compared" with scenarios {
       == CommandResult { stdout: table_of(rows) }
   })
 }
+
+// These digests are of the output from before there was --night.
+test "without --night, the example's tables and its seasons' chart are as they were"
+    with scenarios {
+  with_tool(() => {
+    write_example()
+    write_file("seasons.csv", example_seasons)
+    digests = ["--table", "--parts seasons.csv", "--parts seasons.csv --table"].map(
+      options => codec.hex(sha256.sha256(run_command("{inputs} {options}").stdout))
+    )
+    expect digests == [
+      "48df36aaf92784ed1ce39fb7ecbff721dbc01f23731a75927ee75c943af88a36",
+      "712386e5a38b0d0d0d26f98d8f8250ec2b7e7333cd6012f03b356a2bd3571ef0",
+      "3c56737d651bc4c405305518f2d1c64f21bc310d98bf6fd3bb71b5e8779e0e0a",
+    ]
+  })
+}
