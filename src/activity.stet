@@ -6,8 +6,9 @@ import ./bursts { Picture, starts_visit, was_working }
 import ./curves { Curve, Smoothing }
 import ./doubt { VisitsByCamera }
 import ./effort { Effort, Period, Schedule, slot_count, slot_length }
-import ./local_time { minute }
+import ./local_time { first_moment, last_moment, minute }
 import ./names { key_of }
+import ./night { Weights }
 import ./parts { Part }
 import ./rows { Problem }
 import ./sun { Almanac, Daylight, SunTime }
@@ -16,7 +17,12 @@ import ./survey { Survey }
 pub type GapMinutes = u32
 pub type MinVisits = Int where it >= 1
 
-pub data Settings { gap: GapMinutes = 30, smoothing: Smoothing = 45, min_visits: MinVisits = 20 }
+pub data Settings {
+  gap: GapMinutes = 30,
+  smoothing: Smoothing = 45,
+  min_visits: MinVisits = 20,
+  night: Bool = false,  // Give each species' share by night.
+}
 
 // One species' clock.
 pub type Activity {
@@ -24,6 +30,7 @@ pub type Activity {
   pub readonly visits: List<SunTime>,
   pub readonly curve: Curve?,
   pub readonly is_doubtful: Bool,  // The curve may reflect the cameras' hours.
+  pub readonly night: Int?,        // This is the percentage of its activity that's by night.
 }
   // A species with only ticks is never doubtful.
   claim if @is_doubtful { @curve is not none }
@@ -35,6 +42,7 @@ pub fn Activity.new(
   cameras: [Effort],
   watched: Effort,
   settings: Settings,
+  weights: Weights? = none,
 ) -> Activity {
   // A species keeps all its visits for tick marks, and has a curve exactly when they're enough.
   claim result.visits == old visits
@@ -42,12 +50,13 @@ pub fn Activity.new(
   claim result.has_right_doubt(by_camera, cameras, watched, settings)
 
   if visits.size < settings.min_visits {
-    return Activity { name, visits, curve: none, is_doubtful: false }
+    return Activity { name, visits, curve: none, is_doubtful: false, night: none }
   }
 
   curve = curves.smooth(visits, watched, settings.smoothing)
   is_doubtful = doubt.is_doubtful(by_camera, cameras, watched, settings.smoothing)
-  Activity { name, visits, curve, is_doubtful }
+  share = weights.map(known => known.share(visits))
+  Activity { name, visits, curve, is_doubtful, night: share }
 }
 
 fn Activity.is_named(self, name: Str) -> Bool { key_of(@name) == key_of(name) }
@@ -82,6 +91,12 @@ fn Clocks.new(
     watching_shows(slot, schedules, source.almanac)
   }
 
+  weights = if settings.night {
+    night.weigh(watched, add_up_whole_dates(schedules, source.almanac), source.almanac.anchors)
+  } else {
+    none
+  }
+
   names = source.species.spellings
   visits = place_by_species(firsts, names.size, source.almanac)
   by_camera = count_by_camera(firsts, names.size)
@@ -95,7 +110,7 @@ fn Clocks.new(
     }
 
     in_order = visits[index].sorted()
-    species.push(Activity(name, in_order, by_camera[index], cameras, watched, settings))
+    species.push(Activity(name, in_order, by_camera[index], cameras, watched, settings, weights))
     proof visits_are_watched(species[index], index, firsts, schedules, source, watched)
   }
 
@@ -120,11 +135,19 @@ fn Clocks.of_part(one: Part, firsts: [Picture], source: Survey, settings: Settin
 
 // What a reader should know before trusting these clocks.
 pub fn Clocks.warnings(self, settings: Settings) -> List<Text> {
-  if not curves.has_thin_hours(@watched, settings.smoothing) { return [] }
-  [
-    "Some hours were watched less than a tenth as long as others, "
-      + "so a few visits there can swing a curve and its overlaps",
-  ]
+  var found = List<Text>()
+  if curves.has_thin_hours(@watched, settings.smoothing) {
+    found.push(
+      "Some hours were watched less than a tenth as long as others, "
+        + "so a few visits there can swing a curve and its overlaps"
+    )
+  }
+
+  if settings.night and @species.any(one => one.curve is not none and one.night is none) {
+    found.push("Some hours were never watched, so no night share is given")
+  }
+
+  found
 }
 
 // A line for each doubtful species, in the order of their cards.
@@ -316,6 +339,11 @@ fn add_up_watching(schedule: Schedule, almanac: Almanac) -> Effort {
   for period in schedule.periods { watched.add(period, almanac) }
 
   watched
+}
+
+// The watching that there would have been if each camera had worked the whole of its dates.
+fn add_up_whole_dates(schedules: [Schedule], almanac: Almanac) -> Effort {
+  effort.pool(schedules.map(schedule => add_up_watching(schedule.whole_dates(), almanac)))
 }
 
 fn place_by_species(

@@ -1,7 +1,7 @@
 // Works out when each camera was working, and how long each part of the clock was watched.
 part proofs/effort
 
-import ./local_time { LocalTime, day, minute }
+import ./local_time { LocalTime, day, last_moment, minute }
 import ./sun { Almanac, Span, Stretch, SunTime }
 
 // The clock is divided into slots, in which visits and watching time are both counted.
@@ -61,6 +61,14 @@ pub fn Schedule.is_working(self, moment: LocalTime) -> Bool {
 
   at = @periods.partition_point(period => period.end <= moment)
   at < @periods.size and @periods[at].start <= moment
+}
+
+// Returns the hours that the camera would have had if it had worked the whole of each of its dates.
+pub fn Schedule.whole_dates(self) -> Schedule {
+  Schedule(@periods.map(period => Period {
+    start: period.start.floor_div(day) * day,
+    end: min(period.end.ceil_div(day) * day, last_moment),  // No period can end any later.
+  }))
 }
 
 // The real seconds for which each slot was watched, by one camera or several, over all dates.

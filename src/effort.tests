@@ -14,6 +14,12 @@ test "a camera works from the start of a period until just before its end" {
     == [10, 19, 30, 39]
 }
 
+test "a period that ends at midnight doesn't reach the next date" {
+  schedule =
+    Schedule([period(-5, -4), period(5, 10), period(20, day), period(2 * day, 2 * day + 1)])
+  expect schedule.whole_dates().periods == [period(-day, day), period(2 * day, 3 * day)]
+}
+
 test "a long day's slots hold more watching time than its night's" {
   var effort = Effort {}
   effort.add(

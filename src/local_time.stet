@@ -5,8 +5,11 @@ pub const minute = 60
 pub const hour = 3600
 pub const day = 86_400
 
+pub const first_moment = -62_167_219_200
+pub const last_moment = 253_402_300_799
+
 // Seconds since the start of 1970, in the years 0 to 9999.
-pub type LocalTime = Int where -62_167_219_200 <= it <= 253_402_300_799
+pub type LocalTime = Int where first_moment <= it <= last_moment
 
 // Seconds since midnight.
 pub type TimeOfDay = Int where 0 <= it < day

@@ -71,12 +71,15 @@ pub fn Sample.settings(self) -> Settings {
   Settings { gap: @gap % 1000, smoothing: @smoothing, min_visits: @min_visits }
 }
 
-pub fn Sample.survey(self, pieces: [Piece]) -> survey.Survey {
+// A steady camera works all three dates, and sees nothing.
+pub fn Sample.survey(self, pieces: [Piece], has_steady_camera: Bool = false) -> survey.Survey {
   var sightings = "camera,species,time\n", cameras = "camera,start,end\n"
   for camera, shift in @shifts {
     cameras.add("{camera},{stamp(shift.start())},{stamp(shift.end())}\n")
     for (animal, moment) in shift.seen() { sightings.add("{camera},{animal},{stamp(moment)}\n") }
   }
+
+  if has_steady_camera { cameras.add("Steady,{stamp(0)},{stamp(3 * day)}\n") }
 
   rows = @usable(pieces).map(piece => piece.row()).join("")
   part_rows: Text? = if rows.is_empty() { none } else { "part,camera,from,to\n{rows}" }

@@ -14,10 +14,6 @@ spec fn seconds_covered(
   )
 }
 
-// Every period is between these.
-const first_moment = -62_167_219_200
-const last_moment = 253_402_300_799
-
 // Counts those of a camera's seconds, until `end`, that the part holds.
 spec fn seconds_held_at(
   slot: Int,

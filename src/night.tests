@@ -1,0 +1,143 @@
+import ./activity { Findings, Settings }
+import ./curves { Smoothing }
+import ./helpers { all_june, daily, findings_of, stamp, sun_file }
+import ./local_time { day, hour, hours_and_minutes, minute }
+import ./samples { Piece, Sample, Second }
+import ./survey
+
+const settings = Settings { gap: 0, min_visits: 1, night: true }
+
+fn share_of(sightings: Str, cameras: Str = all_june, shift: Int = 0) -> Int? {
+  findings_of(sightings, cameras, shift, settings).whole.species[0].night
+}
+
+test "the share is a whole percentage, with halves rounded up" {
+  (by_night, by_day, share) =
+    each((6, 2, 75), (1, 7, 13), (7, 1, 88), (1, 2, 33), (2, 1, 67), (0, 1, 0), (1, 0, 100))
+  expect share_of(daily("Lion", "22:00", by_night) + daily("Lion", "10:00", by_day)) == share
+}
+
+test "there's no share without a curve, or if none was asked for" {
+  (min_visits, night, share) =
+    each<(Int, Bool, Int?)>((3, true, 100), (4, true, none), (3, false, none))
+  findings = findings_of(daily("Lion", "22:00", 3), settings: Settings { min_visits, night })
+  expect findings.whole.species[0].night == share and findings.warnings().is_empty()
+}
+
+// A camera's hours on each of June's first days.
+fn working(camera: Str, start: Str, end: Str, days: Int) -> Text {
+  dates = List.filled_by(days, index => "2026-06-{(index + 1).zero_pad(2)}")
+  dates.map(date => "{camera},{date} {start},{date} {end}\n").join("")
+}
+
+test "a second camera for a few hours doesn't make them busier" {
+  (start, end, time) = each(("19:00", "21:00", "20:00"), ("11:00", "13:00", "12:00"))
+  sightings = daily("Kudu", "12:00", 30)
+    + daily("Kudu", "20:00", 30)
+    + daily("Kudu", time, 30).replace("North", "Hide")
+  expect share_of(sightings, all_june + working("Hide", start, end, 30)) == 50
+}
+
+test "an animal that's seen on the few nights that were watched isn't taken for a day animal" {
+  cameras = "camera,start,end\nNorth,2026-06-01 00:00,2026-06-04 00:00\n"
+    + working("North", "06:00", "18:00", 30)
+  expect share_of(daily("Kudu", "12:00", 30) + daily("Kudu", "22:00", 3), cameras) == 50
+}
+
+test "a corrected share that's on a half is rounded up too" {
+  // Three of seven nights were watched, so the three visits count as 7, beside 49 by day.
+  cameras = "camera,start,end\nNorth,2026-06-01 00:00,2026-06-04 00:00\n"
+    + working("North", "06:00", "18:00", 7)
+  by_day = List.filled_by(7, index => daily("Kudu", "1{index}:00", 7)).join("")
+  expect share_of(by_day + daily("Kudu", "22:00", 3), cameras) == 13
+}
+
+test "there's no share if some hours were never watched, and a warning says so" {
+  (start, end) = each(("06:00", "18:00"), ("06:00", "18:05"), ("00:05", "23:59"))
+  cameras = "camera,start,end\n" + working("North", start, end, 30)
+  findings = findings_of(daily("Lion", "07:00", 30), cameras, settings: settings)
+  expect findings.whole.species[0].night is none
+  expect findings.warnings() == ["Some hours were never watched, so no night share is given"]
+}
+
+test "each part goes by its own hours" {
+  findings = findings_of(
+    daily("Kudu", "12:00", 3) + daily("Kudu", "12:00", 3).replace("North", "Hide"),
+    all_june + working("Hide", "06:00", "18:00", 3),
+    settings: settings,
+    parts: "North,North,,\nHide,Hide,,",
+  )
+  expect findings.parts.map(clocks => clocks.species[0].night) == [some(0), none]
+  expect findings.all_warnings()
+    == ["Hide: Some hours were never watched, so no night share is given"]
+}
+
+test "a steady animal's share is the night's share of the day, however unevenly it was watched" (
+  shifts: [(u8, u8); 3],
+) {
+  var cameras = "camera,start,end\n", sightings = ""
+  for camera, (a, b) in [(u8(0), u8(23)), shifts[0], shifts[1], shifts[2]] {
+    (start, end) = (Int(min(a % 24, b % 24)) * hour, Int(max(a % 24, b % 24) + 1) * hour)
+    cameras.add("{camera},{stamp(start)},{stamp(end)}\n")
+    for moment in start..end by 30 * minute { sightings.add("{camera},Hare,{stamp(moment)}\n") }
+  }
+
+  sun = sun_file([Daylight { sunrise: 8 * hour, sunset: 17 * hour }])
+  source = survey.read_csv("camera,species,time\n{sightings}", sun, cameras)
+
+  // 15 of 24 hours is 62.5%.
+  expect activity.analyze(source, settings).whole.species[0].night == 63
+}
+
+test "with whole dates, it's a count by each date's own sun, however long a part's nights are" (
+  sun: [Daylight; 3],
+  first: Second,
+  others: List<Second>,
+) {
+  moments = Set.of([first] + others).keys()
+  source = survey.read_csv(
+    "camera,species,time\n" + moments.map(moment => "A,Lion,{stamp(moment)}\n").join(""),
+    sun_file(sun),
+    "camera,start,end\nA,{stamp(0)},{stamp(3 * day)}\nB,{stamp(day)},{stamp(2 * day)}",
+    "part,camera,from,to\nAll,,,\nOne,,{local_time.date_of(first)},{local_time.date_of(first)}",
+  )
+  parts = activity.analyze(source, settings).parts
+  for index, own in [moments, moments.filter(moment => moment / day == first / day)] {
+    by_night = own.count(moment => {
+      moment % day < sun[moment / day].sunrise or moment % day >= sun[moment / day].sunset
+    })
+
+    expect parts[index].species[0].night == (200 * by_night + own.size) / (2 * own.size)
+  }
+}
+
+test "a camera may work on the calendar's first and last dates" {
+  date = each("0000-01-01", "9999-12-31")
+  source = survey.read_csv(
+    "camera,species,time\nA,Lion,{date} 03:00\nA,Lion,{date} 12:00",
+    "date,sunrise,sunset\n{date},06:00,18:00",
+    "camera,start,end\nA,{date} 00:00,{date} 23:59:59",
+  )
+  expect activity.analyze(source, settings).whole.species[0].night == 50
+}
+
+// A fourth camera works all three dates, so that there's a share to compare.
+fn shares(sample: Sample, pieces: [Piece], smoothing: Smoothing, only: [Text] = []) -> List<Int?> {
+  var findings = activity.analyze(sample.survey(pieces, has_steady_camera: true), Settings {
+    ..sample.settings(),
+    smoothing,
+    night: true,
+  })
+
+  if not only.is_empty() { findings.keep_only(only) }
+  findings.shown()
+    .flat_map(clocks => clocks.species.filter(one => one.name == "kudu").map(one => one.night))
+}
+
+test "neither the smoothing nor the choice of species changes a share" (
+  sample: Sample,
+  pieces: [Piece; 2],
+  other: Smoothing,
+) {
+  expect shares(sample, pieces, sample.smoothing) == shares(sample, pieces, other, ["kudu"])
+}
