@@ -5,7 +5,7 @@ import ./effort { slot_length }
 import ./local_time { hour, hours_and_minutes }
 import ./pairs
 
-const header = "part,species,other_part,other_species,visits,hours,peak,overlap,doubtful\n"
+const header = "part,species,other_part,other_species,visits,hours,peak,overlap,doubtful"
 
 data Row {
   part: Str,
@@ -17,11 +17,14 @@ data Row {
   peak: Text = "",
   overlap: Text = "",
   is_doubtful: Bool,
+  night: Text = "",
 }
 
-fn Row.line(self) -> Text {
+fn Row.line(self, has_night: Bool) -> Text {
   names = [@part, @species, @other_part, @other_species].map(name => quoted(name)).join(",")
-  "{names},{@visits},{@hours},{@peak},{@overlap},{if @is_doubtful { "yes" } else { "no" }}\n"
+  doubtful = if @is_doubtful { "yes" } else { "no" }
+  cells = "{names},{@visits},{@hours},{@peak},{@overlap},{doubtful}"
+  if has_night { "{cells},{@night}\n" } else { "{cells}\n" }
 }
 
 // The csv library would also quote a name that starts with a byte-order mark.
@@ -36,7 +39,7 @@ fn as_hours(seconds: Int) -> Text {
   "{tenths / 10}.{tenths % 10}"
 }
 
-fn add_clocks(edit text: Text, clocks: Clocks) {
+fn add_clocks(edit text: Text, clocks: Clocks, has_night: Bool) {
   part = clocks.part_name else ""
   for one in clocks.species {
     peak = one.curve.map(curve => hours_and_minutes(curve.earliest_peak_slot() * slot_length))
@@ -47,9 +50,10 @@ fn add_clocks(edit text: Text, clocks: Clocks) {
       hours: as_hours(clocks.watched.total()),
       peak: peak else "",
       is_doubtful: one.is_doubtful,
+      night: one.night.map(share => "{share}") else "",
     }
 
-    text.add(row.line())
+    text.add(row.line(has_night))
   }
 
   for pair in pairs.compare(clocks.species) {
@@ -62,13 +66,14 @@ fn add_clocks(edit text: Text, clocks: Clocks) {
       is_doubtful: pair.is_doubtful,
     }
 
-    text.add(row.line())
+    text.add(row.line(has_night))
   }
 }
 
 pub fn write(findings: Findings) -> Text {
-  var text = "{header}"
-  for clocks in findings.shown() { add_clocks(edit text, clocks) }
+  has_night = findings.settings.night
+  var text = if has_night { "{header},night\n" } else { "{header}\n" }
+  for clocks in findings.shown() { add_clocks(edit text, clocks, has_night) }
 
   for one in comparisons.list(findings) {
     row = Row {
@@ -80,7 +85,7 @@ pub fn write(findings: Findings) -> Text {
       is_doubtful: one.is_doubtful(findings),
     }
 
-    text.add(row.line())
+    text.add(row.line(has_night))
   }
 
   text

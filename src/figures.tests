@@ -19,18 +19,20 @@ test "a cell is quoted only if it holds a comma, a quote or a line break" {
 test "any names read back as they were written" (names: [Text; 4]) {
   [part, species, other_part, other_species] = names
   row = Row { part, species, other_part, other_species, is_doubtful: true }
-  expect csv.rows(header + row.line(), ',')[1..]
+  expect csv.rows("{header}\n{row.line(has_night: false)}", ',')[1..]
     == [[part, species, other_part, other_species, "", "", "", "", "yes"]]
 }
 
-test "a survey with no sightings has only the header" { expect write(findings_of("")) == header }
+test "a survey with no sightings has only the header" {
+  expect write(findings_of("")) == "{header}\n"
+}
 
 test "of two slots that tie for the peak, the earlier is given" (smoothing: Smoothing) {
   for slot in [0, 1, 100, slot_count - 2] {
     times = [slot, slot + 1].map(one => hours_and_minutes(one * slot_length))
     sightings = times.map(time => daily("Kudu", time, 3)).join("")
     findings = findings_of(sightings, settings: Settings { gap: 0, smoothing, min_visits: 1 })
-    expect write(findings) == "{header},Kudu,,,6,720.0,{times[0]},,no\n"
+    expect write(findings) == "{header}\n,Kudu,,,6,720.0,{times[0]},,no\n"
   }
 }
 

@@ -649,3 +649,189 @@ test "without --night, the example's tables and its seasons' chart are as they w
     ]
   })
 }
+
+fn write_survey(seen: Str, sun: Str = in_july("DATE,06:00,18:00"), cameras: Str = pan_all_day) {
+  write_file("seen.csv", "camera,species,time\n{seen}")
+  write_file("sun.csv", "date,sunrise,sunset\n{sun}")
+  write_file("cameras.csv", "camera,start,end\n{cameras}")
+}
+
+fn expect_night_table(rows: Str, options: Str = "") {
+  header = table_header.replace("\n", ",night\n")
+  expect run_command("{inputs} --min-visits 3 --night --table {options}")
+    == CommandResult { stdout: "{header}{rows}\n" }
+}
+
+const lion_kudu_and_hyena = """
+  Pan,Lion,2026-07-01 02:10:00
+  Pan,Lion,2026-07-01 20:30:00
+  Pan,Lion,2026-07-01 23:40:00
+  Pan,Lion,2026-07-02 07:15:00
+  Pan,Lion,2026-07-02 21:00:00
+  Pan,Lion,2026-07-03 04:45:00
+  Pan,Lion,2026-07-03 16:20:00
+  Pan,Lion,2026-07-03 20:50:00
+  Pan,Kudu,2026-07-01 08:10:00
+  Pan,Kudu,2026-07-01 17:00:00
+  Pan,Kudu,2026-07-02 08:40:00
+  Pan,Kudu,2026-07-03 08:20:00
+  Pan,Hyena,2026-07-02 01:30:00
+  Pan,Hyena,2026-07-03 02:00:00
+  """
+
+test "--night adds a column, which is blank for pairs and for too few visits" with scenarios {
+  with_tool(() => {
+    write_survey(lion_kudu_and_hyena)
+    rows = """
+      ,Lion,,,8,72.0,20:45,,no,75
+      ,Kudu,,,4,72.0,08:25,,no,0
+      ,Hyena,,,2,72.0,,,no,
+      ,Lion,,Kudu,,,,22,no,
+      """
+    expect_night_table(rows)
+  })
+}
+
+test "night includes sunset and not sunrise, to the second, at any smoothing" with scenarios {
+  with_tool(() => {
+    seen = """
+      Pan,Lion,2026-07-01 06:02:29
+      Pan,Lion,2026-07-01 17:57:30
+      Pan,Lion,2026-07-02 17:57:30
+      Pan,Lion,2026-07-03 00:00:00
+      Pan,Kudu,2026-07-01 06:02:30
+      Pan,Kudu,2026-07-01 17:57:29
+      Pan,Kudu,2026-07-02 17:57:29
+      Pan,Kudu,2026-07-03 12:00:00
+      """
+    write_survey(seen, in_july("DATE,06:02:30,17:57:30"))
+    rows = """
+      ,Kudu,,,4,72.0,17:55,,no,0
+      ,Lion,,,4,72.0,17:55,,no,100
+      ,Kudu,,Lion,,,,75,no,
+      """
+    expect_night_table(rows)
+
+    smoother = """
+      ,Kudu,,,4,72.0,16:15,,no,0
+      ,Lion,,,4,72.0,19:30,,no,100
+      ,Kudu,,Lion,,,,91,no,
+      """
+    expect_night_table(smoother, "--smoothing 300")
+  })
+}
+
+test "a visit is by day or by night as it begins, however long it lasts" with scenarios {
+  with_tool(() => {
+    seen = """
+      Pan,Elephant,2026-07-01 11:00:00
+      Pan,Elephant,2026-07-01 17:50:00
+      Pan,Elephant,2026-07-01 18:10:00
+      Pan,Elephant,2026-07-01 18:35:00
+      Pan,Elephant,2026-07-01 19:00:00
+      Pan,Elephant,2026-07-02 05:50:00
+      Pan,Elephant,2026-07-02 06:10:00
+      Pan,Elephant,2026-07-02 06:30:00
+      Pan,Elephant,2026-07-02 12:30:00
+      Pan,Elephant,2026-07-02 17:40:00
+      Pan,Elephant,2026-07-02 18:05:00
+      Pan,Elephant,2026-07-03 10:15:00
+      Pan,Elephant,2026-07-03 13:00:00
+      Pan,Elephant,2026-07-03 16:45:00
+      Pan,Jackal,2026-07-01 22:00:00
+      Pan,Jackal,2026-07-02 22:30:00
+      Pan,Jackal,2026-07-03 07:00:00
+      """
+    write_survey(seen)
+    rows = """
+      ,Elephant,,,8,72.0,17:30,,no,13
+      ,Jackal,,,3,72.0,22:15,,no,67
+      ,Elephant,,Jackal,,,,9,no,
+      """
+    expect_night_table(rows)
+  })
+}
+
+test "night goes by each date's own sun" with scenarios {
+  with_tool(() => {
+    seen = """
+      Pan,Lion,2026-07-01 06:30:00
+      Pan,Lion,2026-07-01 17:30:00
+      Pan,Lion,2026-07-02 18:40:00
+      Pan,Lion,2026-07-03 19:20:00
+      Pan,Kudu,2026-07-02 17:30:00
+      Pan,Kudu,2026-07-03 05:30:00
+      Pan,Kudu,2026-07-03 18:30:00
+      """
+    write_survey(seen, "2026-07-01,07:00,17:00\n2026-07-02,06:00,18:00\n2026-07-03,05:00,19:00\n")
+    rows = """
+      ,Lion,,,4,72.0,18:30,,no,100
+      ,Kudu,,,3,72.0,17:30,,no,0
+      ,Lion,,Kudu,,,,52,no,
+      """
+    expect_night_table(rows)
+  })
+}
+
+fn write_four_days(part_rows: Str) {
+  seen = """
+    Pan,Kudu,2026-07-01 08:10:00
+    Pan,Kudu,2026-07-01 20:00:00
+    Pan,Kudu,2026-07-02 08:45:00
+    Pan,Kudu,2026-07-03 21:10:00
+    Pan,Kudu,2026-07-03 23:50:00
+    Pan,Kudu,2026-07-04 00:10:00
+    Pan,Kudu,2026-07-04 21:35:00
+    Dam,Kudu,2026-07-02 09:20:00
+    Dam,Kudu,2026-07-03 10:00:00
+    Dam,Kudu,2026-07-04 03:30:00
+    Dam,Lion,2026-07-01 22:00:00
+    Dam,Lion,2026-07-02 03:00:00
+    Dam,Lion,2026-07-02 22:20:00
+    Dam,Lion,2026-07-04 05:00:00
+    """
+  write_survey(
+    seen,
+    in_july("DATE,06:00,18:00") + "2026-07-04,06:00,18:00",
+    "Pan,2026-07-01 00:00,2026-07-05 00:00\nDam,2026-07-01 00:00,2026-07-05 00:00",
+  )
+  write_file("parts.csv", "part,camera,from,to\n{part_rows}")
+}
+
+test "a species has its own share by night in each season" with scenarios {
+  with_tool(() => {
+    write_four_days("Wet,,,2026-07-02\nDry,,2026-07-03,\n")
+    rows = """
+      Wet,Kudu,,,4,96.0,08:45,,no,25
+      Wet,Lion,,,3,96.0,22:10,,no,100
+      Wet,Kudu,Wet,Lion,,,,6,no,
+      Dry,Kudu,,,5,96.0,21:25,,no,80
+      Dry,Lion,,,1,96.0,,,no,
+      Wet,Kudu,Dry,Kudu,,,,28,no,
+      """
+    expect_night_table(rows, "--parts parts.csv")
+  })
+}
+
+test "a chosen species has its own share by night at each waterhole" with scenarios {
+  with_tool(() => {
+    write_four_days("Pan,Pan,,\nDam,Dam,,\n")
+    rows = """
+      Pan,Kudu,,,6,96.0,21:10,,no,67
+      Dam,Kudu,,,3,96.0,09:40,,no,33
+      Pan,Kudu,Dam,Kudu,,,,21,no,
+      """
+    expect_night_table(rows, "--parts parts.csv --species kudu")
+  })
+}
+
+test "a waterhole that's only watched by day has no share, and standard error says why"
+    with scenarios {
+  with_tool(() => {
+    result = run_pan_and_dam("--table --night")
+    expect result.stderr
+      == "waterhole: Pan: Some hours were never watched, so no night share is given\n"
+    expect result.stdout.lines().map(line => line.cut_last(',').1 else "?")
+      == ["night", "", "", "", "57", "75", "", ""]
+  })
+}

@@ -1,14 +1,14 @@
-import ./activity { Findings, Settings }
+import ./activity { Settings }
 import ./curves { Smoothing }
 import ./helpers { all_june, daily, findings_of, stamp, sun_file }
-import ./local_time { day, hour, hours_and_minutes, minute }
+import ./local_time { day, hour, minute }
 import ./samples { Piece, Sample, Second }
 import ./survey
 
 const settings = Settings { gap: 0, min_visits: 1, night: true }
 
-fn share_of(sightings: Str, cameras: Str = all_june, shift: Int = 0) -> Int? {
-  findings_of(sightings, cameras, shift, settings).whole.species[0].night
+fn share_of(sightings: Str, cameras: Str = all_june) -> Int? {
+  findings_of(sightings, cameras, settings: settings).whole.species[0].night
 }
 
 test "the share is a whole percentage, with halves rounded up" {
