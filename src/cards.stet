@@ -14,6 +14,9 @@ pub const width = 300
 pub const height = 356
 pub const comparison_height = height + 38
 
+// A species' card is this much higher with its share by night.
+pub const night_line_height = 18
+
 // These are dark enough to be read as text. With more species than this, they repeat.
 const palette = ["#c2491d", "#14707e", "#8a3f9e", "#4c7a1e", "#2f5fc0", "#b8306a", "#8a6410"]
 
@@ -36,9 +39,17 @@ fn card(
   caption: Str,
   detail: Str,
   is_doubtful: Bool = false,
+  night: Int? = none,
 ) -> Html {
+  night_line: Html = if night is some(share) {
+    "\n<text y=\"{340 + night_line_height}\" font-size=\"13\">{share}% by night</text>"
+  } else {
+    ""
+  }
+
+  warning_y = if night is none { 353 } else { 353 + night_line_height }
   warning: Html = if is_doubtful {
-    "\n<text y=\"353\" font-size=\"11\" fill=\"{warning_ink}\">may reflect the cameras' hours</text>"
+    "\n<text y=\"{warning_y}\" font-size=\"11\" fill=\"{warning_ink}\">may reflect the cameras' hours</text>"
   } else {
     ""
   }
@@ -49,7 +60,7 @@ fn card(
     {clock}
     </g>
     <text y="324" font-size="14" font-weight="bold">{caption}</text>
-    <text y="340" font-size="11" fill="{faint_ink}">{detail}</text>{warning}
+    <text y="340" font-size="11" fill="{faint_ink}">{detail}</text>{night_line}{warning}
     """
 }
 
@@ -105,7 +116,7 @@ pub fn hours_watched(watched: Effort, face: Size) -> Html {
 }
 
 pub fn species(one: Activity, findings: Findings, colors: Colors, face: Size) -> Html {
-  Activity { name, visits, curve, is_doubtful, .. } = one
+  Activity { name, visits, curve, is_doubtful, night } = one
   color = colors.of(name)
   heading = title([(name, color)])
   caption = visits.size.with_noun("visit")
@@ -123,6 +134,7 @@ pub fn species(one: Activity, findings: Findings, colors: Colors, face: Size) ->
     caption,
     "peak: {two_figures(100.0 * peak)} per 100 camera-hours",
     is_doubtful,
+    night,
   )
 }
 

@@ -249,6 +249,20 @@ test "each pair's card has both curves in their colors, and shades the overlap t
   expect_pairs(sample.findings())
 }
 
+// A line reaches at most 0.92 of its size above its baseline, and 0.22 below. The clock's lowest
+// label ends at 306.
+fn expect_lines_apart(card: Str, height: F64) {
+  var bottom = 306.0
+  for line in card.lines().filter(line => line.starts_with("<text y="))[1..] {
+    y = between(line, `y="`, `"`)[0].to_float() else panic("that's a number")
+    size = between(line, `font-size="`, `"`)[0].to_float() else panic("that's a number")
+    expect y - 0.92 * size >= bottom
+    bottom = y + 0.22 * size
+  }
+
+  expect bottom <= height
+}
+
 fn expect_marks(findings: Findings) {
   svg = chart.draw(findings)
   doubtful = findings.whole.species.filter(one => one.is_doubtful).map(one => one.name)
@@ -257,18 +271,7 @@ fn expect_marks(findings: Findings) {
 
   for card in marked {
     expect card.contains(`fill="#a8321a">may reflect the cameras' hours</text>`)
-
-    // A line reaches at most 0.92 of its size above its baseline, and 0.22 below. The clock's
-    // lowest label ends at 306, and the card at 356.
-    var bottom = 306.0
-    for line in card.lines().filter(line => line.starts_with("<text y="))[1..] {
-      y = between(line, `y="`, `"`)[0].to_float() else panic("that's a number")
-      size = between(line, `font-size="`, `"`)[0].to_float() else panic("that's a number")
-      expect y - 0.92 * size >= bottom
-      bottom = y + 0.22 * size
-    }
-
-    expect bottom <= 356.0
+    expect_lines_apart(card, height: 356.0)
   }
 }
 
@@ -511,4 +514,66 @@ test "any parts' names stay on their own card, and comparisons don't run into ea
     .map(line => pieces_of(between(line, "translate(", ")")[0])[0][0].y)
   last = tops.last_items(6)
   expect last[4] - last[0] >= 394.0 and page.y - last[5] >= 394.0
+}
+
+fn with_night(sample: samples.Sample, pieces: [Piece], night: Bool = true) -> Findings {
+  source = sample.survey(pieces, has_steady_camera: true)
+  activity.analyze(source, Settings { ..sample.settings(), night })
+}
+
+test "each card has the share by night that's in its row, or neither has one" (
+  sample: samples.Sample,
+  pieces: List<Piece>,
+) {
+  findings = with_night(sample, pieces)
+  cards = cards_of(chart.draw(findings)).filter(card => names_on(card) != ["Hours watched"])
+  rows = csv.rows(figures.write(findings), ',')[1..]
+  expect rows.size == cards.size
+  for index, card in cards {
+    [_, _, _, other_species, _, _, _, _, _, night] = rows[index] else panic("a row has ten cells")
+    expect card.count("by night") == Int(night != "")
+    if night != "" {
+      expect other_species == "" and card.contains(">{night}% by night<")
+    }
+  }
+
+  expect rows.filter(row => row[3] == "").map(row => row[9].to_int())
+    == findings.shown().flat_map(clocks => clocks.species.map(one => one.night))
+}
+
+// Returns what a card draws, apart from its share by night and where its mark of doubt stands.
+fn besides_night(card: Str) -> List<Text> {
+  lines = card.cut_text("</text>\n</g>\n").0.lines().filter(line => not line.contains("by night"))
+  lines.map(line => line.replace("</text>", "").replace(`y="371"`, `y="353"`))
+}
+
+test "--night changes no other figure, on a card or in the table" (
+  sample: samples.Sample,
+  pieces: [Piece; 2],
+) {
+  (plain, findings) = (with_night(sample, pieces, false), with_night(sample, pieces))
+  expect cards_of(chart.draw(findings)).map(card => besides_night(card))
+    == cards_of(chart.draw(plain)).map(card => besides_night(card))
+  expect figures.write(findings).lines().map(line => line.cut_last(',').0)
+    == figures.write(plain).lines()
+}
+
+test "the share by night is clear of the other lines, the mark of doubt and the next card" {
+  var sightings = "", cameras = "camera,start,end\nDam,2026-06-01 00:00,2026-06-02 00:00\n"
+  cameras.add("North,2026-06-01 06:00,2026-06-01 18:00")
+  for name in ["A", "B", "C", "D", "E", "F", "G"] {
+    sightings.add("{if name == "A" { "Dam" } else { "North" }},{name},2026-06-01 12:00\n")
+  }
+
+  settings = Settings { min_visits: 1, night: true }
+  svg = chart.draw(helpers.findings_of(sightings, cameras, settings: settings))
+  tops = svg.lines()
+    .filter(line => line.ends_with(`text-anchor="middle">`))
+    .map(line => pieces_of(between(line, "translate(", ")")[0])[0][0].y)
+  cards = cards_of(svg)[1..8]
+  expect cards.all(card => card.contains("% by night"))
+    and cards.any(card => card.contains("may reflect"))
+
+  // There are four cards to a row.
+  for card in cards { expect_lines_apart(card, height: tops[4] - tops[0]) }
 }

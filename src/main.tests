@@ -692,6 +692,19 @@ test "--night adds a column, which is blank for pairs and for too few visits" wi
   })
 }
 
+test "--night adds a line to the cards of species that have curves" with scenarios {
+  with_tool(() => {
+    write_survey(lion_kudu_and_hyena)
+    expect run_command("{inputs} --min-visits 3 --night -o night.svg") == CommandResult {}
+    svg = read_file("night.svg") else panic("it was saved")
+
+    // The cards are the hours watched, the lion, the kudu, the hyena and one pair.
+    cards = svg.split_text(`<use href="#face"/>`).list()[1..]
+    expect cards.map(card => card.count("by night")) == [0, 1, 1, 0, 0]
+    expect cards[1].contains(">75% by night<") and cards[2].contains(">0% by night<")
+  })
+}
+
 test "night includes sunset and not sunrise, to the second, at any smoothing" with scenarios {
   with_tool(() => {
     seen = """
