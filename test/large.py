@@ -187,3 +187,38 @@ for species in [0, 9, 12, 21]:
 drawn = run_with("--parts", "parts.csv").stdout.decode()
 assert re.findall(r">(\d+)% overlap<", drawn) == [row["overlap"] for row in rows if row["overlap"]]
 xml.fromstring(drawn)
+
+# Shares by night. A camera that works all day gives a plain count, and one that's off at midday none.
+def is_night(second):
+    return bisect.bisect_right(events, second) % 2 == 0
+
+
+def shares_by_night(*options):
+    table = csv.DictReader(run_with("--night", "--table", *options).stdout.decode().splitlines())
+    return {(row["part"], row["species"]): row["night"] for row in table if row["visits"]}
+
+
+save("parts.csv", "part,camera,from,to", [f"At {camera},C{camera},," for camera in range(CAMERAS)])
+by_night = collections.Counter((f"At {c}", f"S{s}") for s, c, t in firsts if is_night(t))
+assert shares_by_night("--parts", "parts.csv") == {
+    key: str((200 * by_night[key] + counts[key]) // (2 * counts[key])) if camera % 4 == 0 else ""
+    for camera in range(CAMERAS) for key in [(f"At {camera}", f"S{s}") for s in range(SPECIES)]}
+
+
+# Together, they weight each visit by how many cameras were working in its slot, on average.
+def slot_at(second):
+    return int(angle(second) / math.tau * 288) % 288
+
+
+working = collections.defaultdict(list)
+for second in range(30, DAYS * DAY, 60):
+    working[slot_at(second)].append(100 if is_working(1, second) else 25)
+weights = {slot: len(own) / sum(own) for slot, own in working.items()}
+night_and_day = collections.Counter()
+for species, _, second in firsts:
+    night_and_day[species, is_night(second)] += weights[slot_at(second)]
+printed = shares_by_night()
+for species in range(SPECIES):
+    night, light = night_and_day[species, True], night_and_day[species, False]
+    assert abs(int(printed["", f"S{species}"]) - 100 * night / (night + light)) < 0.55, species
+assert re.findall(r">(\d+)% by night<", run_with("--night").stdout.decode()) == list(printed.values())
