@@ -48,6 +48,7 @@ pub fn Activity.new(
   claim result.visits == old visits
   claim result.has_right_curve(watched, settings)
   claim result.has_right_doubt(by_camera, cameras, watched, settings)
+  claim result.is_weighed_by(weights)
 
   if visits.size < settings.min_visits {
     return Activity { name, visits, curve: none, is_doubtful: false, night: none }
@@ -107,6 +108,10 @@ fn Clocks.new(
     invariant every one in species { one.has_right_curve(watched, settings) }
     invariant every done, one in species {
       one.is_judged_as(done, firsts, schedules, source, watched, settings)
+    }
+
+    invariant every one in species {
+      one.has_right_share(schedules, source.almanac, watched, settings)
     }
 
     in_order = visits[index].sorted()
@@ -298,6 +303,41 @@ pub proof fn parts_add_up(source: Survey, settings: Settings) {
   }
 }
 
+// When the cameras work whole dates, every species with a curve has a share by night, in the whole
+// survey and in each part, and it's a plain count of its visits.
+pub proof fn whole_dates_give_counts(source: Survey, settings: Settings) {
+  require settings.night, are_whole_dates(source.schedules)
+  claim if analyze(source, settings) returns findings {
+    findings.whole.have_counted_shares(findings.anchors)
+      and every clocks in findings.parts { clocks.have_counted_shares(findings.anchors) }
+  }
+
+  firsts = first_pictures(source, Int(settings.gap) * minute)
+
+  if analyze(source, settings) returns findings {
+    shares_are_counts(findings.whole, firsts, source.schedules, source, settings)
+    prove every index, clocks in findings.parts {
+      clocks.have_counted_shares(findings.anchors)
+    } by {
+      part_shares_are_counts(clocks, source.parts[index], firsts, source, settings)
+    }
+  }
+}
+
+spec fn are_whole_dates(schedules: [Schedule]) -> Bool {
+  every schedule in schedules {
+    every moment: Int {
+      effort.covers(schedule.periods, moment) == effort.is_on_dates(schedule.periods, moment)
+    }
+  }
+}
+
+spec fn Clocks.have_counted_shares(self, anchors: Daylight) -> Bool {
+  every one in @species {
+    if one.curve is not none { night.is_count(one.night, one.visits, anchors) }
+  }
+}
+
 // Each second that a camera worked is in exactly one part.
 spec fn divide(listed: [Part], schedules: [Schedule]) -> Bool {
   every camera, schedule in schedules {
@@ -343,7 +383,28 @@ fn add_up_watching(schedule: Schedule, almanac: Almanac) -> Effort {
 
 // The watching that there would have been if each camera had worked the whole of its dates.
 fn add_up_whole_dates(schedules: [Schedule], almanac: Almanac) -> Effort {
-  effort.pool(schedules.map(schedule => add_up_watching(schedule.whole_dates(), almanac)))
+  proved require every schedule in schedules { survey.is_known(schedule.periods, almanac) }
+  claim is_possible(result, schedules, almanac)
+
+  effort.pool(schedules.map(schedule => add_up_dates(schedule, almanac)))
+}
+
+fn add_up_dates(schedule: Schedule, almanac: Almanac) -> Effort {
+  proved require survey.is_known(schedule.periods, almanac)
+  claim every slot in 0..slot_count {
+    result.seconds[slot] == seconds_on_dates(slot, schedule.periods, almanac)
+  }
+
+  dates = schedule.whole_dates()
+  proof dates_are_known(schedule.periods, dates.periods, almanac)
+  prove every slot in 0..slot_count {
+    seconds_worked(slot, dates.periods, almanac)
+      == seconds_on_dates(slot, schedule.periods, almanac)
+  } by {
+    periods_add_up(slot, dates.periods, last_moment, almanac)
+  }
+
+  add_up_watching(dates, almanac)
 }
 
 fn place_by_species(
@@ -419,7 +480,11 @@ spec fn Clocks.are_made_of(
     }
   }
 
-  has_right_hours and has_right_visits and has_right_doubts
+  has_right_shares = every one in @species {
+    one.has_right_share(schedules, source.almanac, @watched, settings)
+  }
+
+  has_right_hours and has_right_visits and has_right_doubts and has_right_shares
 }
 
 // Says that the clocks show exactly the visits and the hours that the part holds.
@@ -540,5 +605,43 @@ spec fn Activity.is_judged_as(
       are_hours_of(cameras, schedules, source.almanac)
         and @has_right_doubt(by_camera, cameras, watched, settings)
     }
+  }
+}
+
+spec fn seconds_on_dates(slot: Int, periods: [Period], almanac: Almanac) -> Int {
+  range_list(first_moment, last_moment).count(
+    moment => effort.is_on_dates(periods, moment)
+      and effort.is_in_slot(almanac.place_of(moment), slot)
+  )
+}
+
+spec fn is_possible(possible: Effort, schedules: [Schedule], almanac: Almanac) -> Bool {
+  every slot in 0..slot_count {
+    possible.seconds[slot]
+      == schedules.sum(schedule => seconds_on_dates(slot, schedule.periods, almanac))
+  }
+}
+
+spec fn Activity.is_weighed_by(self, weights: Weights?) -> Bool {
+  if @curve is not none and weights is some(known) {
+    @night is some(percent) and known.give(percent, @visits)
+  } else {
+    @night is none
+  }
+}
+
+// A share goes by the species' own visits and the cameras' hours, and by no setting such as the
+// smoothing. There's only one if it was asked for, and the species has a curve.
+spec fn Activity.has_right_share(
+  self,
+  schedules: [Schedule],
+  almanac: Almanac,
+  watched: Effort,
+  settings: Settings,
+) -> Bool {
+  if not settings.night or @curve is none { return @night is none }
+  any possible: Effort {
+    is_possible(possible, schedules, almanac)
+      and night.is_share(@night, @visits, watched, possible, almanac.anchors)
   }
 }

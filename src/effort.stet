@@ -23,6 +23,13 @@ pub spec fn covers(periods: [Period], moment: Int) -> Bool {
   any period in periods { period.start <= moment < period.end }
 }
 
+// Says that the moment is on a date that some of a period is on.
+pub spec fn is_on_dates(periods: [Period], moment: Int) -> Bool {
+  any period in periods {
+    period.start.floor_div(day) <= moment.floor_div(day) <= (period.end - 1).floor_div(day)
+  }
+}
+
 pub spec fn are_apart(periods: [Period]) -> Bool {
   every j in 0..periods.size {
     every i in 0..j { periods[i].end < periods[j].start }
@@ -65,6 +72,10 @@ pub fn Schedule.is_working(self, moment: LocalTime) -> Bool {
 
 // Returns the hours that the camera would have had if it had worked the whole of each of its dates.
 pub fn Schedule.whole_dates(self) -> Schedule {
+  claim every moment: Int {
+    covers(result.periods, moment) == (moment < last_moment and is_on_dates(@periods, moment))
+  }
+
   Schedule(@periods.map(period => Period {
     start: period.start.floor_div(day) * day,
     end: min(period.end.ceil_div(day) * day, last_moment),  // No period can end any later.

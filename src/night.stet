@@ -1,6 +1,8 @@
 // Finds how much of a species' activity is by night, corrected for the hours watched.
+part proofs/night
+
 import big { Integer }
-import ./effort { Effort, slot_count, slot_of }
+import ./effort { Effort, slot_count, slot_length, slot_of }
 import ./sun { Daylight, SunTime }
 
 // What a visit in each slot counts for. Only the ratios matter, and they're exact, so that a share
@@ -13,8 +15,13 @@ pub type Weights { by_slot: List<Integer>, anchors: Daylight }
 //
 // Returns none if some hours were never watched, since any share would take those for quiet.
 pub fn weigh(watched: Effort, possible: Effort, anchors: Daylight) -> Weights? {
+  claim (result is none) == has_gap(watched, possible)
+  claim if result is some(weights) { weights.are_for(watched, possible, anchors) }
+
   var scale = Integer.from_int(1)
   for slot in 0..slot_count {
+    invariant scale.value() == product(watched.seconds[..slot])
+
     if watched.is_watched(slot) {
       scale = scale.mul_int(watched.seconds[slot])
     } else if possible.is_watched(slot) {
@@ -24,6 +31,11 @@ pub fn weigh(watched: Effort, possible: Effort, anchors: Daylight) -> Weights? {
 
   var by_slot = List<Integer>()
   for slot in 0..slot_count {
+    invariant by_slot.size == slot
+    invariant every done, weight in by_slot {
+      if watched.seconds[done] > 0 { weight.value() == weight_of(done, watched, possible) }
+    }
+
     // There's no division for a slot that never came round, and it has no visits to weigh.
     division = scale.div_rem_floor(Integer.from_int(watched.seconds[slot]))
     by_slot.push(
@@ -40,8 +52,13 @@ pub fn weigh(watched: Effort, possible: Effort, anchors: Daylight) -> Weights? {
 
 // Returns a whole percentage, with halves rounded up.
 pub fn Weights.share(self, visits: [SunTime]) -> Int {
+  claim @give(result, visits)
+
   var by_night = Integer.from_int(0), total = Integer.from_int(0)
-  for visit in visits {
+  for done, visit in visits {
+    invariant total.value() == visits[..done].sum(one => @at(one))
+    invariant by_night.value() == by_night_of(visits[..done], @anchors).sum(one => @at(one))
+
     weight = @by_slot[slot_of(visit)]
     total = total.add(weight)
     if not @anchors.sunrise <= visit < @anchors.sunset { by_night = by_night.add(weight) }
@@ -49,4 +66,108 @@ pub fn Weights.share(self, visits: [SunTime]) -> Int {
 
   percent = by_night.mul_int(100).div_rounded(total, :half_up) else panic("some visit has weight")
   percent.to_int() else panic("it's at most 100")
+}
+
+// Some hours came round on the cameras' dates, and were never watched.
+pub spec fn has_gap(watched: Effort, possible: Effort) -> Bool {
+  any slot in 0..slot_count { possible.seconds[slot] > 0 and watched.seconds[slot] <= 0 }
+}
+
+spec fn product(amounts: [Int]) -> Int {
+  claim result > 0
+
+  last = amounts.last() else return 1
+  product(amounts[..amounts.size - 1]) * max(last, 1)
+}
+
+// This is `possible` over `watched`, times a number that makes it whole in every slot.
+spec fn weight_of(slot: Int, watched: Effort, possible: Effort) -> Int {
+  product(watched.seconds) / max(watched.seconds.get(slot) else 1, 1)
+    * (possible.seconds.get(slot) else 0)
+}
+
+spec fn Weights.at(self, visit: Int) -> Int {
+  if @by_slot.get(visit / slot_length) is some(weight) { weight.value() } else { 0 }
+}
+
+pub spec fn Weights.are_for(self, watched: Effort, possible: Effort, anchors: Daylight) -> Bool {
+  @anchors == anchors and @by_slot.size == slot_count and every slot, weight in @by_slot {
+    if watched.seconds[slot] > 0 { weight.value() == weight_of(slot, watched, possible) }
+  }
+}
+
+pub spec fn Weights.give(self, percent: Int, visits: [SunTime]) -> Bool {
+  is_percentage(
+    percent,
+    by_night_of(visits, @anchors).sum(visit => @at(visit)),
+    visits.sum(visit => @at(visit)),
+  )
+}
+
+spec fn by_night_of(visits: [SunTime], anchors: Daylight) -> [SunTime] {
+  visits.filter(visit => not sun.is_light(anchors, visit))
+}
+
+// Says that `some_of` is this percentage of `total`, with halves rounded up.
+spec fn is_percentage(percent: Int, some_of: Int, total: Int) -> Bool {
+  if total > 0 and some_of >= 0 {
+    (2 * percent - 1) * total <= 200 * some_of < (2 * percent + 1) * total
+  }
+}
+
+// Says that a share is right for these visits and hours.
+pub spec fn is_share(
+  share: Int?,
+  visits: [SunTime],
+  watched: Effort,
+  possible: Effort,
+  anchors: Daylight,
+) -> Bool {
+  percent = share else return has_gap(watched, possible)
+  not has_gap(watched, possible)
+    and is_percentage(
+      percent,
+      by_night_of(visits, anchors).sum(visit => weight_of(visit / slot_length, watched, possible)),
+      visits.sum(visit => weight_of(visit / slot_length, watched, possible)),
+    )
+}
+
+// Hours with more cameras never count as busier: all of a slot's watching weighs the same multiple
+// of its possible watching, however much or little of it there was.
+pub proof fn weights_undo_watching(slot: Int, watched: Effort, possible: Effort) {
+  require 0 <= slot < slot_count, watched.seconds[slot] > 0
+  claim weight_of(slot, watched, possible) * watched.seconds[slot]
+    == product(watched.seconds) * possible.seconds[slot]
+
+  product_divides(watched.seconds, slot)
+}
+
+// When all the possible watching was done, the share is a plain count of visits.
+pub proof fn full_watching_counts(
+  share: Int?,
+  visits: [SunTime],
+  watched: Effort,
+  possible: Effort,
+  anchors: Daylight,
+) {
+  require is_share(share, visits, watched, possible, anchors)
+  require every slot in 0..slot_count { possible.seconds[slot] == watched.seconds[slot] }
+  require every visit in visits { watched.seconds[visit / slot_length] > 0 }
+  claim is_count(share, visits, anchors)
+
+  scale = product(watched.seconds)
+  prove every visit in visits { weight_of(visit / slot_length, watched, possible) == scale } by {
+    product_divides(watched.seconds, visit / slot_length)
+  }
+
+  sum_of_equals(visits, visit => weight_of(visit / slot_length, watched, possible), scale)
+  sum_of_equals(
+    by_night_of(visits, anchors),
+    visit => weight_of(visit / slot_length, watched, possible),
+    scale,
+  )
+}
+
+pub spec fn is_count(share: Int?, visits: [SunTime], anchors: Daylight) -> Bool {
+  share is some(percent) and is_percentage(percent, by_night_of(visits, anchors).size, visits.size)
 }

@@ -75,3 +75,98 @@ proof fn order_is_ignored(
     }
   }
 }
+
+proof fn dates_are_known(periods: [Period], dates: [Period], almanac: Almanac) {
+  require survey.is_known(periods, almanac)
+  require every moment: Int {
+    if effort.covers(dates, moment) { effort.is_on_dates(periods, moment) }
+  }
+
+  claim survey.is_known(dates, almanac)
+
+  prove every period in periods {
+    every moment: Int {
+      if effort.is_on_dates([period], moment) { almanac.knows(moment) }
+    }
+  } by {
+    prove if effort.is_on_dates([period], moment) {
+      almanac.knows(min(max(moment, period.start), period.end - 1))
+    }
+  }
+
+  prove every period in dates {
+    every moment in period.start..period.end { effort.covers(dates, moment) }
+  }
+}
+
+proof fn all_is_watched(slot: Int, schedules: [Schedule], almanac: Almanac) {
+  require are_whole_dates(schedules)
+  claim schedules.sum(schedule => seconds_on_dates(slot, schedule.periods, almanac))
+    == seconds_watched(slot, schedules, almanac)
+
+  if schedules.last() is some(last) {
+    all_is_watched(slot, schedules[..schedules.size - 1], almanac)
+    periods_add_up(slot, last.periods, last_moment, almanac)
+  }
+}
+
+proof fn shares_are_counts(
+  clocks: Clocks,
+  firsts: [Picture],
+  schedules: [Schedule],
+  source: Survey,
+  settings: Settings,
+) {
+  require settings.night, are_whole_dates(schedules)
+  require clocks.are_made_of(firsts, schedules, source, settings)
+  claim clocks.have_counted_shares(source.almanac.anchors)
+
+  anchors = source.almanac.anchors
+  prove every possible: Effort {
+    every slot in 0..slot_count {
+      if is_possible(possible, schedules, source.almanac) {
+        possible.seconds[slot] == clocks.watched.seconds[slot]
+      }
+    }
+  } by {
+    all_is_watched(slot, schedules, source.almanac)
+  }
+
+  prove every one in clocks.species {
+    every possible: Effort {
+      if is_possible(possible, schedules, source.almanac)
+          and night.is_share(one.night, one.visits, clocks.watched, possible, anchors) {
+        night.is_count(one.night, one.visits, anchors)
+      }
+    }
+  } by {
+    night.full_watching_counts(one.night, one.visits, clocks.watched, possible, anchors)
+  }
+}
+
+proof fn cuts_keep_whole_dates(one: Part, hours: [Schedule], schedules: [Schedule]) {
+  require one.has_hours(hours, schedules), are_whole_dates(schedules)
+  claim are_whole_dates(hours)
+}
+
+proof fn part_shares_are_counts(
+  clocks: Clocks,
+  one: Part,
+  firsts: [Picture],
+  source: Survey,
+  settings: Settings,
+) {
+  require settings.night, are_whole_dates(source.schedules)
+  require clocks.are_of_part(one, firsts, source, settings)
+  claim clocks.have_counted_shares(source.almanac.anchors)
+
+  prove every hours: List<Schedule> {
+    if one.has_hours(hours, source.schedules)
+        and clocks.are_made_of(held_by(one, firsts), hours, source, settings) {
+      clocks.have_counted_shares(source.almanac.anchors)
+    }
+  } by {
+    cuts_keep_whole_dates(one, hours, source.schedules)
+    shares_are_counts(clocks, held_by(one, firsts), hours, source, settings)
+  }
+}
