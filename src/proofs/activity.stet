@@ -83,20 +83,6 @@ proof fn dates_are_known(periods: [Period], dates: [Period], almanac: Almanac) {
   }
 
   claim survey.is_known(dates, almanac)
-
-  prove every period in periods {
-    every moment: Int {
-      if effort.is_on_dates([period], moment) { almanac.knows(moment) }
-    }
-  } by {
-    prove if effort.is_on_dates([period], moment) {
-      almanac.knows(min(max(moment, period.start), period.end - 1))
-    }
-  }
-
-  prove every period in dates {
-    every moment in period.start..period.end { effort.covers(dates, moment) }
-  }
 }
 
 proof fn all_is_watched(slot: Int, schedules: [Schedule], almanac: Almanac) {

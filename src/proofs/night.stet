@@ -6,20 +6,7 @@ proof fn product_divides(amounts: [Int], index: Int) {
   claim product(amounts) / amounts[index] * amounts[index] == product(amounts)
 
   before = amounts[..amounts.size - 1]
-  if index < before.size {
-    product_divides(before, index)
-    multiples_divide(
-      product(before) / amounts[index] * max(amounts[before.size], 1),
-      amounts[index],
-    )
-  } else {
-    multiples_divide(product(before), amounts[index])
-  }
-}
-
-proof fn multiples_divide(times: Int, amount: Int) {
-  require amount > 0
-  claim times * amount / amount == times
+  if index < before.size { product_divides(before, index) }
 }
 
 proof fn sum_of_equals(visits: [SunTime], f: fn(SunTime) -> Int, amount: Int) {
