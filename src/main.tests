@@ -848,3 +848,22 @@ test "a waterhole that's only watched by day has no share, and standard error sa
       == ["night", "", "", "", "57", "75", "", ""]
   })
 }
+
+// README.md quotes this table.
+test "the example's two seasons have their shares by night" with scenarios {
+  with_tool(() => {
+    write_example()
+    write_file("seasons.csv", example_seasons)
+    rows = """
+      Cool,Elephant,,,43,3402.8,18:05,,no,37
+      Cool,Lion,,,41,3402.8,06:00,,no,84
+      Cool,Elephant,Cool,Lion,,,,32,no,
+      Hot,Elephant,,,36,2642.3,19:15,,no,30
+      Hot,Lion,,,23,2642.3,20:35,,no,74
+      Hot,Elephant,Hot,Lion,,,,36,no,
+      Cool,Elephant,Hot,Elephant,,,,72,no,
+      Cool,Lion,Hot,Lion,,,,82,no,
+      """
+    expect_night_table(rows, "--parts seasons.csv --species elephant --species lion")
+  })
+}
