@@ -3,7 +3,7 @@ import codec
 import sha256
 import server/scenarios { CommandResult, check_all_or_nothing, read_file, run_command, write_file }
 import ./helpers { all_june, at, clock, daily, june_sun, paths_of, stamp }
-import ./local_time { hour }
+import ./local_time { date_of, day, hour }
 import ./sun { SunTime }
 
 const inputs = "seen.csv --sun sun.csv --cameras cameras.csv"
@@ -656,10 +656,11 @@ fn write_survey(seen: Str, sun: Str = in_july("DATE,06:00,18:00"), cameras: Str 
   write_file("cameras.csv", "camera,start,end\n{cameras}")
 }
 
+fn night_table_of(rows: Str) -> Text { "{table_header.replace("\n", ",night\n")}{rows}\n" }
+
 fn expect_night_table(rows: Str, options: Str = "") {
-  header = table_header.replace("\n", ",night\n")
   expect run_command("{inputs} --min-visits 3 --night --table {options}")
-    == CommandResult { stdout: "{header}{rows}\n" }
+    == CommandResult { stdout: night_table_of(rows) }
 }
 
 const lion_kudu_and_hyena = """
@@ -865,5 +866,80 @@ test "the example's two seasons have their shares by night" with scenarios {
       Cool,Lion,Hot,Lion,,,,82,no,
       """
     expect_night_table(rows, "--parts seasons.csv --species elephant --species lion")
+  })
+}
+
+// Writes a row for each of so many dates from the first of July, which stand in for DATE.
+fn from_july(row: Str, days: Int) -> Text {
+  dates = List.filled_by(days, index => date_of(at("2026-07-01 00:00") + index * day))
+  dates.map(date => row.replace("DATE", "{date}") + "\n").join("")
+}
+
+// Pan is off from 12:00 to 12:15 for a change of card, except on its first few dates.
+fn write_card_changes(seen: Str, days: Int, unbroken: Int) {
+  cameras = from_july("Pan,DATE 00:00,DATE 12:00", days)
+    + from_july("Pan,DATE 12:00,DATE 12:15", unbroken)
+    + List
+      .filled_by(days, index => {
+        midnight = at("2026-07-01 00:00") + index * day
+        "Pan,{stamp(midnight + clock("12:15"))},{stamp(midnight + day)}\n"
+      })
+      .join("")
+  write_survey(seen, from_july("DATE,06:00,18:00", days), cameras)
+}
+
+fn no_share_for(name: Str) -> Text {
+  "waterhole: {name}'s night share rests too much on one visit, so it isn't given\n"
+}
+
+fn write_lion_at_noon() {
+  seen = from_july("Pan,Lion,DATE 22:02", 30)
+    + "Pan,Lion,2026-07-01 12:06\n"
+    + from_july("Pan,Kudu,DATE 09:02", 15)
+    + from_july("Pan,Kudu,DATE 19:02", 5)
+  write_card_changes(seen, days: 60, unbroken: 1)
+}
+
+test "one visit in a barely watched slot doesn't make a lion diurnal" with scenarios {
+  with_tool(() => {
+    write_lion_at_noon()
+    rows = """
+      ,Lion,,,31,1425.3,22:00,,no,
+      ,Kudu,,,20,1425.3,09:00,,no,25
+      ,Lion,,Kudu,,,,3,no,
+      """
+    expect run_command("{inputs} --night --table")
+      == CommandResult { stdout: night_table_of(rows), stderr: no_share_for("Lion") }
+
+    drawn = run_command("{inputs} --night")
+    expect (drawn.exit_code, drawn.stderr) == (0, no_share_for("Lion"))
+    expect drawn.stdout.count("by night") == 1 and drawn.stdout.contains(">25% by night<")
+    expect not drawn.stdout.contains("one visit") and not drawn.stdout.contains("no night share")
+  })
+}
+
+test "only a share that would have been shown is warned of" with scenarios {
+  with_tool(() => {
+    write_lion_at_noon()
+    for options in ["", "--night --species kudu", "--night --min-visits 32"] {
+      expect run_command("{inputs} -o clocks.svg {options}") == CommandResult {}
+    }
+  })
+}
+
+test "the correction may add exactly ten points to a visit's part, and no more" with scenarios {
+  with_tool(() => {
+    // A visit at 12:06 counts for 9/4. That takes the lion's from 10% to 20%.
+    seen = from_july("Pan,Lion,DATE 22:02", 9)
+      + from_july("Pan,Hyena,DATE 23:02", 8)
+      + "Pan,Lion,2026-07-01 12:06\nPan,Hyena,2026-07-02 12:06\n"
+    write_card_changes(seen, days: 9, unbroken: 4)
+    rows = """
+      ,Lion,,,10,214.8,22:00,,no,80
+      ,Hyena,,,9,214.8,23:00,,no,
+      ,Lion,,Hyena,,,,56,no,
+      """
+    expect run_command("{inputs} --min-visits 5 --night --table")
+      == CommandResult { stdout: night_table_of(rows), stderr: no_share_for("Hyena") }
   })
 }
