@@ -115,7 +115,19 @@ spec fn is_percentage(percent: Int, some_of: Int, total: Int) -> Bool {
   }
 }
 
-// Says that a share is right for these visits and hours.
+// Says that weighing takes a visit's part of the total more than ten points above 1 / `count`.
+spec fn gains_too_much(weight: Int, total: Int, count: Int) -> Bool {
+  100 * (weight * count - total) > 10 * total * count
+}
+
+pub spec fn rests_on_one_visit(visits: [SunTime], watched: Effort, possible: Effort) -> Bool {
+  total = visits.sum(visit => weight_of(visit / slot_length, watched, possible))
+  any visit in visits {
+    gains_too_much(weight_of(visit / slot_length, watched, possible), total, visits.size)
+  }
+}
+
+// Says that a share is right for these visits and hours, or is rightly withheld.
 pub spec fn is_share(
   share: Int?,
   visits: [SunTime],
@@ -123,8 +135,11 @@ pub spec fn is_share(
   possible: Effort,
   anchors: Daylight,
 ) -> Bool {
-  percent = share else return has_gap(watched, possible)
-  not has_gap(watched, possible)
+  if has_gap(watched, possible) or rests_on_one_visit(visits, watched, possible) {
+    return share is none
+  }
+
+  share is some(percent)
     and is_percentage(
       percent,
       by_night_of(visits, anchors).sum(visit => weight_of(visit / slot_length, watched, possible)),

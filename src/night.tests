@@ -1,4 +1,4 @@
-import ./activity { Settings }
+import ./activity { Findings, Settings }
 import ./curves { Smoothing }
 import ./helpers { all_june, daily, findings_of, stamp, sun_file }
 import ./local_time { day, hour, minute }
@@ -87,6 +87,55 @@ test "a steady animal's share is the night's share of the day, however unevenly 
 
   // 15 of 24 hours is 62.5%.
   expect activity.analyze(source, settings).whole.species[0].night == 63
+}
+
+type Dates = Int where 1 <= it <= 12
+type Visits = Int where 0 <= it <= 30
+
+// An hour of the clock that's watched on the first few of 12 dates, and the lion's visits in it.
+data Hour { dates: Dates, visits: Visits }
+
+// The first hour is by day, and the others are by night. The rest of the clock is always watched.
+fn lion_in(hours: [Hour; 3]) -> Findings {
+  var sightings = "", cameras = "camera,start,end\n"
+  for (start, end) in [("00:00", "12:00"), ("13:00", "20:00"), ("22:00", "23:59:59")] {
+    cameras.add(working("North", start, end, 12))
+  }
+
+  for index, start in [12, 20, 21] {
+    cameras.add(working("North", "{start}:00", "{start + 1}:00", hours[index].dates))
+    for past in 0..hours[index].visits { sightings.add(daily("Lion", "{start}:{10 + past}", 1)) }
+  }
+
+  findings_of(sightings + daily("Lion", "03:00", 1), cameras, settings: settings)
+}
+
+test "a lone visit by day costs its own part of the share, and at most ten points more" (
+  dates: Dates,
+  by_night: [Hour; 2],
+) {
+  lion = lion_in([Hour { dates, visits: 1 }, by_night[0], by_night[1]]).whole.species[0]
+  if lion.night is some(share) {
+    expect F64(100 - share) <= 100.0 / F64(lion.visits.size) + 10.5
+  }
+}
+
+test "a share is withheld, with a warning, just when some visit gains more than ten points" (
+  hours: [Hour; 3],
+) {
+  // Every number of dates divides 27,720.
+  weights = hours.flat_map(one => List.filled(one.visits, 27_720 / one.dates)) + [27_720 / 12]
+  (total, count) = (weights.sum(), weights.size)
+  is_withheld = weights.any(weight => 10 * weight * count > total * (10 + count))
+  by_night = weights[hours[0].visits..].sum()
+
+  findings = lion_in(hours)
+  share: Int? = if is_withheld { none } else { (200 * by_night + total) / (2 * total) }
+  expect findings.whole.species[0].night == share
+  expect findings.all_warnings().filter(line => line.contains("night share")) == List.filled(
+    Int(is_withheld),
+    "Lion's night share rests too much on one visit, so it isn't given",
+  )
 }
 
 test "with whole dates, it's a count by each date's own sun, however long a part's nights are" (
