@@ -1,7 +1,7 @@
 # Notes
 
 ## Open questions about the spec
-- **Is the share by night meant to be corrected for hours watched?** The ticket counts visits ("six of its eight"), and in all its cases the cameras work round the clock. Where they don't, a plain count breaks rule 3: a night camera would make every animal look more nocturnal, and a camera that's off at night would make a lion 0% by night. So rule 3 wins there. Visits are weighted by how long their hours were watched, and there's no share if some hours never were. The figure can then differ from a count of tick marks, as it does in the example's cool season.
+None.
 
 ## Rules that must always hold
 1. A burst of one species at one camera counts as one visit, and no other visit is lost.
@@ -19,6 +19,7 @@
 13. A species' card and its row in the table give the same share by night.
 14. Neither `--smoothing` nor `--species` ever changes a share by night.
 15. Without `--night`, every chart, table and warning is as it was before that option came.
+16. No share by night is given in which the correction has added more than ten points to one visit's part.
 
 ## Other rules
 - A visit is timed by its first picture from the camera's hours. An animal that lingers is one visit, however long it stays.
@@ -48,5 +49,5 @@
 - For the table's `peak`, slots are tied if they differ by less than one part in a million million, which rounding alone can cause.
 - The table's lines end in LF, and its names are written as they were read, even if a spreadsheet would take one for a formula.
 - For the share by night, a visit's weight is how long its 5-minute slot would have been watched if each camera had worked the whole of its dates, over how long it was. So with cameras that work whole dates the share is a plain count, in any season.
-- If a slot came round on those dates and was never watched, no species has a share by night, and `--night` warns of that, after any warning of thin hours. Each part goes by its own hours.
+- If a slot came round on those dates and was never watched, no species has a share by night, and `--night` warns of that, after any warning of thin hours. Each part goes by its own hours. No visit is weighed then, so no share is said to rest on one.
 - A doubtful species still has its share by night. On a card, the share comes after the peak and before the mark of doubt.

@@ -31,6 +31,8 @@ pub type Activity {
   pub readonly curve: Curve?,
   pub readonly is_doubtful: Bool,  // The curve may reflect the cameras' hours.
   pub readonly night: Int?,        // This is the percentage of its activity that's by night.
+  // That percentage is withheld, since the correction gave one visit too much weight.
+  pub readonly rests_on_one_visit: Bool = false,
 }
   // A species with only ticks is never doubtful.
   claim if @is_doubtful { @curve is not none }
@@ -56,8 +58,14 @@ pub fn Activity.new(
 
   curve = curves.smooth(visits, watched, settings.smoothing)
   is_doubtful = doubt.is_doubtful(by_camera, cameras, watched, settings.smoothing)
-  share = weights.map(known => known.share(visits))
-  Activity { name, visits, curve, is_doubtful, night: share }
+  share = if weights is some(known) { known.share(visits) } else { none }
+  rests_on_one_visit = weights is not none and share is none
+  Activity { name, visits, curve, is_doubtful, night: share, rests_on_one_visit }
+}
+
+// Returns true if it has enough visits for a share by night, and they couldn't be weighed at all.
+fn Activity.lacks_weights(self) -> Bool {
+  @curve is not none and @night is none and not @rests_on_one_visit
 }
 
 fn Activity.is_named(self, name: Str) -> Bool { key_of(@name) == key_of(name) }
@@ -117,6 +125,7 @@ fn Clocks.new(
     in_order = visits[index].sorted()
     species.push(Activity(name, in_order, by_camera[index], cameras, watched, settings, weights))
     proof visits_are_watched(species[index], index, firsts, schedules, source, watched)
+    proof share_is_right(species[index], weights, schedules, source.almanac, watched, settings)
   }
 
   species.sort_by(one => (-one.visits.size, key_of(one.name)))
@@ -148,11 +157,18 @@ pub fn Clocks.warnings(self, settings: Settings) -> List<Text> {
     )
   }
 
-  if settings.night and @species.any(one => one.curve is not none and one.night is none) {
+  if settings.night and @species.any(one => one.lacks_weights()) {
     found.push("Some hours were never watched, so no night share is given")
   }
 
   found
+}
+
+// A line for each figure that's withheld, in the order of the cards.
+fn Clocks.withheld(self) -> List<Text> {
+  @species
+    .filter(one => one.rests_on_one_visit)
+    .map(one => "{one.name}'s night share rests too much on one visit, so it isn't given")
 }
 
 // A line for each doubtful species, in the order of their cards.
@@ -206,12 +222,12 @@ pub fn Findings.warnings(self) -> List<Text> {
   if @parts.is_empty() { found + @whole.warnings(@settings) } else { found }
 }
 
-// The chart's warnings, and then each part's warnings and doubts, after its name.
+// The chart's warnings, and then each part's warnings, withheld figures and doubts, after its name.
 pub fn Findings.all_warnings(self) -> List<Text> {
-  if @parts.is_empty() { return @warnings() + @whole.doubts() }
+  if @parts.is_empty() { return @warnings() + @whole.withheld() + @whole.doubts() }
   var found = @warnings()
   for index, clocks in @parts {
-    for line in clocks.warnings(@settings) + clocks.doubts() {
+    for line in clocks.warnings(@settings) + clocks.withheld() + clocks.doubts() {
       found.push("{@part_name(index)}: {line}")
     }
   }
@@ -624,9 +640,9 @@ spec fn is_possible(possible: Effort, schedules: [Schedule], almanac: Almanac) -
 
 spec fn Activity.is_weighed_by(self, weights: Weights?) -> Bool {
   if @curve is not none and weights is some(known) {
-    @night is some(percent) and known.give(percent, @visits)
+    known.give(@night, @visits) and @rests_on_one_visit == (@night is none)
   } else {
-    @night is none
+    @night is none and not @rests_on_one_visit
   }
 }
 
@@ -639,9 +655,10 @@ spec fn Activity.has_right_share(
   watched: Effort,
   settings: Settings,
 ) -> Bool {
-  if not settings.night or @curve is none { return @night is none }
+  if not settings.night or @curve is none { return @night is none and not @rests_on_one_visit }
   any possible: Effort {
     is_possible(possible, schedules, almanac)
       and night.is_share(@night, @visits, watched, possible, almanac.anchors)
+      and @rests_on_one_visit == (@night is none and not night.has_gap(watched, possible))
   }
 }

@@ -116,7 +116,7 @@ pub fn hours_watched(watched: Effort, face: Size) -> Html {
 }
 
 pub fn species(one: Activity, findings: Findings, colors: Colors, face: Size) -> Html {
-  Activity { name, visits, curve, is_doubtful, night } = one
+  Activity { name, visits, curve, is_doubtful, night, .. } = one
   color = colors.of(name)
   heading = title([(name, color)])
   caption = visits.size.with_noun("visit")

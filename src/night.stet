@@ -50,8 +50,9 @@ pub fn weigh(watched: Effort, possible: Effort, anchors: Daylight) -> Weights? {
   Weights { by_slot, anchors }
 }
 
-// Returns a whole percentage, with halves rounded up.
-pub fn Weights.share(self, visits: [SunTime]) -> Int {
+// Returns a whole percentage, with halves rounded up, or none if it would rest too much on one
+// visit.
+pub fn Weights.share(self, visits: [SunTime]) -> Int? {
   claim @give(result, visits)
 
   var by_night = Integer.from_int(0), total = Integer.from_int(0)
@@ -62,6 +63,12 @@ pub fn Weights.share(self, visits: [SunTime]) -> Int {
     weight = @by_slot[slot_of(visit)]
     total = total.add(weight)
     if not @anchors.sunrise <= visit < @anchors.sunset { by_night = by_night.add(weight) }
+  }
+
+  // Unweighted, each of n visits is 1/n of the total. None may be raised above 1/n + 1/10.
+  limit = total.mul_int(10 + visits.size)
+  if visits.any(visit => @by_slot[slot_of(visit)].mul_int(10 * visits.size).compare(limit) > 0) {
+    return none
   }
 
   percent = by_night.mul_int(100).div_rounded(total, :half_up) else panic("some visit has weight")
@@ -96,12 +103,11 @@ pub spec fn Weights.are_for(self, watched: Effort, possible: Effort, anchors: Da
   }
 }
 
-pub spec fn Weights.give(self, percent: Int, visits: [SunTime]) -> Bool {
-  is_percentage(
-    percent,
-    by_night_of(visits, @anchors).sum(visit => @at(visit)),
-    visits.sum(visit => @at(visit)),
-  )
+pub spec fn Weights.give(self, share: Int?, visits: [SunTime]) -> Bool {
+  total = visits.sum(visit => @at(visit))
+  if any visit in visits { gains_too_much(@at(visit), total, visits.size) } { return share is none }
+  share is some(percent)
+    and is_percentage(percent, by_night_of(visits, @anchors).sum(visit => @at(visit)), total)
 }
 
 spec fn by_night_of(visits: [SunTime], anchors: Daylight) -> [SunTime] {
@@ -120,7 +126,7 @@ spec fn gains_too_much(weight: Int, total: Int, count: Int) -> Bool {
   100 * (weight * count - total) > 10 * total * count
 }
 
-pub spec fn rests_on_one_visit(visits: [SunTime], watched: Effort, possible: Effort) -> Bool {
+spec fn rests_on_one_visit(visits: [SunTime], watched: Effort, possible: Effort) -> Bool {
   total = visits.sum(visit => weight_of(visit / slot_length, watched, possible))
   any visit in visits {
     gains_too_much(weight_of(visit / slot_length, watched, possible), total, visits.size)

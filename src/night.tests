@@ -41,7 +41,11 @@ test "a second camera for a few hours doesn't make them busier" {
 test "an animal that's seen on the few nights that were watched isn't taken for a day animal" {
   cameras = "camera,start,end\nNorth,2026-06-01 00:00,2026-06-04 00:00\n"
     + working("North", "06:00", "18:00", 30)
-  expect share_of(daily("Kudu", "12:00", 30) + daily("Kudu", "22:00", 3), cameras) == 50
+  once = daily("Kudu", "12:00", 30) + daily("Kudu", "22:00", 3)
+  expect share_of(once + daily("Kudu", "13:00", 30) + daily("Kudu", "23:00", 3), cameras) == 50
+
+  // With half as many visits, each by night goes from 3% of them to 17%.
+  expect share_of(once, cameras) is none
 }
 
 test "a corrected share that's on a half is rounded up too" {

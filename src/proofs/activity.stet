@@ -51,6 +51,39 @@ proof fn visits_are_watched(
   prove every visit in one.visits { was_watched(visit / slot_length, schedules, source.almanac) }
 }
 
+proof fn share_is_right(
+  one: Activity,
+  weights: Weights?,
+  schedules: [Schedule],
+  almanac: Almanac,
+  watched: Effort,
+  settings: Settings,
+) {
+  require one.is_weighed_by(weights), are_watched(one.visits, watched)
+  require if settings.night {
+    any possible: Effort {
+      is_possible(possible, schedules, almanac)
+        and (weights is none) == night.has_gap(watched, possible)
+        and if weights is some(known) { known.are_for(watched, possible, almanac.anchors) }
+    }
+  } else {
+    weights is none
+  }
+
+  claim one.has_right_share(schedules, almanac, watched, settings)
+
+  if one.curve is not none and weights is some(known) {
+    prove every possible: Effort {
+      if known.are_for(watched, possible, almanac.anchors)
+          and not night.has_gap(watched, possible) {
+        night.is_share(one.night, one.visits, watched, possible, almanac.anchors)
+      }
+    } by {
+      night.weights_give_share(one.night, one.visits, known, watched, possible, almanac.anchors)
+    }
+  }
+}
+
 proof fn order_is_ignored(
   clocks: Clocks,
   firsts: [Picture],
