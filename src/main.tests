@@ -943,3 +943,39 @@ test "the correction may add exactly ten points to a visit's part, and no more" 
       == CommandResult { stdout: night_table_of(rows), stderr: no_share_for("Hyena") }
   })
 }
+
+test "two ditto marks get the file refused, and don't lose the rows between them" with scenarios {
+  with_tool(() => {
+    write_survey("", from_july("DATE,06:00,18:00", 24), "Pan,2026-07-01 00:00,2026-07-25 00:00")
+    seen = from_july("Pan,Lion,DATE 22:00,", 24)
+      .replace("01 22:00,", "01 22:00,male")
+      .replace("02 22:00,", "02 22:00,\"")
+      .replace("23 22:00,", "23 22:00,cub")
+      .replace("24 22:00,", "24 22:00,\"")
+    write_file("seen.csv", "camera,species,time,note\n{seen}")
+    expect run_command("{inputs} --table") == CommandResult {
+      exit_code: 1,
+      stderr: "waterhole: seen.csv, line 3: a quoted cell seems to hold other rows: "
+        + "look for a stray quote, such as a ditto mark\n",
+    }
+  })
+}
+
+test "a note may have a line break, or many separators, or a quote" with scenarios {
+  with_tool(() => {
+    write_survey("", from_july("DATE,06:00,18:00", 4), "Pan,2026-07-01 00:00,2026-07-05 00:00")
+    write_file(
+      "seen.csv",
+      """
+        camera,species,time,note
+        Pan,Lion,2026-07-01 22:00,"male, old,
+        lame"
+        Pan,Lion,2026-07-02 22:00,"one, two, three, four, five"
+        Pan,Lion,2026-07-03 22:00,"5"" cut"
+        Pan,Lion,2026-07-04 22:00,
+        """,
+    )
+    expect run_command("{inputs} --table")
+      == CommandResult { stdout: table_of(",Lion,,,4,96.0,,,no") }
+  })
+}
