@@ -1,7 +1,7 @@
 # Notes
 
 ## Open questions about the spec
-None.
+- **Should every quoted cell with a line break be refused?** Only that would make rule 17 hold for every file. The ticket has such a cell read as before if it has less than a row's worth of separators, so a row can still be lost if it has a stray quote and is also short of cells, or if the first quote is in the header. README.md says so.
 
 ## Rules that must always hold
 1. A burst of one species at one camera counts as one visit, and no other visit is lost.
@@ -15,11 +15,12 @@ None.
 9. Adding empty rows to any file never changes the chart.
 10. When parts divide the survey with nothing shared or left out, their visits and their time watched add up exactly to the whole survey's.
 11. A comparison measures only hours that both parts watched, and the overlap that's printed is the one that's shaded.
-12. Without `--parts` and `--table`, every chart and warning is as it was before those options came.
+12. Without `--parts` and `--table`, every chart and warning is as it was before those options came, except where a fault was mended since.
 13. A species' card and its row in the table give the same share by night.
 14. Neither `--smoothing` nor `--species` ever changes a share by night.
-15. Without `--night`, every chart, table and warning is as it was before that option came.
+15. Without `--night`, every chart, table and warning is as it was before that option came, except where a fault was mended since.
 16. No share by night is given in which the correction has added more than ten points to one visit's part.
+17. Quotes never lose rows in silence.
 
 ## Other rules
 - A visit is timed by its first picture from the camera's hours. An animal that lingers is one visit, however long it stays.
@@ -38,6 +39,7 @@ None.
 - Species are ordered by their visits, and pairs by their overlap, most first.
 - With `--species`, the totals at the top still describe the whole survey.
 - A row is empty if all its cells are blank, which means that they hold only spaces and characters that can't be seen. Cells are split by the file's own separator, so `,,` in a file of semicolons isn't empty. Line numbers in messages count empty rows.
+- The check for stray quotes covers the header too, and takes a CR alone for a line break. An empty row is skipped whatever it quotes, even a line break and a row's worth of tabs, because of rule 9.
 - Files that aren't UTF-8, or whose lines end in CR alone, are refused.
 - A column that's used can't be in the header twice.
 - Semicolons, tabs or bars may separate a file's columns, and a T may separate a date from its time.

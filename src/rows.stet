@@ -17,8 +17,10 @@ pub type Row { source: Source, header: [Text], reader: read csv.Reader }
 // Passes each row to `handle`. The header needs each of `columns` once, and may have any others.
 pub fn each_row(source: Source, text: Str, columns: [Str], handle: fn(Row) fails Problem) {
   {
-    var reader = csv.reader(text, separator_of(text, columns))
+    separator = separator_of(text, columns)
+    var reader = csv.reader(text, separator)
     header = read_header(edit reader)
+    if not header.is_empty() { Row { source, header, reader }.check_quotes(separator) }
     for column in columns {
       if not header.has(column) {
         fail Problem { source, message: "there's no column named \"{column}\"" }
@@ -30,11 +32,13 @@ pub fn each_row(source: Source, text: Str, columns: [Str], handle: fn(Row) fails
     }
 
     while next_row(edit reader) {
+      row = Row { source, header, reader }
+      row.check_quotes(separator)
       if reader.row.size != header.size {
         fail csv.ParseError { line: reader.line, kind: :wrong_cell_count }
       }
 
-      handle(Row { source, header, reader })
+      handle(row)
     }
   } catch csv.ParseError(e) {
     fail Problem { source, line: e.line, message: "{e.kind.message()}" }
@@ -77,6 +81,20 @@ fn looks_empty(line: Str) -> Bool {
 
 pub fn Row.problem(self, message: Str) -> Problem {
   Problem { source: @source, line: @reader.line, message }
+}
+
+// To CSV, all that's between two stray quotes is one cell. If they're in the same column, the
+// joined row even has the right length, but that cell has a line break and a row's worth of
+// separators.
+fn Row.check_quotes(self, separator: csv.Separator) {
+  for cell in @reader.row {
+    has_line_break = cell.bytes.any(byte => byte is '\n' | '\r')
+    if has_line_break and cell.bytes.count(byte => byte == separator) >= @header.size - 1 {
+      fail @problem(
+        "a quoted cell seems to hold other rows: look for a stray quote, such as a ditto mark"
+      )
+    }
+  }
 }
 
 fn Row.cell(self, column: Str) -> Str {
