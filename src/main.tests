@@ -979,3 +979,50 @@ test "a note may have a line break, or many separators, or a quote" with scenari
       == CommandResult { stdout: table_of(",Lion,,,4,96.0,,,no") }
   })
 }
+
+fn no_peak_for(name: Str) -> Text {
+  "waterhole: {name}'s peak is too near unwatched hours to be timed\n"
+}
+
+fn write_six_nights() {
+  seen = from_july("Pan,Lion,DATE 18:36", 6)
+    + from_july("Pan,Hyena,DATE 18:57", 5)
+    + from_july("Pan,Jackal,DATE 19:02", 2)
+    + "Pan,Jackal,2026-07-03 18:57\nPan,Jackal,2026-07-04 18:57\n"
+    + "Pan,Civet,2026-07-02 05:02\nPan,Civet,2026-07-03 05:02\nPan,Civet,2026-07-04 05:02\n"
+  nights = List.filled_by(6, index => "Pan,2026-07-0{index + 1} 18:00,2026-07-0{index + 2} 06:00\n")
+  write_survey(seen, from_july("DATE,06:00,18:00", 7), nights.join(""))
+}
+
+test "a peak that has slid toward the unwatched hours isn't given" with scenarios {
+  with_tool(() => {
+    write_six_nights()
+    rows = """
+      ,Lion,,,6,72.0,,,no
+      ,Hyena,,,5,72.0,,,no
+      ,Jackal,,,4,72.0,18:45,,no
+      ,Civet,,,3,72.0,,,no
+      ,Hyena,,Jackal,,,,98,no
+      ,Lion,,Hyena,,,,86,no
+      ,Lion,,Jackal,,,,84,no
+      ,Jackal,,Civet,,,,0,no
+      ,Hyena,,Civet,,,,0,no
+      ,Lion,,Civet,,,,0,no
+      """
+    stderr = no_peak_for("Lion") + no_peak_for("Hyena") + no_peak_for("Civet")
+    expect run_command("{inputs} --min-visits 3 --table")
+      == CommandResult { stdout: table_of(rows), stderr }
+
+    drawn = run_command("{inputs} --min-visits 3")
+    expect (drawn.exit_code, drawn.stderr) == (0, stderr)
+    expect drawn.stdout.count(">peak: ") == 4 and not drawn.stdout.contains("too near")
+  })
+}
+
+test "only the peak of a curve that's drawn is warned of" with scenarios {
+  with_tool(() => {
+    write_six_nights()
+    expect run_command("{inputs} --min-visits 5 --species hyena --species civet -o clocks.svg")
+      == CommandResult { stderr: no_peak_for("Hyena") }
+  })
+}
