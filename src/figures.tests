@@ -1,8 +1,9 @@
 import csv
 import ./activity { Settings }
 import ./curves { Smoothing }
-import ./effort { slot_count }
-import ./helpers { daily, findings_of }
+import ./effort { Slot, slot_count }
+import ./helpers { at, clock, daily, findings_of, stamp }
+import ./local_time { day, minute }
 
 test "hours have one decimal and no commas, and halves are rounded up" {
   expect [1, 179, 180, 539, 540, 3600, 4500, 36_000_000].map(seconds => as_hours(seconds))
@@ -41,4 +42,65 @@ test "a tie across midnight goes to 00:00, and a peak that's barely higher isn't
     each(("23:55", "00:00", "", "00:00"), ("02:00", "12:00", "16:30", "12:00"))
   sightings = [first, second, third].filter(time => time != "").map(time => daily("Kudu", time, 20))
   expect write(findings_of(sightings.join(""), settings: Settings { gap: 0 })).contains(",{peak},")
+}
+
+// A camera works once, for `slots` more than the one that it starts in, and maybe past midnight. A
+// lion comes in one of them.
+data Watch { start: Slot, slots: Slot, visit: Slot }
+
+fn Watch.visit_slot(self) -> Int { @start + @visit % (@slots + 1) }
+
+fn Watch.findings(self, smoothing: Smoothing) -> Findings {
+  [start, end, visit] = [@start, @start + @slots + 1, @visit_slot()].map(
+    slot => stamp(at("2026-06-01 00:00") + slot * slot_length)
+  ) else panic("there are three")
+  settings = Settings { smoothing, min_visits: 1 }
+  findings_of("North,Lion,{visit}", "camera,start,end\nNorth,{start},{end}", settings: settings)
+}
+
+fn peak_in(findings: Findings) -> Int? {
+  cell = csv.rows(write(findings), ',')[1][6]
+  if cell == "" { none } else { clock(cell) }
+}
+
+fn minutes_between(a: Int, b: Int) -> Int {
+  min((a - b).floor_mod(day), (b - a).floor_mod(day)) / minute
+}
+
+test "a peak that's given is near the time at which the animal comes" (
+  start: Slot,
+  slots: Slot,
+  smoothing: Smoothing,
+) {
+  // A peak slides furthest when the visit is a little way in from either end of the watching.
+  inset = min(smoothing * 3 / 4 * minute / slot_length, slots)
+  for visit in [inset, slots / 2, slots - inset] {
+    if peak_in(Watch { start, slots, visit }.findings(smoothing)) is some(peak) {
+      expect minutes_between(peak, (start + visit) * slot_length) <= smoothing / 2 + 5
+    }
+  }
+}
+
+test "a peak is blank, with a warning, just when it's within the smoothing of a hatched slot" (
+  watch: Watch,
+  smoothing: Smoothing,
+) {
+  findings = watch.findings(smoothing)
+  curve = findings.whole.species[0].curve else panic("one visit is enough")
+  highest = curve.earliest_peak_slot() * slot_length
+  hatched = List.filled_by(slot_count - 1 - watch.slots, index => watch.start - 1 - index)
+  is_near = hatched.any(slot => minutes_between(slot * slot_length, highest) <= smoothing)
+
+  expect peak_in(findings) == if is_near { none } else { some(highest) }
+  expect findings.all_warnings()
+    == List.filled(Int(is_near), "Lion's peak is too near unwatched hours to be timed")
+}
+
+test "exactly the smoothing away counts as near, on either side and across midnight" {
+  (start, slot) = each((1, 1 + 8), (280, 280 + 8), (100, 100 + 278), (4, 4 + 278))
+
+  // One slot is hatched, 45 minutes from the visit.
+  watch = Watch { start, slots: slot_count - 2, visit: slot - start }
+  expect peak_in(watch.findings(45)) is none
+  expect peak_in(watch.findings(44)) == slot % slot_count * slot_length
 }
