@@ -34,7 +34,7 @@
 - The average sunrise and sunset are taken over the dates on which any camera worked.
 - The clock has 5-minute slots, and a slot is hatched only if none of it was ever watched.
 - If part of the clock, after smoothing, was watched less than a tenth as long as the best part, the chart and standard error warn of it.
-- The lines about doubtful species come after the other warnings (of their part, if there are parts), in the order of the cards, and aren't repeated at the top of the chart or under a part's name. A line break or other control character in a name is escaped there.
+- After the other warnings (of their part, if there are parts) come the lines about peaks that can't be timed, then shares that rest on one visit, and then doubtful species. Each kind is in the order of the cards, and only for species that are drawn and have a curve. They aren't repeated at the top of the chart or under a part's name. A line break or other control character in a name is escaped there.
 - Visits in the same minute of the clock share a tick mark, which stands at the earliest of them, unless the sun rose or set between them.
 - Species are ordered by their visits, and pairs by their overlap, most first.
 - With `--species`, the totals at the top still describe the whole survey.
@@ -48,7 +48,7 @@
 - A part's row may cover no working hours, so long as another of its rows does.
 - With parts, only parts are warned of for thin hours and doubts. The whole survey isn't, since its curves aren't drawn.
 - With parts, a species has the color that it would have without them. In a comparison both curves have that color, and the later part's is dashed.
-- For the table's `peak`, slots are tied if they differ by less than one part in a million million, which rounding alone can cause.
+- For the table's `peak`, slots are tied if they differ by less than one part in a million million, which rounding alone can cause. The earliest is the one that has to be clear of the hatching, and that distance is on the stretched clock.
 - The table's lines end in LF, and its names are written as they were read, even if a spreadsheet would take one for a formula.
 - For the share by night, a visit's weight is how long its 5-minute slot would have been watched if each camera had worked the whole of its dates, over how long it was. So with cameras that work whole dates the share is a plain count, in any season.
 - If a slot came round on those dates and was never watched, no species has a share by night, and `--night` warns of that, after any warning of thin hours. Each part goes by its own hours. No visit is weighed then, so no share is said to rest on one.

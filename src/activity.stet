@@ -5,7 +5,7 @@ import time
 import ./bursts { Picture, starts_visit, was_working }
 import ./curves { Curve, Smoothing }
 import ./doubt { VisitsByCamera }
-import ./effort { Effort, Period, Schedule, slot_count, slot_length }
+import ./effort { Effort, Period, Schedule, Slot, slot_count, slot_length }
 import ./local_time { first_moment, last_moment, minute }
 import ./names { key_of }
 import ./night { Weights }
@@ -66,6 +66,11 @@ pub fn Activity.new(
 // Returns true if it has enough visits for a share by night, and they couldn't be weighed at all.
 fn Activity.lacks_weights(self) -> Bool {
   @curve is not none and @night is none and not @rests_on_one_visit
+}
+
+// Returns none if there's no curve, or its peak is too near unwatched hours to be timed.
+pub fn Activity.peak_slot(self, settings: Settings) -> Slot? {
+  (try @curve).timed_peak_slot(settings.smoothing)
 }
 
 fn Activity.is_named(self, name: Str) -> Bool { key_of(@name) == key_of(name) }
@@ -164,11 +169,22 @@ pub fn Clocks.warnings(self, settings: Settings) -> List<Text> {
   found
 }
 
-// A line for each figure that's withheld, in the order of the cards.
-fn Clocks.withheld(self) -> List<Text> {
-  @species
-    .filter(one => one.rests_on_one_visit)
-    .map(one => "{one.name}'s night share rests too much on one visit, so it isn't given")
+// A line for each peak that's withheld and then for each share, in the order of their cards.
+fn Clocks.withheld(self, settings: Settings) -> List<Text> {
+  var found = List<Text>()
+  for one in @species {
+    if one.curve is not none and one.peak_slot(settings) is none {
+      found.push("{one.name}'s peak is too near unwatched hours to be timed")
+    }
+  }
+
+  for one in @species {
+    if one.rests_on_one_visit {
+      found.push("{one.name}'s night share rests too much on one visit, so it isn't given")
+    }
+  }
+
+  found
 }
 
 // A line for each doubtful species, in the order of their cards.
@@ -224,10 +240,13 @@ pub fn Findings.warnings(self) -> List<Text> {
 
 // The chart's warnings, and then each part's warnings, withheld figures and doubts, after its name.
 pub fn Findings.all_warnings(self) -> List<Text> {
-  if @parts.is_empty() { return @warnings() + @whole.withheld() + @whole.doubts() }
+  if @parts.is_empty() {
+    return @warnings() + @whole.withheld(@settings) + @whole.doubts()
+  }
+
   var found = @warnings()
   for index, clocks in @parts {
-    for line in clocks.warnings(@settings) + clocks.withheld() + clocks.doubts() {
+    for line in clocks.warnings(@settings) + clocks.withheld(@settings) + clocks.doubts() {
       found.push("{@part_name(index)}: {line}")
     }
   }

@@ -211,6 +211,18 @@ pub fn Curve.earliest_peak_slot(self) -> Slot {
     else panic("the peak is one of the values")
 }
 
+// Returns the peak's slot, unless it's within the smoothing of one that wasn't watched. There the
+// smoothed hours fall away faster than the smoothed visits, and the peak slides toward the edge.
+pub fn Curve.timed_peak_slot(self, smoothing: Smoothing) -> Slot? {
+  peak = @earliest_peak_slot()
+  reach = smoothing * minute / slot_length
+  for slot in peak - reach..=peak + reach {
+    if @values[slot.floor_mod(slot_count)] is none { return none }
+  }
+
+  peak
+}
+
 fn Curve.total(self) -> F64 { @known_values().sum() }
 
 // Drops the values of the slots that `watched` lacks.

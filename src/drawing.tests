@@ -477,13 +477,16 @@ test "the table has a row for each card, in the same order and with the same fig
 ) {
   findings = sample.findings(pieces)
   cards = cards_of(chart.draw(findings)).filter(card => names_on(card) != ["Hours watched"])
-  rows = csv.rows(figures.write(findings), ',')
+  (rows, warnings) = (csv.rows(figures.write(findings), ','), findings.all_warnings())
   expect rows.size == 1 + cards.size
   for index, card in cards {
     [part, species, other_part, other_species, visits, _, peak, overlap, doubtful] =
       rows[1 + index] else panic("a row has nine cells")
     expect card.contains("may reflect") == (doubtful == "yes")
-    expect paths_of(card, "curve").size == Int(peak != "") + 2 * Int(overlap != "")
+    untimed = "{if part == "" { "" } else { "{part}: " }}{species}'s peak is too near"
+    is_untimed = overlap == "" and warnings.any(line => line.starts_with(untimed))
+    expect paths_of(card, "curve").size
+      == Int(peak != "") + Int(is_untimed) + 2 * Int(overlap != "")
     expect card.contains(if overlap == "" { ">{visits} visit" } else { ">{overlap}% overlap<" })
     expect names_on(card) == Set.of([species, other_species].filter(name => name != "")).keys()
     if species == other_species {

@@ -1,5 +1,5 @@
 // Writes the chart's figures as CSV, with a row for each card.
-import ./activity { Clocks, Findings }
+import ./activity { Clocks, Findings, Settings }
 import ./comparisons
 import ./effort { slot_length }
 import ./local_time { hour, hours_and_minutes }
@@ -39,21 +39,20 @@ fn as_hours(seconds: Int) -> Text {
   "{tenths / 10}.{tenths % 10}"
 }
 
-fn add_clocks(edit text: Text, clocks: Clocks, has_night: Bool) {
+fn add_clocks(edit text: Text, clocks: Clocks, settings: Settings) {
   part = clocks.part_name else ""
   for one in clocks.species {
-    peak = one.curve.map(curve => hours_and_minutes(curve.earliest_peak_slot() * slot_length))
     row = Row {
       part,
       species: one.name,
       visits: "{one.visits.size}",
       hours: as_hours(clocks.watched.total()),
-      peak: peak else "",
+      peak: one.peak_slot(settings).map(slot => hours_and_minutes(slot * slot_length)) else "",
       is_doubtful: one.is_doubtful,
       night: one.night.map(share => "{share}") else "",
     }
 
-    text.add(row.line(has_night))
+    text.add(row.line(settings.night))
   }
 
   for pair in pairs.compare(clocks.species) {
@@ -66,14 +65,14 @@ fn add_clocks(edit text: Text, clocks: Clocks, has_night: Bool) {
       is_doubtful: pair.is_doubtful,
     }
 
-    text.add(row.line(has_night))
+    text.add(row.line(settings.night))
   }
 }
 
 pub fn write(findings: Findings) -> Text {
   has_night = findings.settings.night
   var text = if has_night { "{header},night\n" } else { "{header}\n" }
-  for clocks in findings.shown() { add_clocks(edit text, clocks, has_night) }
+  for clocks in findings.shown() { add_clocks(edit text, clocks, findings.settings) }
 
   for one in comparisons.list(findings) {
     row = Row {

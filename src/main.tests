@@ -1026,3 +1026,23 @@ test "only the peak of a curve that's drawn is warned of" with scenarios {
       == CommandResult { stderr: no_peak_for("Hyena") }
   })
 }
+
+test "a part's peaks are warned of first, then its shares, and then its doubts" with scenarios {
+  with_tool(() => {
+    // The first date ends at 23:00 on the stretched clock, so that part has an hour of hatching.
+    seen = ["12:00", "23:10", "23:50"].map(
+      time => "Pan,Kudu,2026-07-01 {time}\nPan,Lion,2026-07-01 {time}\n"
+    )
+    write_survey(
+      seen.join("") + "Pan,Lion,2026-07-01 22:30\n",
+      "2026-07-01,05:00,19:00\n2026-07-02,07:00,17:00",
+      "Pan,2026-07-01 00:00,2026-07-03 00:00\nDam,2026-07-01 18:00,2026-07-02 00:00",
+    )
+    write_file("parts.csv", "part,camera,from,to\nFirst,,,2026-07-01\nPan,Pan,,")
+    names = ["First: Lion", "First: Kudu"]
+    lines = names.map(no_peak_for) + names.map(no_share_for) + names.map(doubt_of)
+    expect run_command(
+      "{inputs} --min-visits 3 --night --parts parts.csv -o out {each("", "--table")}"
+    ) == CommandResult { stderr: lines.join("") }
+  })
+}
