@@ -1046,3 +1046,24 @@ test "a part's peaks are warned of first, then its shares, and then its doubts" 
     ) == CommandResult { stderr: lines.join("") }
   })
 }
+
+test "sun times from a 12-hour clock are refused" with scenarios {
+  with_tool(() => {
+    write_survey(in_july("Pan,Kudu,DATE 12:00"), in_july("DATE,5:42,6:15"))
+    expect run_command("{inputs} --min-visits 3 --night --table") == CommandResult {
+      exit_code: 1,
+      stderr: "waterhole: sun.csv, line 2: sunset is before noon and less than six hours after "
+        + "sunrise: times need a 24-hour clock\n",
+    }
+  })
+}
+
+test "a sunset may be at noon, or earlier if it's six hours after sunrise" with scenarios {
+  with_tool(() => {
+    write_survey(
+      in_july("Pan,Kudu,DATE 11:00") + "Pan,Kudu,2026-07-01 15:00\n",
+      "2026-07-01,05:30,11:30\n2026-07-02,10:00,12:00\n2026-07-03,00:30,11:50\n",
+    )
+    expect_night_table(",Kudu,,,4,72.0,11:15,,no,25")
+  })
+}
