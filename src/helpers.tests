@@ -11,7 +11,7 @@ pub fn clock(text: Str) -> TimeOfDay {
   local_time.parse_time_of_day(text) else panic("that's a time of day")
 }
 
-fn with_seconds(moment: TimeOfDay) -> Text {
+pub fn with_seconds(moment: TimeOfDay) -> Text {
   "{local_time.hours_and_minutes(moment)}:{(moment % 60).zero_pad(2)}"
 }
 

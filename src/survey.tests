@@ -1,5 +1,6 @@
 import csv
-import ./helpers { at, clock, stamp, sun_file }
+import ./helpers { at, clock, stamp, sun_file, with_seconds }
+import ./local_time { TimeOfDay, hour }
 
 const no_sightings = "camera,species,time\n"
 const two_dates = "date,sunrise,sunset\n2026-06-01,06:00,18:00\n2026-06-02,06:10,17:40\n"
@@ -72,6 +73,42 @@ test "mistakes in the sun's times" {
   expect problem_in(sun: two_dates + "2026-06-01,06:01,18:00")
     == "sun 4: 2026-06-01 is already listed with other times"
   expect problem_in(sun: two_dates + "2026-06-01,06:00,18:00") == "none"
+}
+
+type Morning = Int where hour <= it < 12 * hour
+type Afternoon = Int where 13 * hour <= it < day
+
+// The date that's added is one on which no camera worked.
+fn problem_with(sunrise: TimeOfDay, sunset: TimeOfDay) -> Text {
+  problem_in(sun: two_dates + "2026-06-03,{with_seconds(sunrise)},{with_seconds(sunset)}")
+}
+
+test "any day of under 18 hours is read from a 24-hour clock, and refused from a 12-hour one" (
+  sunrise: Morning,
+  sunset: Afternoon,
+) {
+  expect problem_with(sunrise, sunset) == "none"
+  if sunset - sunrise < 18 * hour {
+    problem = problem_with(sunrise, sunset - 12 * hour)
+    expect problem.starts_with("sun 4: ") and problem.ends_with("times need a 24-hour clock")
+  }
+}
+
+test "both limits on an early sunset are to the second" {
+  (sunrise, sunset, is_refused) = each(
+    ("05:30:00", "11:30:00", false),
+    ("05:30:01", "11:30:00", true),
+    ("11:00:00", "12:00:00", false),
+    ("11:00:00", "11:59:59", true),
+  )
+  problem = problem_with(clock(sunrise), clock(sunset))
+  expect if is_refused { problem.contains("24-hour clock") } else { problem == "none" }
+}
+
+test "the average day may be one that a row couldn't have" {
+  sun = "date,sunrise,sunset\n2026-06-01,00:00,06:00\n2026-06-02,10:00,12:00"
+  survey = read_csv(no_sightings, sun, one_day + "South,2026-06-02 00:00,2026-06-02 00:01")
+  expect survey.almanac.anchors == Daylight { sunrise: clock("05:00"), sunset: clock("09:00") }
 }
 
 test "mistakes in the cameras' hours" {
