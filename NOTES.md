@@ -29,7 +29,7 @@
 - A picture from a camera that has no hours at all is refused, as a likely typing mistake. So is a blank cell in any column that's used, except for a part's camera and dates.
 - Names of species, cameras, parts and columns ignore case, the amount and kind of space around their words, and characters that can't be seen. The spelling that sorts first is shown.
 - Times have no zone, and one with an offset is refused. Cameras and the sun file have to keep one clock, with no change for summer time.
-- Each date's sunset has to come after its sunrise on that same date, so polar days and nights are refused. A date may be listed twice only with the same times.
+- Each date's sunset has to come after its sunrise on that same date, so polar days and nights are refused. A sunset that's before noon and not after its sunrise, as in `7:24,5:56`, is also told that times need a 24-hour clock. Every row is checked, even for a date on which no camera worked. A date may be listed twice only with the same times.
 - A night that reaches into a date that isn't listed borrows the times of the date beside it.
 - The average sunrise and sunset are taken over the dates on which any camera worked.
 - The clock has 5-minute slots, and a slot is hatched only if none of it was ever watched.

@@ -1,9 +1,8 @@
 import math { tau }
 import ./activity { Settings }
 import ./effort { slot_length }
-import ./helpers { daily, findings_of, stamp, sun_file }
+import ./helpers { SunRow, daily, findings_of, stamp, sun_file }
 import ./local_time { day, hour }
-import ./sun { Daylight }
 import ./bursts
 import ./survey { Survey }
 
@@ -59,7 +58,7 @@ data Shift { start: Second, length: Second }
 data Site { shifts: [Shift; 2], pictures: List<(Animal, Second)> }
 
 // The first camera always sees both animals.
-fn survey_of(sites: [Site], sun: [Daylight; 2]) -> Survey {
+fn survey_of(sites: [Site], sun: [SunRow; 2]) -> Survey {
   var sightings = "camera,species,time\n", cameras = "camera,start,end\n"
   for name, site in sites {
     for shift in site.shifts {
@@ -81,7 +80,7 @@ fn survey_of(sites: [Site], sun: [Daylight; 2]) -> Survey {
 test "when all cameras keep the same hours, no species is doubtful, whichever it prefers" (
   shifts: [Shift; 2],
   pictures: [List<(Animal, Second)>; 3],
-  sun: [Daylight; 2],
+  sun: [SunRow; 2],
   smoothing: Smoothing,
 ) {
   source = survey_of(pictures.map(own => Site { shifts, pictures: own }), sun)
@@ -123,7 +122,7 @@ fn plain_ratio(source: Survey, species: Int, smoothing: Smoothing) -> F64 {
 
 test "a species is doubtful when the plain model says so, with or without --species" (
   sites: [Site; 3],
-  sun: [Daylight; 2],
+  sun: [SunRow; 2],
   smoothing: Smoothing,
 ) {
   source = survey_of(sites, sun)

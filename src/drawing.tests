@@ -8,7 +8,7 @@ import ./comparisons
 import ./curves { Curve, Smoothing }
 import ./effort { slot_count, slot_length }
 import ./figures
-import ./helpers { area_of, paths_of, stamp }
+import ./helpers { SunRow, area_of, paths_of, stamp }
 import ./local_time { day, hour, minute }
 import ./samples { Piece }
 import ./sun { Daylight, SunTime }
@@ -20,7 +20,7 @@ type Seconds = Int where 2 <= it <= day
 // A camera of its own, which works once and takes its pictures meanwhile.
 data Shift { start: Seconds, length: Seconds, pictures: List<(Animal, Seconds)> }
 
-data Sample { first: Shift, others: List<Shift>, sun: [Daylight; 2], smoothing: Smoothing }
+data Sample { first: Shift, others: List<Shift>, sun: [SunRow; 2], smoothing: Smoothing }
 
 // The first camera always sees two kudus and two zebras, so there's a pair to measure.
 fn Sample.findings(self, min_visits: MinVisits = 2) -> Findings {
@@ -304,14 +304,18 @@ test "a pair is marked if its first species is doubtful, or its second, or both"
 // With its points rounded to two decimals, this printed 93% and shaded 94.06%.
 test "a curve that's one thin wedge still shades what it prints" {
   both: List<(Animal, Seconds)> = [(:kudu, 2), (:eland, 2)]
+  noon = 12 * hour
   sample = Sample {
-    first: Shift { start: 1799, length: 62, pictures: both },
+    first: Shift { start: noon + 1799, length: 62, pictures: both },
     others: [
-      Shift { start: 2, length: 8, pictures: [(:kudu, 2), (:kudu, 3)] },
-      Shift { start: 2, length: 996, pictures: both },
-      Shift { start: 12_292, length: 2, pictures: both },
+      Shift { start: noon + 2, length: 8, pictures: [(:kudu, 2), (:kudu, 3)] },
+      Shift { start: noon + 2, length: 996, pictures: both },
+      Shift { start: noon + 12_292, length: 2, pictures: both },
     ],
-    sun: [Daylight { sunrise: 57, sunset: 58 }, Daylight { sunrise: 0, sunset: 1 }],
+    sun: [
+      Daylight { sunrise: noon + 57, sunset: noon + 58 },
+      Daylight { sunrise: noon, sunset: noon + 1 },
+    ],
     smoothing: 5,
   }
 

@@ -1,7 +1,7 @@
 // Shorthand for the tests' times and surveys.
 import time
 import ./activity { Findings, Settings }
-import ./local_time { LocalTime, TimeOfDay, day }
+import ./local_time { LocalTime, TimeOfDay, day, hour }
 import ./sun { Almanac, Daylight }
 import ./survey
 
@@ -20,8 +20,11 @@ pub fn stamp(moment: LocalTime) -> Text {
   "{local_time.date_of(moment)} {with_seconds(moment.floor_mod(day))}"
 }
 
+// A day that a sun file may have. Any other is taken for one from a 12-hour clock, and refused.
+pub type SunRow = Daylight where it.sunset >= 12 * hour or it.sunset - it.sunrise >= 6 * hour
+
 // The text of a sun file whose dates begin at 1970-01-01, which is where LocalTime is 0.
-pub fn sun_file(days: [Daylight]) -> Text {
+pub fn sun_file(days: [SunRow]) -> Text {
   var text = "date,sunrise,sunset\n"
   for index, Daylight { sunrise, sunset } in days {
     text.add("{local_time.date_of(index * day)},{with_seconds(sunrise)},{with_seconds(sunset)}\n")

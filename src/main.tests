@@ -72,7 +72,8 @@ test "a mistake in a file is reported with its name and line, and nothing is sav
     write_file("sun.csv", "date,sunrise,sunset\n2026-06-01,18:00,06:00\n")
     expect run_command("{inputs} -o clocks.svg") == CommandResult {
       exit_code: 1,
-      stderr: "waterhole: sun.csv, line 2: sunset has to come after sunrise\n",
+      stderr: "waterhole: sun.csv, line 2: sunset has to come after sunrise: "
+        + "times need a 24-hour clock\n",
     }
 
     expect read_file("clocks.svg") is none

@@ -1,6 +1,6 @@
 import ./activity { Findings, Settings }
 import ./curves { Smoothing }
-import ./helpers { all_june, daily, findings_of, stamp, sun_file }
+import ./helpers { SunRow, all_june, daily, findings_of, stamp, sun_file }
 import ./local_time { day, hour, minute }
 import ./samples { Piece, Sample, Second }
 import ./survey
@@ -143,7 +143,7 @@ test "a share is withheld, with a warning, just when some visit gains more than 
 }
 
 test "with whole dates, it's a count by each date's own sun, however long a part's nights are" (
-  sun: [Daylight; 3],
+  sun: [SunRow; 3],
   first: Second,
   others: List<Second>,
 ) {

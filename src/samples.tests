@@ -1,9 +1,8 @@
 // Generated surveys of three dates and three cameras, with parts.
 import ./activity { Findings, Settings }
 import ./curves { Smoothing }
-import ./helpers { stamp, sun_file }
+import ./helpers { SunRow, stamp, sun_file }
 import ./local_time { day }
-import ./sun { Daylight }
 import ./survey
 
 pub type Animal = eland | kudu | zebra
@@ -45,7 +44,7 @@ fn Piece.row(self) -> Text {
 
 pub data Sample {
   shifts: [Shift; 3],
-  sun: [Daylight; 3],
+  sun: [SunRow; 3],
   gap: u16,
   smoothing: Smoothing,
   min_visits: Few,

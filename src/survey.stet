@@ -2,7 +2,7 @@
 import time
 import ./bursts { Picture }
 import ./effort { Period, Schedule }
-import ./local_time { LocalTime, day }
+import ./local_time { LocalTime, day, hour }
 import ./names { Names }
 import ./parts { Part, Scope }
 import ./rows { Problem, Row }
@@ -75,6 +75,16 @@ fn read_sun(text: Str) -> Map<time.Date, Daylight> {
   rows.each_row(:sun, text, ["date", "sunrise", "sunset"], row => {
     date = row.date("date")
     (sunrise, sunset) = (row.time_of_day("sunrise"), row.time_of_day("sunset"))
+    if sunset < 12 * hour and sunset - sunrise < 6 * hour {
+      mistake = if sunset <= sunrise {
+        "sunset has to come after sunrise"
+      } else {
+        "sunset is before noon and less than six hours after sunrise"
+      }
+
+      fail row.problem("{mistake}: times need a 24-hour clock")
+    }
+
     if sunset <= sunrise { fail row.problem("sunset has to come after sunrise") }
     daylight = Daylight { sunrise, sunset }
     if daylights.get_or_insert(date, daylight) != daylight {

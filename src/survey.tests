@@ -1,5 +1,5 @@
 import csv
-import ./helpers { at, clock, stamp, sun_file, with_seconds }
+import ./helpers { SunRow, at, clock, stamp, sun_file, with_seconds }
 import ./local_time { TimeOfDay, hour }
 
 const no_sightings = "camera,species,time\n"
@@ -69,6 +69,8 @@ test "an empty row still has a line number, and a row with only a note isn't emp
 test "mistakes in the sun's times" {
   expect problem_in(sun: "date,sunrise\n") == `sun 0: there's no column named "sunset"`
   expect problem_in(sun: two_dates + "2026-06-03,06:00,06:00")
+    == "sun 4: sunset has to come after sunrise: times need a 24-hour clock"
+  expect problem_in(sun: two_dates + "2026-06-03,12:00,12:00")
     == "sun 4: sunset has to come after sunrise"
   expect problem_in(sun: two_dates + "2026-06-01,06:01,18:00")
     == "sun 4: 2026-06-01 is already listed with other times"
@@ -128,7 +130,7 @@ type Name = pan | dam | spring
 type Second = Int where 0 <= it < 3 * day
 
 test "a survey reads back as it was written" (
-  days: [Daylight; 3],
+  days: [SunRow; 3],
   more_periods: List<(Name, Second, Second)>,
   seen: List<(Name, Name, Second)>,
 ) {
