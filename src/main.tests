@@ -1068,3 +1068,23 @@ test "a sunset may be at noon, or earlier if it's six hours after sunrise" with 
     expect_night_table(",Kudu,,,4,72.0,11:15,,no,25")
   })
 }
+
+const wet = "part,camera,from,to\nWet,,,2026-07-01\n"
+
+test "--parts can't be given twice, so its first file can't be overwritten" with scenarios {
+  with_tool(() => {
+    write_survey(from_july("Pan,Kudu,DATE 12:00", 2))
+    write_file("a.csv", wet)
+    write_file("b.csv", "part,camera,from,to\nDry,,2026-07-02,\n")
+    result = run_command("{inputs} --parts a.csv --parts b.csv --table {each("-o a.csv", "")}")
+    expect read_file("a.csv") == wet
+    expect (result.exit_code, result.stdout) == (2, "") and result.stderr.contains("--parts")
+  })
+}
+
+test "a flag may be given twice, since it has no value" with scenarios {
+  with_tool(() => {
+    once = run_command("{inputs} --table --night")
+    expect once.exit_code == 0 and run_command("{inputs} --table --night --night --table") == once
+  })
+}
