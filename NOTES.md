@@ -21,6 +21,7 @@
 15. Without `--night`, every chart, table and warning is as it was before that option came, except where a fault was mended since.
 16. No share by night is given in which the correction has added more than ten points to one visit's part.
 17. Quotes never lose rows in silence.
+18. No file that's named as an input is ever overwritten.
 
 ## Other rules
 - A visit is timed by its first picture from the camera's hours. An animal that lingers is one visit, however long it stays.
@@ -43,7 +44,6 @@
 - Files that aren't UTF-8, or whose lines end in CR alone, are refused.
 - A column that's used can't be in the header twice.
 - Semicolons, tabs or bars may separate a file's columns, and a T may separate a date from its time.
-- `--out` can't be one of the input files, which include the parts file.
 - A visit's date is that of the picture that times it. So one that runs past midnight, out of one part and into another, is only in the first.
 - A part's row may cover no working hours, so long as another of its rows does.
 - With parts, only parts are warned of for thin hours and doubts. The whole survey isn't, since its curves aren't drawn.

@@ -104,7 +104,8 @@ fn main() -> u8 {
     cli.report called or make_chart failed _ or Options.would_overwrite_input returned true
   }
 
-  options = cli.read<Options>("waterhole") catch e { return cli.report(e) }
+  // A repeated option would drop its first file, which --out could then overwrite.
+  options = cli.read<Options>("waterhole", reject_repeats: true) catch e { return cli.report(e) }
   output = make_chart(options) catch e {
     return match e {
       Problem(problem) => report(1, options.describe(problem))

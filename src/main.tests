@@ -1088,3 +1088,28 @@ test "a flag may be given twice, since it has no value" with scenarios {
     expect once.exit_code == 0 and run_command("{inputs} --table --night --night --table") == once
   })
 }
+
+test "no other option takes a value twice, even the same one, and nothing is written"
+    with scenarios {
+  with_tool(() => {
+    write_file("a.csv", "part,camera,from,to\nAll,,,\n")
+    once = "{inputs} --parts a.csv --gap 30 --smoothing 45 --min-visits 20 -o clocks.svg"
+    for (option, value) in [
+      ("--sun", "sun.csv"),
+      ("--cameras", "cameras.csv"),
+      ("--parts", "a.csv"),
+      ("--gap", "30"),
+      ("--smoothing", "45"),
+      ("--min-visits", "20"),
+      ("--out", "clocks.svg"),
+    ] {
+      expect run_command("{once} {option} {value}") == CommandResult {
+        exit_code: 2,
+        stderr: "waterhole: {option} was given twice (see --help)\n",
+      }
+    }
+
+    expect read_file("clocks.svg") is none
+    expect run_command(once) == CommandResult {}
+  })
+}
