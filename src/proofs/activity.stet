@@ -78,8 +78,6 @@ proof fn share_is_right(
           and not night.has_gap(watched, possible) {
         night.is_share(one.night, one.visits, watched, possible, almanac.anchors)
       }
-    } by {
-      night.weights_give_share(one.night, one.visits, known, watched, possible, almanac.anchors)
     }
   }
 }

@@ -15,24 +15,3 @@ proof fn sum_of_equals(visits: [SunTime], f: fn(SunTime) -> Int, amount: Int) {
 
   if visits.size > 0 { sum_of_equals(visits[..visits.size - 1], f, amount) }
 }
-
-pub proof fn weights_give_share(
-  share: Int?,
-  visits: [SunTime],
-  weights: Weights,
-  watched: Effort,
-  possible: Effort,
-  anchors: Daylight,
-) {
-  require weights.are_for(watched, possible, anchors), not has_gap(watched, possible)
-  require weights.give(share, visits)
-  require every visit in visits { watched.seconds[visit / slot_length] > 0 }
-  claim is_share(share, visits, watched, possible, anchors)
-
-  prove every visit in visits {
-    weights.at(visit) == weight_of(visit / slot_length, watched, possible)
-  }
-
-  prove visits.sum(visit => weights.at(visit))
-    == visits.sum(visit => weight_of(visit / slot_length, watched, possible))
-}
