@@ -183,6 +183,21 @@ for species in [0, 9, 12, 21]:
     [printed] = [row["overlap"] for row in rows if row["species"] == row["other_species"] == f"S{species}"]
     assert abs(int(printed) - 100 * sum(map(min, *curves))) < 0.7, (species, printed)
 
+# A peak is blank just when it's within 45 minutes, or 9 slots, of one that the season never watched.
+# The model's peak may be a slot from the program's, but none of these is at the limit.
+peaks, judged = {(row["part"], row["species"]): row["peak"] for row in rows if row["visits"]}, set()
+for (name, season), own in zip(SEASONS.items(), slots):
+    places = [math.tau * (slot + 0.5) / 288 for slot in own]
+    hours = smoothed(list(zip(places, own.values())), places)
+    for species in range(0, SPECIES, 3):
+        seen = smoothed([(angle(t), 1) for s, c, t in firsts if s == species and c % 4 and t in season], places)
+        _, peak = max((n / w, slot) for n, w, slot in zip(seen, hours, own))
+        clear = min(min((peak - slot) % 288, (slot - peak) % 288) for slot in range(288) if slot not in own)
+        assert clear not in (9, 10), (name, species)
+        assert (peaks[name, f"S{species}"] == "") == (clear <= 9), (name, species, clear)
+        judged.add(clear <= 9)
+assert judged == {False, True}
+
 # The chart has those rows' figures, in their order.
 drawn = run_with("--parts", "parts.csv").stdout.decode()
 assert re.findall(r">(\d+)% overlap<", drawn) == [row["overlap"] for row in rows if row["overlap"]]
@@ -214,6 +229,7 @@ working = collections.defaultdict(list)
 for second in range(30, DAYS * DAY, 60):
     working[slot_at(second)].append(100 if is_working(1, second) else 25)
 weights = {slot: len(own) / sum(own) for slot, own in working.items()}
+assert max(weights.values()) / min(weights.values()) / min(map(len, visits)) < 0.1  # So none is withheld.
 night_and_day = collections.Counter()
 for species, _, second in firsts:
     night_and_day[species, is_night(second)] += weights[slot_at(second)]
