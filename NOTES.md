@@ -1,31 +1,23 @@
 # Notes
 
-## Open questions about the spec
-- **Should every quoted cell with a line break be refused?** Only that would make rule 17 hold for every file. The ticket has such a cell read as before if it has less than a row's worth of separators, so a row can still be lost if it has a stray quote and is also short of cells, or if the first quote is in the header. README.md says so.
-
 ## Rules that must always hold
 1. A burst of one species at one camera counts as one visit, and no other visit is lost.
 2. Every day's sunrise falls at one place on the clock, and so does every sunset. A visit by day never shows in the night, nor the other way round.
 3. Hours without a working camera never count as quiet, and hours with more cameras never count as busier. That goes for the share by night too.
 4. The curve joins smoothly across midnight.
 5. A species with too few visits gets tick marks, and no curve or overlap.
-6. The overlap that's printed is the overlap that's shaded.
+6. The overlap that's printed is the overlap that's shaded. In a comparison, it measures only hours that both parts watched.
 7. When all cameras work the same hours on the same dates, no species is doubtful, however much it prefers one of them. In a part, that goes by the hours and dates that the part gives each camera.
 8. A pair is marked as doubtful exactly when one or both of its species are.
 9. Adding empty rows to any file never changes the chart.
 10. When parts divide the survey with nothing shared or left out, their visits and their time watched add up exactly to the whole survey's.
-11. A comparison measures only hours that both parts watched, and the overlap that's printed is the one that's shaded.
-12. Without `--parts` and `--table`, every chart and warning is as it was before those options came, except where a fault was mended since.
-13. A species' card and its row in the table give the same share by night.
-14. Neither `--smoothing` nor `--species` ever changes a share by night.
-15. Without `--night`, every chart, table and warning is as it was before that option came, except where a fault was mended since.
-16. No share by night is given in which the correction has added more than ten points to one visit's part.
-17. Quotes never lose rows in silence.
-18. No file that's named as an input is ever overwritten.
+11. A species' card and its row in the table give the same share by night, and neither `--smoothing` nor `--species` ever changes it.
+12. No share by night is given in which the correction has added more than ten points to one visit's part.
+13. Quotes never lose full rows in silence. This reaches as far as a quoted cell that holds both a line break and a row's worth of separators, which gets its file refused. Any other quoted cell is read as it stands, so a row can still be lost if a stray quote is in the header, or in a row that's also short of cells.
+14. No file that's named as an input is ever overwritten.
 
 ## Other rules
-- A visit is timed by its first picture from the camera's hours. An animal that lingers is one visit, however long it stays.
-- A camera's period includes its start and not its end. Periods that overlap are counted once.
+- A camera's period includes its start and not its end.
 - A picture from outside its camera's hours is left out of the visits, though it still keeps a burst going. The chart and standard error both say how many were left out.
 - A picture from a camera that has no hours at all is refused, as a likely typing mistake. So is a blank cell in any column that's used, except for a part's camera and dates.
 - Names of species, cameras, parts and columns ignore case, the amount and kind of space around their words, and characters that can't be seen. The spelling that sorts first is shown.
@@ -45,11 +37,10 @@
 - A column that's used can't be in the header twice.
 - Semicolons, tabs or bars may separate a file's columns, and a T may separate a date from its time.
 - A visit's date is that of the picture that times it. So one that runs past midnight, out of one part and into another, is only in the first.
-- A part's row may cover no working hours, so long as another of its rows does.
 - With parts, only parts are warned of for thin hours and doubts. The whole survey isn't, since its curves aren't drawn.
-- With parts, a species has the color that it would have without them. In a comparison both curves have that color, and the later part's is dashed.
+- In a comparison both curves have the species' color, and the later part's is dashed.
 - For the table's `peak`, slots are tied if they differ by less than one part in a million million, which rounding alone can cause. The earliest is the one that has to be clear of the hatching, and that distance is on the stretched clock.
 - The table's lines end in LF, and its names are written as they were read, even if a spreadsheet would take one for a formula.
-- For the share by night, a visit's weight is how long its 5-minute slot would have been watched if each camera had worked the whole of its dates, over how long it was. So with cameras that work whole dates the share is a plain count, in any season.
-- If a slot came round on those dates and was never watched, no species has a share by night, and `--night` warns of that, after any warning of thin hours. Each part goes by its own hours. No visit is weighed then, so no share is said to rest on one.
+- For the share by night, a visit's weight is how long its 5-minute slot would have been watched if each camera had worked the whole of its dates, over how long it was.
+- If a slot came round on those dates and was never watched, no species has a share by night, and `--night` warns of that, after any warning of thin hours. No visit is weighed then, so no share is said to rest on one.
 - A doubtful species still has its share by night. On a card, the share comes after the peak and before the mark of doubt.
