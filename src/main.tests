@@ -1113,3 +1113,148 @@ test "no other option takes a value twice, even the same one, and nothing is wri
     expect run_command(once) == CommandResult {}
   })
 }
+
+test "a pause of just the gap doesn't end a visit, and nor does a break in the camera's hours"
+    with scenarios {
+  with_tool(() => {
+    seen = """
+      Pan,Kudu,2026-07-01 08:00:00
+      Pan,Kudu,2026-07-01 08:10:00
+      Pan,Kudu,2026-07-01 08:20:01
+      Pan,Elephant,2026-07-01 11:55:00
+      Pan,Elephant,2026-07-01 12:03:00
+      Pan,Elephant,2026-07-01 12:11:00
+      Pan,Elephant,2026-07-01 12:19:00
+      Dam,Kudu,2026-07-01 08:05:00
+      """
+    cameras = """
+      Pan,2026-07-01 00:00:00,2026-07-01 12:00:00
+      Pan,2026-07-01 12:15:00,2026-07-02 00:00:00
+      Dam,2026-07-01 00:00:00,2026-07-02 00:00:00
+      """
+    write_survey(seen, from_july("DATE,06:00,18:00", 1), cameras)
+    expect run_command("{inputs} --gap 10 --table") == CommandResult {
+      stdout: table_of(",Kudu,,,3,47.8,,,no\n,Elephant,,,1,47.8,,,no"),
+      stderr: "waterhole: Left out: 2 pictures from outside the cameras' working hours\n",
+    }
+  })
+}
+
+const pan_for_a_day = "Pan,2026-07-01 00:00:00,2026-07-02 00:00:00\n"
+
+// README.md gives the apostrophes as a limit.
+test "case and spacing don't make a new species, but another kind of apostrophe does"
+    with scenarios {
+  with_tool(() => {
+    seen = """
+      camera\tspecies\ttime
+      Pan\tbrown hyena\t2026-07-01T02:00:00
+      PAN\tBrown hyena\t2026-07-01T21:00:00
+      pan\tbrown  Hyena\t2026-07-01T23:00:00
+      Pan\tGrant's gazelle\t2026-07-01T09:00:00
+      Pan\tGrant's gazelle\t2026-07-01T15:00:00
+      Pan\tGrant’s gazelle\t2026-07-01T11:00:00
+      """
+    write_survey("", cameras: pan_for_a_day)
+    write_file("seen.csv", seen)
+    write_file("sun.csv", "date|sunrise|sunset\n2026-07-01|06:00:00|18:00:00\n")
+    rows = """
+      ,Brown hyena,,,3,24.0,,,no
+      ,Grant's gazelle,,,2,24.0,,,no
+      ,Grant’s gazelle,,,1,24.0,,,no
+      """
+    expect run_command("{inputs} --table") == CommandResult { stdout: table_of(rows) }
+  })
+}
+
+test "a share that's missing is warned of by its own reason, part by part" with scenarios {
+  with_tool(() => {
+    seen = from_july("Pan,Lion,DATE 22:02", 4)
+      + "Pan,Lion,2026-07-01 12:06\n"
+      + from_july("Pan,Kudu,DATE 09:02", 3)
+      + "Pan,Kudu,2026-07-02 20:02\nPan,Civet,2026-07-03 01:02\n"
+      + from_july("Dam,Kudu,DATE 10:02", 3)
+    at_pan = """
+      Pan,2026-07-01 00:00,2026-07-01 12:15
+      Pan,2026-07-01 12:15,2026-07-02 12:00
+      Pan,2026-07-02 12:15,2026-07-03 12:00
+      Pan,2026-07-03 12:15,2026-07-04 12:00
+      Pan,2026-07-04 12:15,2026-07-05 00:00
+      """
+    cameras = from_july("Dam,DATE 06:00,DATE 18:00", 4) + at_pan
+    write_survey(seen, from_july("DATE,06:00,18:00", 4), cameras)
+    write_file("parts.csv", "part,camera,from,to\nPan,Pan,,\nDam,Dam,,\n")
+    rows = """
+      Pan,Lion,,,5,95.3,22:00,,no,
+      Pan,Kudu,,,4,95.3,09:00,,no,25
+      Pan,Civet,,,1,95.3,,,no,
+      Pan,Lion,Pan,Kudu,,,,9,no,
+      Dam,Kudu,,,3,48.0,10:00,,no,
+      Dam,Civet,,,0,48.0,,,no,
+      Dam,Lion,,,0,48.0,,,no,
+      Pan,Kudu,Dam,Kudu,,,,51,no,
+      """
+    expect run_command("{inputs} --min-visits 3 --parts parts.csv --night --table")
+      == CommandResult {
+        stdout: night_table_of(rows),
+        stderr: no_share_for("Pan: Lion")
+          + "waterhole: Dam: Some hours were never watched, so no night share is given\n",
+      }
+  })
+}
+
+test "the warnings about the survey come before those about a species" with scenarios {
+  with_tool(() => {
+    seen = from_july("Pan,Kudu,DATE 06:22", 3) + "Pan,Kudu,2026-07-01 23:00\n"
+    write_survey(seen, cameras: by_day("Pan") + "Hill,2026-07-01 00:00,2026-07-01 00:05\n")
+    expect run_command("{inputs} --min-visits 3 --night --table") == CommandResult {
+      stdout: night_table_of(",Kudu,,,3,36.1,,,yes,"),
+      stderr: "waterhole: Left out: 1 picture from outside the cameras' working hours\n"
+        + "waterhole: Some hours were watched less than a tenth as long as others, "
+        + "so a few visits there can swing a curve and its overlaps\n"
+        + "waterhole: Some hours were never watched, so no night share is given\n"
+        + no_peak_for("Kudu")
+        + doubt_of("Kudu"),
+    }
+  })
+}
+
+test "a peak that ties is given at its earliest slot, counting from midnight" with scenarios {
+  with_tool(() => {
+    seen = """
+      Pan,Kudu,2026-07-01 09:02:00
+      Pan,Kudu,2026-07-02 09:07:00
+      Pan,Lion,2026-07-01 23:57:00
+      Pan,Lion,2026-07-01 00:02:00
+      """
+    write_survey(seen, from_july("DATE,06:00,18:00", 2), "Pan,2026-07-01 00:00,2026-07-03 00:00")
+    rows = """
+      ,Kudu,,,2,48.0,09:00,,no
+      ,Lion,,,2,48.0,00:00,,no
+      ,Kudu,,Lion,,,,0,no
+      """
+    expect run_command("{inputs} --min-visits 2 --table")
+      == CommandResult { stdout: table_of(rows) }
+  })
+}
+
+test "a sunset before its sunrise is only blamed on the clock if it's before noon" with scenarios {
+  with_tool(() => {
+    (times, hint) = each(("7:24,5:56", ": times need a 24-hour clock"), ("18:00,12:30", ""))
+    sun = "2026-07-01,06:00:00,18:00:00\n2026-07-02,{times}\n"
+    write_survey("Pan,Kudu,2026-07-01 12:00:00\n", sun, pan_for_a_day)
+    expect run_command("{inputs} --table") == CommandResult {
+      exit_code: 1,
+      stderr: "waterhole: sun.csv, line 3: sunset has to come after sunrise{hint}\n",
+    }
+  })
+}
+
+test "a table that can't be saved exits with 3, and isn't called a chart" with scenarios {
+  with_tool(() => {
+    write_survey("Pan,Kudu,2026-07-01 12:00:00\n", from_july("DATE,06:00,18:00", 1), pan_for_a_day)
+    result = run_command("{inputs} --table -o missing/figures.csv")
+    expect (result.exit_code, result.stdout) == (3, "")
+    expect result.stderr.starts_with("waterhole: couldn't write the table: ")
+  })
+}
