@@ -64,7 +64,7 @@ pub fn Activity.new(
 }
 
 // Returns true if it has enough visits for a share by night, and they couldn't be weighed at all.
-fn Activity.lacks_weights(self) -> Bool {
+pub fn Activity.lacks_weights(self) -> Bool {
   @curve is not none and @night is none and not @rests_on_one_visit
 }
 
@@ -152,48 +152,6 @@ fn Clocks.of_part(one: Part, firsts: [Picture], source: Survey, settings: Settin
   clocks
 }
 
-// What a reader should know before trusting these clocks.
-pub fn Clocks.warnings(self, settings: Settings) -> List<Text> {
-  var found = List<Text>()
-  if curves.has_thin_hours(@watched, settings.smoothing) {
-    found.push(
-      "Some hours were watched less than a tenth as long as others, "
-        + "so a few visits there can swing a curve and its overlaps"
-    )
-  }
-
-  if settings.night and @species.any(one => one.lacks_weights()) {
-    found.push("Some hours were never watched, so no night share is given")
-  }
-
-  found
-}
-
-// A line for each peak that's withheld and then for each share, in the order of their cards.
-fn Clocks.withheld(self, settings: Settings) -> List<Text> {
-  var found = List<Text>()
-  for one in @species {
-    if one.curve is not none and one.peak_slot(settings) is none {
-      found.push("{one.name}'s peak is too near unwatched hours to be timed")
-    }
-  }
-
-  for one in @species {
-    if one.rests_on_one_visit {
-      found.push("{one.name}'s night share rests too much on one visit, so it isn't given")
-    }
-  }
-
-  found
-}
-
-// A line for each doubtful species, in the order of their cards.
-pub fn Clocks.doubts(self) -> List<Text> {
-  @species
-    .filter(one => one.is_doubtful)
-    .map(one => "{one.name}'s curve may reflect the cameras' hours, and not its habits")
-}
-
 fn Clocks.keep_only(edit self, names: [Text]) {
   claim @are_chosen_from(old self, names)
 
@@ -226,32 +184,6 @@ pub fn Findings.shown(self) -> List<read Clocks> {
   for clocks in @parts { shown.push(clocks) }
   if @parts.is_empty() { shown.push(@whole) }
   shown
-}
-
-// What a reader should know before trusting the chart, apart from each part's own warnings.
-pub fn Findings.warnings(self) -> List<Text> {
-  var found = List<Text>()
-  if @left_out > 0 {
-    found.push("Left out: {@left_out.with_noun("picture")} from outside the cameras' working hours")
-  }
-
-  if @parts.is_empty() { found + @whole.warnings(@settings) } else { found }
-}
-
-// The chart's warnings, and then each part's warnings, withheld figures and doubts, after its name.
-pub fn Findings.all_warnings(self) -> List<Text> {
-  if @parts.is_empty() {
-    return @warnings() + @whole.withheld(@settings) + @whole.doubts()
-  }
-
-  var found = @warnings()
-  for index, clocks in @parts {
-    for line in clocks.warnings(@settings) + clocks.withheld(@settings) + clocks.doubts() {
-      found.push("{@part_name(index)}: {line}")
-    }
-  }
-
-  found
 }
 
 // Drops the clocks of all other species. The totals still describe the whole survey.

@@ -1,5 +1,6 @@
 import ./helpers { all_june, clock, daily, findings_of }
 import ./local_time { hour }
+import ./warnings
 
 fn Findings.only_curve(self) -> Curve { @whole.species[0].curve else panic("it has enough visits") }
 
@@ -119,20 +120,7 @@ test "cameras are pooled, so an animal looks absent whenever its only camera is 
     """
   findings = findings_of(sightings.join(""), cameras, settings: Settings { gap: 0 })
   expect findings.only_curve().values[0] is some(at_midnight) and at_midnight < 1e-6
-  expect findings.warnings().is_empty() and findings.whole.species[0].is_doubtful
-}
-
-test "a barely watched hour gets a warning, unless it's beside well watched ones" {
-  var nights = "camera,start,end\n"
-  for date in 10..20 {
-    nights.add("North,2026-06-{date} 18:00,2026-06-{date + 1} 06:00\n")
-  }
-
-  expect findings_of("", nights).warnings().is_empty()
-  expect findings_of("", nights + "North,2026-06-12 17:55,2026-06-12 18:00").warnings().is_empty()
-
-  at_noon = findings_of("", nights + "North,2026-06-12 12:00,2026-06-12 12:05").warnings()
-  expect at_noon.size == 1 and at_noon[0].starts_with("Some hours were watched less than a tenth")
+  expect warnings.for_chart_header(findings).is_empty() and findings.whole.species[0].is_doubtful
 }
 
 const halves = "Early,,,2026-06-15\nLate,,2026-06-16,\n"

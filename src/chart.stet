@@ -8,6 +8,7 @@ import ./effort { Effort }
 import ./local_time { hours_and_minutes }
 import ./pairs
 import ./sun { Daylight }
+import ./warnings
 
 const margin = 30
 const columns = 4
@@ -30,8 +31,8 @@ fn Page.add_line(edit self, text: Str, size: Int, color: Str) {
   )
 }
 
-fn Page.add_warnings(edit self, warnings: [Text]) {
-  for warning in warnings { @add_line("{warning}.", 13, warning_ink) }
+fn Page.add_warnings(edit self, lines: [Text]) {
+  for line in lines { @add_line("{line}.", 13, warning_ink) }
 }
 
 fn Page.add_section(
@@ -80,7 +81,7 @@ fn Page.add_header(edit self, findings: Findings) {
     13,
     faint_ink,
   )
-  @add_warnings(findings.warnings())
+  @add_warnings(warnings.for_chart_header(findings))
 }
 
 fn Page.add_large_heading(edit self, text: Str) {
@@ -161,7 +162,7 @@ pub fn draw(findings: Findings) -> Text {
   for clocks in findings.shown() {
     if clocks.part_name is some(name) {
       page.add_large_heading(name)
-      page.add_warnings(clocks.warnings(findings.settings))
+      page.add_warnings(warnings.for_chart_part(clocks, findings.settings))
     }
 
     page.add_clocks(clocks, findings, colors)

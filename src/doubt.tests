@@ -1,10 +1,11 @@
 import math { tau }
-import ./activity { Settings }
+import ./activity { Findings, Settings }
 import ./effort { slot_length }
 import ./helpers { SunRow, daily, findings_of, stamp, sun_file }
 import ./local_time { day, hour }
 import ./bursts
 import ./survey { Survey }
+import ./warnings
 
 // A camera that works between these hours, on each of some days.
 fn camera(from: Int, until: Int, days: Int = 1) -> Effort {
@@ -120,6 +121,10 @@ fn plain_ratio(source: Survey, species: Int, smoothing: Smoothing) -> F64 {
   lowest / highest
 }
 
+fn doubt_lines(findings: Findings) -> List<Text> {
+  warnings.for_standard_error(findings).filter(line => line.contains("may reflect"))
+}
+
 test "a species is doubtful when the plain model says so, with or without --species" (
   sites: [Site; 3],
   sun: [SunRow; 2],
@@ -134,7 +139,7 @@ test "a species is doubtful when the plain model says so, with or without --spec
 
     var alone = copy findings
     alone.keep_only([name])
-    expect alone.whole.doubts() == findings.whole.doubts().filter(line => line.starts_with(name))
+    expect doubt_lines(alone) == doubt_lines(findings).filter(line => line.starts_with(name))
   }
 }
 

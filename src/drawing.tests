@@ -13,6 +13,7 @@ import ./local_time { day, hour, minute }
 import ./samples { Piece }
 import ./sun { Daylight, SunTime }
 import ./survey
+import ./warnings
 
 type Animal = eland | kudu | zebra
 type Seconds = Int where 2 <= it <= day
@@ -481,14 +482,14 @@ test "the table has a row for each card, in the same order and with the same fig
 ) {
   findings = sample.findings(pieces)
   cards = cards_of(chart.draw(findings)).filter(card => names_on(card) != ["Hours watched"])
-  (rows, warnings) = (csv.rows(figures.write(findings), ','), findings.all_warnings())
+  (rows, warned) = (csv.rows(figures.write(findings), ','), warnings.for_standard_error(findings))
   expect rows.size == 1 + cards.size
   for index, card in cards {
     [part, species, other_part, other_species, visits, _, peak, overlap, doubtful] =
       rows[1 + index] else panic("a row has nine cells")
     expect card.contains("may reflect") == (doubtful == "yes")
     untimed = "{if part == "" { "" } else { "{part}: " }}{species}'s peak is too near"
-    is_untimed = overlap == "" and warnings.any(line => line.starts_with(untimed))
+    is_untimed = overlap == "" and warned.any(line => line.starts_with(untimed))
     expect paths_of(card, "curve").size
       == Int(peak != "") + Int(is_untimed) + 2 * Int(overlap != "")
     expect card.contains(if overlap == "" { ">{visits} visit" } else { ">{overlap}% overlap<" })

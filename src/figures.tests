@@ -4,6 +4,7 @@ import ./curves { Smoothing }
 import ./effort { Slot, slot_count }
 import ./helpers { at, clock, daily, findings_of, stamp }
 import ./local_time { day, minute }
+import ./warnings
 
 test "hours have one decimal and no commas, and halves are rounded up" {
   expect [1, 179, 180, 539, 540, 3600, 4500, 36_000_000].map(seconds => as_hours(seconds))
@@ -92,7 +93,7 @@ test "a peak is blank, with a warning, just when it's within the smoothing of a 
   is_near = hatched.any(slot => minutes_between(slot * slot_length, highest) <= smoothing)
 
   expect peak_in(findings) == if is_near { none } else { some(highest) }
-  expect findings.all_warnings()
+  expect warnings.for_standard_error(findings)
     == List.filled(Int(is_near), "Lion's peak is too near unwatched hours to be timed")
 }
 

@@ -8,6 +8,7 @@ import ./curves { Smoothing }
 import ./figures
 import ./rows { Problem, Source }
 import ./survey
+import ./warnings
 
 const defaults = Settings {}
 
@@ -87,7 +88,7 @@ fn make_chart(options: Options) -> Text {
 
   var findings = activity.analyze(source, settings)
   if not options.species.is_empty() { findings.keep_only(options.species) }
-  for warning in findings.all_warnings() {
+  for warning in warnings.for_standard_error(findings) {
     io.print_error("waterhole: {system.unquoted_line(warning)}")
   }
 

@@ -4,6 +4,7 @@ import ./helpers { SunRow, all_june, daily, findings_of, stamp, sun_file }
 import ./local_time { day, hour, minute }
 import ./samples { Piece, Sample, Second }
 import ./survey
+import ./warnings
 
 const settings = Settings { gap: 0, min_visits: 1, night: true }
 
@@ -21,7 +22,7 @@ test "there's no share without a curve, or if none was asked for" {
   (min_visits, night, share) =
     each<(Int, Bool, Int?)>((3, true, 100), (4, true, none), (3, false, none))
   findings = findings_of(daily("Lion", "22:00", 3), settings: Settings { min_visits, night })
-  expect findings.whole.species[0].night == share and findings.warnings().is_empty()
+  expect findings.whole.species[0].night == share and warnings.for_chart_header(findings).is_empty()
 }
 
 // A camera's hours on each of June's first days.
@@ -61,7 +62,8 @@ test "there's no share if some hours were never watched, and a warning says so" 
   cameras = "camera,start,end\n" + working("North", start, end, 30)
   findings = findings_of(daily("Lion", "07:00", 30), cameras, settings: settings)
   expect findings.whole.species[0].night is none
-  expect findings.warnings() == ["Some hours were never watched, so no night share is given"]
+  expect warnings.for_chart_header(findings)
+    == ["Some hours were never watched, so no night share is given"]
 }
 
 test "each part goes by its own hours" {
@@ -72,7 +74,7 @@ test "each part goes by its own hours" {
     parts: "North,North,,\nHide,Hide,,",
   )
   expect findings.parts.map(clocks => clocks.species[0].night) == [some(0), none]
-  expect findings.all_warnings()
+  expect warnings.for_standard_error(findings)
     == ["Hide: Some hours were never watched, so no night share is given"]
 }
 
@@ -136,10 +138,11 @@ test "a share is withheld, with a warning, just when some visit gains more than 
   findings = lion_in(hours)
   share: Int? = if is_withheld { none } else { (200 * by_night + total) / (2 * total) }
   expect findings.whole.species[0].night == share
-  expect findings.all_warnings().filter(line => line.contains("night share")) == List.filled(
-    Int(is_withheld),
-    "Lion's night share rests too much on one visit, so it isn't given",
-  )
+  expect warnings.for_standard_error(findings).filter(line => line.contains("night share"))
+    == List.filled(
+      Int(is_withheld),
+      "Lion's night share rests too much on one visit, so it isn't given",
+    )
 }
 
 test "with whole dates, it's a count by each date's own sun, however long a part's nights are" (
