@@ -21,7 +21,7 @@ pub data Settings {
   gap: GapMinutes = 30,
   smoothing: Smoothing = 45,
   min_visits: MinVisits = 20,
-  night: Bool = false,  // Give each species' share by night.
+  wants_night_share: Bool = false,
 }
 
 // One species' clock.
@@ -30,9 +30,7 @@ pub type Activity {
   pub readonly visits: List<SunTime>,
   pub readonly curve: Curve?,
   pub readonly is_doubtful: Bool,  // The curve may reflect the cameras' hours.
-  pub readonly night: Int?,        // This is the percentage of its activity that's by night.
-  // That percentage is withheld, since the correction gave one visit too much weight.
-  pub readonly rests_on_one_visit: Bool = false,
+  pub readonly night_share: night.Share,
 }
   // A species with only ticks is never doubtful.
   claim if @is_doubtful { @curve is not none }
@@ -50,22 +48,24 @@ pub fn Activity.new(
   claim result.visits == old visits
   claim result.has_right_curve(watched, settings)
   claim result.has_right_doubt(by_camera, cameras, watched, settings)
-  claim result.is_weighed_by(weights)
+  claim result.is_weighed_by(weights, settings)
 
+  night_share = night_share_of(visits, weights, settings)
   if visits.size < settings.min_visits {
-    return Activity { name, visits, curve: none, is_doubtful: false, night: none }
+    return Activity { name, visits, curve: none, is_doubtful: false, night_share }
   }
 
   curve = curves.smooth(visits, watched, settings.smoothing)
   is_doubtful = doubt.is_doubtful(by_camera, cameras, watched, settings.smoothing)
-  share = if weights is some(known) { known.share(visits) } else { none }
-  rests_on_one_visit = weights is not none and share is none
-  Activity { name, visits, curve, is_doubtful, night: share, rests_on_one_visit }
+  Activity { name, visits, curve, is_doubtful, night_share }
 }
 
-// Returns true if it has enough visits for a share by night, and they couldn't be weighed at all.
-pub fn Activity.lacks_weights(self) -> Bool {
-  @curve is not none and @night is none and not @rests_on_one_visit
+// If a share is wanted, there are `weights` unless some hours were never watched.
+fn night_share_of(visits: [SunTime], weights: Weights?, settings: Settings) -> night.Share {
+  if not settings.wants_night_share { return :not_asked_for }
+  if visits.size < settings.min_visits { return :too_few_visits }
+  known = weights else return :hours_unwatched
+  known.share(visits)
 }
 
 // Returns none if there's no curve, or its peak is too near unwatched hours to be timed.
@@ -105,7 +105,7 @@ fn Clocks.new(
     watching_shows(slot, schedules, source.almanac)
   }
 
-  weights = if settings.night {
+  weights = if settings.wants_night_share {
     night.weigh(watched, add_up_whole_dates(schedules, source.almanac), source.almanac.anchors)
   } else {
     none
@@ -273,7 +273,7 @@ pub proof fn parts_add_up(source: Survey, settings: Settings) {
 // When the cameras work whole dates, every species with a curve has a share by night, in the whole
 // survey and in each part, and it's a plain count of its visits.
 pub proof fn whole_dates_give_counts(source: Survey, settings: Settings) {
-  require settings.night, are_whole_dates(source.schedules)
+  require settings.wants_night_share, are_whole_dates(source.schedules)
   claim if analyze(source, settings) returns findings {
     findings.whole.have_counted_shares(findings.anchors)
       and every clocks in findings.parts { clocks.have_counted_shares(findings.anchors) }
@@ -301,7 +301,7 @@ spec fn are_whole_dates(schedules: [Schedule]) -> Bool {
 
 spec fn Clocks.have_counted_shares(self, anchors: Daylight) -> Bool {
   every one in @species {
-    if one.curve is not none { night.is_count(one.night, one.visits, anchors) }
+    if one.curve is not none { night.is_count(one.night_share, one.visits, anchors) }
   }
 }
 
@@ -589,12 +589,11 @@ spec fn is_possible(possible: Effort, schedules: [Schedule], almanac: Almanac) -
   }
 }
 
-spec fn Activity.is_weighed_by(self, weights: Weights?) -> Bool {
-  if @curve is not none and weights is some(known) {
-    known.give(@night, @visits) and @rests_on_one_visit == (@night is none)
-  } else {
-    @night is none and not @rests_on_one_visit
-  }
+spec fn Activity.is_weighed_by(self, weights: Weights?, settings: Settings) -> Bool {
+  if not settings.wants_night_share { return @night_share is :not_asked_for }
+  if @curve is none { return @night_share is :too_few_visits }
+  known = weights else return @night_share is :hours_unwatched
+  known.give(@night_share, @visits)
 }
 
 // A share goes by the species' own visits and the cameras' hours, and by no setting such as the
@@ -606,10 +605,10 @@ spec fn Activity.has_right_share(
   watched: Effort,
   settings: Settings,
 ) -> Bool {
-  if not settings.night or @curve is none { return @night is none and not @rests_on_one_visit }
+  if not settings.wants_night_share { return @night_share is :not_asked_for }
+  if @curve is none { return @night_share is :too_few_visits }
   any possible: Effort {
     is_possible(possible, schedules, almanac)
-      and night.is_share(@night, @visits, watched, possible, almanac.anchors)
-      and @rests_on_one_visit == (@night is none and not night.has_gap(watched, possible))
+      and night.is_share(@night_share, @visits, watched, possible, almanac.anchors)
   }
 }

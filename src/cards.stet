@@ -39,15 +39,15 @@ fn card(
   caption: Str,
   detail: Str,
   is_doubtful: Bool = false,
-  night: Int? = none,
+  percent_by_night: Int? = none,
 ) -> Html {
-  night_line: Html = if night is some(share) {
-    "\n<text y=\"{340 + night_line_height}\" font-size=\"13\">{share}% by night</text>"
+  night_line: Html = if percent_by_night is some(percent) {
+    "\n<text y=\"{340 + night_line_height}\" font-size=\"13\">{percent}% by night</text>"
   } else {
     ""
   }
 
-  warning_y = if night is none { 353 } else { 353 + night_line_height }
+  warning_y = if percent_by_night is none { 353 } else { 353 + night_line_height }
   warning: Html = if is_doubtful {
     "\n<text y=\"{warning_y}\" font-size=\"11\" fill=\"{warning_ink}\">may reflect the cameras' hours</text>"
   } else {
@@ -116,7 +116,7 @@ pub fn hours_watched(watched: Effort, face: Size) -> Html {
 }
 
 pub fn species(one: Activity, findings: Findings, colors: Colors, face: Size) -> Html {
-  Activity { name, visits, curve, is_doubtful, night, .. } = one
+  Activity { name, visits, curve, is_doubtful, night_share, .. } = one
   color = colors.of(name)
   heading = title([(name, color)])
   caption = visits.size.with_noun("visit")
@@ -134,7 +134,7 @@ pub fn species(one: Activity, findings: Findings, colors: Colors, face: Size) ->
     caption,
     "peak: {two_figures(100.0 * peak)} per 100 camera-hours",
     is_doubtful,
-    night,
+    night_share.percentage(),
   )
 }
 

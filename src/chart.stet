@@ -102,7 +102,7 @@ fn Page.add_clocks(edit self, clocks: Clocks, findings: Findings, colors: Colors
     "Ticks mark visits. Area shows visits per hour watched, smoothed over {findings.settings.smoothing} minutes, "
       + "with each species' peak on the dotted ring. Any hatched hours were never watched.",
     singles,
-    cards.height + if findings.settings.night { cards.night_line_height } else { 0 },
+    cards.height + if findings.settings.wants_night_share { cards.night_line_height } else { 0 },
   )
 
   overlaps = pairs.compare(clocks.species).map(pair => cards.pair(pair, clocks, colors, face))

@@ -524,9 +524,9 @@ test "any parts' names stay on their own card, and comparisons don't run into ea
   expect last[4] - last[0] >= 394.0 and page.y - last[5] >= 394.0
 }
 
-fn with_night(sample: samples.Sample, pieces: [Piece], night: Bool = true) -> Findings {
+fn with_night(sample: samples.Sample, pieces: [Piece], wants_night_share: Bool = true) -> Findings {
   source = sample.survey(pieces, has_steady_camera: true)
-  activity.analyze(source, Settings { ..sample.settings(), night })
+  activity.analyze(source, Settings { ..sample.settings(), wants_night_share })
 }
 
 test "each card has the share by night that's in its row, or neither has one" (
@@ -546,7 +546,7 @@ test "each card has the share by night that's in its row, or neither has one" (
   }
 
   expect rows.filter(row => row[3] == "").map(row => row[9].to_int())
-    == findings.shown().flat_map(clocks => clocks.species.map(one => one.night))
+    == findings.shown().flat_map(clocks => clocks.species.map(one => one.night_share.percentage()))
 }
 
 // Returns what a card draws, apart from its share by night and where its mark of doubt stands.
@@ -573,7 +573,7 @@ test "the share by night is clear of the other lines, the mark of doubt and the 
     sightings.add("{if name == "A" { "Dam" } else { "North" }},{name},2026-06-01 12:00\n")
   }
 
-  settings = Settings { min_visits: 1, night: true }
+  settings = Settings { min_visits: 1, wants_night_share: true }
   svg = chart.draw(helpers.findings_of(sightings, cameras, settings: settings))
   tops = svg.lines()
     .filter(line => line.ends_with(`text-anchor="middle">`))

@@ -17,14 +17,14 @@ data Row {
   peak: Text = "",
   overlap: Text = "",
   is_doubtful: Bool,
-  night: Text = "",
+  night_share: Text = "",
 }
 
-fn Row.line(self, has_night: Bool) -> Text {
+fn Row.line(self, has_night_column: Bool) -> Text {
   names = [@part, @species, @other_part, @other_species].map(name => quoted(name)).join(",")
   doubtful = if @is_doubtful { "yes" } else { "no" }
   cells = "{names},{@visits},{@hours},{@peak},{@overlap},{doubtful}"
-  if has_night { "{cells},{@night}\n" } else { "{cells}\n" }
+  if has_night_column { "{cells},{@night_share}\n" } else { "{cells}\n" }
 }
 
 // The csv library would also quote a name that starts with a byte-order mark.
@@ -49,10 +49,10 @@ fn add_clocks(edit text: Text, clocks: Clocks, settings: Settings) {
       hours: as_hours(clocks.watched.total()),
       peak: one.peak_slot(settings).map(slot => hours_and_minutes(slot * slot_length)) else "",
       is_doubtful: one.is_doubtful,
-      night: one.night.map(share => "{share}") else "",
+      night_share: one.night_share.percentage().map(percent => "{percent}") else "",
     }
 
-    text.add(row.line(settings.night))
+    text.add(row.line(settings.wants_night_share))
   }
 
   for pair in pairs.compare(clocks.species) {
@@ -65,13 +65,13 @@ fn add_clocks(edit text: Text, clocks: Clocks, settings: Settings) {
       is_doubtful: pair.is_doubtful,
     }
 
-    text.add(row.line(settings.night))
+    text.add(row.line(settings.wants_night_share))
   }
 }
 
 pub fn write(findings: Findings) -> Text {
-  has_night = findings.settings.night
-  var text = if has_night { "{header},night\n" } else { "{header}\n" }
+  has_night_column = findings.settings.wants_night_share
+  var text = if has_night_column { "{header},night\n" } else { "{header}\n" }
   for clocks in findings.shown() { add_clocks(edit text, clocks, findings.settings) }
 
   for one in comparisons.list(findings) {
@@ -84,7 +84,7 @@ pub fn write(findings: Findings) -> Text {
       is_doubtful: one.is_doubtful(findings),
     }
 
-    text.add(row.line(has_night))
+    text.add(row.line(has_night_column))
   }
 
   text

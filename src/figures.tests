@@ -21,7 +21,7 @@ test "a cell is quoted only if it holds a comma, a quote or a line break" {
 test "any names read back as they were written" (names: [Text; 4]) {
   [part, species, other_part, other_species] = names
   row = Row { part, species, other_part, other_species, is_doubtful: true }
-  expect csv.rows("{header}\n{row.line(has_night: false)}", ',')[1..]
+  expect csv.rows("{header}\n{row.line(has_night_column: false)}", ',')[1..]
     == [[part, species, other_part, other_species, "", "", "", "", "yes"]]
 }
 

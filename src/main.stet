@@ -20,7 +20,7 @@ data Options {
   parts: cli.File?,  // compare these parts of the survey: part,camera,from,to
   out: cli.File?,  // save the chart or the table here, in place of printing it
   table: Bool,  // write the chart's figures as CSV, in place of the SVG
-  night: Bool,  // give the percentage of each species' activity that's by night
+  wants_night_share: Bool,  // give the percentage of each species' activity that's by night
   species: List<Text>,  // draw only this species, and any others that are named
   gap: GapMinutes = defaults.gap,  // a longer pause than this between pictures ends a visit
   smoothing: Smoothing = defaults.smoothing,  // how far each visit is spread around the clock
@@ -33,6 +33,7 @@ Options is cli.Cli {
   cameras as "--cameras FILE",
   parts as "--parts FILE",
   out as "-o --out FILE",
+  wants_night_share as "--night",
   species as "--species NAME",
   gap as "--gap MINUTES",
   smoothing as "--smoothing MINUTES"
@@ -83,7 +84,7 @@ fn make_chart(options: Options) -> Text {
     gap: options.gap,
     smoothing: options.smoothing,
     min_visits: options.min_visits,
-    night: options.night,
+    wants_night_share: options.wants_night_share,
   }
 
   var findings = activity.analyze(source, settings)

@@ -5,6 +5,18 @@ import big { Integer }
 import ./effort { Effort, slot_count, slot_length, slot_of }
 import ./sun { Daylight, SunTime }
 
+// A species' share by night, or the reason that it has none. If several apply, it's the first.
+pub type Share =
+  | not_asked_for
+  | too_few_visits
+  | hours_unwatched     // Any figure would take those hours for quiet.
+  | rests_on_one_visit  // The correction gave one visit too much weight.
+  | percent(Int)
+
+pub fn Share.percentage(self) -> Int? {
+  if self is :percent(amount) { amount } else { none }
+}
+
 // What a visit in each slot counts for. Only the ratios matter, and they're exact, so that a share
 // that's on a half is always rounded up.
 pub type Weights { by_slot: List<Integer>, anchors: Daylight }
@@ -50,9 +62,8 @@ pub fn weigh(watched: Effort, possible: Effort, anchors: Daylight) -> Weights? {
   Weights { by_slot, anchors }
 }
 
-// Returns a whole percentage, with halves rounded up, or none if it would rest too much on one
-// visit.
-pub fn Weights.share(self, visits: [SunTime]) -> Int? {
+// Returns a whole percentage, with halves rounded up, unless it would rest too much on one visit.
+pub fn Weights.share(self, visits: [SunTime]) -> Share {
   claim @give(result, visits)
 
   var by_night = Integer.from_int(0), total = Integer.from_int(0)
@@ -68,11 +79,11 @@ pub fn Weights.share(self, visits: [SunTime]) -> Int? {
   // Unweighted, each of n visits is 1/n of the total. None may be raised above 1/n + 1/10.
   limit = total.mul_int(10 + visits.size)
   if visits.any(visit => @by_slot[slot_of(visit)].mul_int(10 * visits.size).compare(limit) > 0) {
-    return none
+    return :rests_on_one_visit
   }
 
   percent = by_night.mul_int(100).div_rounded(total, :half_up) else panic("some visit has weight")
-  percent.to_int() else panic("it's at most 100")
+  :percent(percent.to_int() else panic("it's at most 100"))
 }
 
 // Some hours came round on the cameras' dates, and were never watched.
@@ -103,10 +114,13 @@ pub spec fn Weights.are_for(self, watched: Effort, possible: Effort, anchors: Da
   }
 }
 
-pub spec fn Weights.give(self, share: Int?, visits: [SunTime]) -> Bool {
+pub spec fn Weights.give(self, share: Share, visits: [SunTime]) -> Bool {
   total = visits.sum(visit => @at(visit))
-  if any visit in visits { gains_too_much(@at(visit), total, visits.size) } { return share is none }
-  share is some(percent)
+  if any visit in visits { gains_too_much(@at(visit), total, visits.size) } {
+    return share is :rests_on_one_visit
+  }
+
+  share is :percent(percent)
     and is_percentage(percent, by_night_of(visits, @anchors).sum(visit => @at(visit)), total)
 }
 
@@ -133,19 +147,18 @@ spec fn rests_on_one_visit(visits: [SunTime], watched: Effort, possible: Effort)
   }
 }
 
-// Says that a share is right for these visits and hours, or is rightly withheld.
+// Says that a share is right for these visits and hours, or is withheld for the right reason.
 pub spec fn is_share(
-  share: Int?,
+  share: Share,
   visits: [SunTime],
   watched: Effort,
   possible: Effort,
   anchors: Daylight,
 ) -> Bool {
-  if has_gap(watched, possible) or rests_on_one_visit(visits, watched, possible) {
-    return share is none
-  }
+  if has_gap(watched, possible) { return share is :hours_unwatched }
+  if rests_on_one_visit(visits, watched, possible) { return share is :rests_on_one_visit }
 
-  share is some(percent)
+  share is :percent(percent)
     and is_percentage(
       percent,
       by_night_of(visits, anchors).sum(visit => weight_of(visit / slot_length, watched, possible)),
@@ -165,7 +178,7 @@ pub proof fn weights_undo_watching(slot: Int, watched: Effort, possible: Effort)
 
 // When all the possible watching was done, the share is a plain count of visits.
 pub proof fn full_watching_counts(
-  share: Int?,
+  share: Share,
   visits: [SunTime],
   watched: Effort,
   possible: Effort,
@@ -189,6 +202,7 @@ pub proof fn full_watching_counts(
   )
 }
 
-pub spec fn is_count(share: Int?, visits: [SunTime], anchors: Daylight) -> Bool {
-  share is some(percent) and is_percentage(percent, by_night_of(visits, anchors).size, visits.size)
+pub spec fn is_count(share: Share, visits: [SunTime], anchors: Daylight) -> Bool {
+  share is :percent(percent)
+    and is_percentage(percent, by_night_of(visits, anchors).size, visits.size)
 }

@@ -6,23 +6,30 @@ import ./samples { Piece, Sample, Second }
 import ./survey
 import ./warnings
 
-const settings = Settings { gap: 0, min_visits: 1, night: true }
+const settings = Settings { gap: 0, min_visits: 1, wants_night_share: true }
 
-fn share_of(sightings: Str, cameras: Str = all_june) -> Int? {
-  findings_of(sightings, cameras, settings: settings).whole.species[0].night
+fn share_of(sightings: Str, cameras: Str = all_june) -> Share {
+  findings_of(sightings, cameras, settings: settings).whole.species[0].night_share
 }
 
 test "the share is a whole percentage, with halves rounded up" {
-  (by_night, by_day, share) =
+  (by_night, by_day, percent) =
     each((6, 2, 75), (1, 7, 13), (7, 1, 88), (1, 2, 33), (2, 1, 67), (0, 1, 0), (1, 0, 100))
-  expect share_of(daily("Lion", "22:00", by_night) + daily("Lion", "10:00", by_day)) == share
+  expect share_of(daily("Lion", "22:00", by_night) + daily("Lion", "10:00", by_day))
+    == :percent(percent)
 }
 
 test "there's no share without a curve, or if none was asked for" {
-  (min_visits, night, share) =
-    each<(Int, Bool, Int?)>((3, true, 100), (4, true, none), (3, false, none))
-  findings = findings_of(daily("Lion", "22:00", 3), settings: Settings { min_visits, night })
-  expect findings.whole.species[0].night == share and warnings.for_chart_header(findings).is_empty()
+  (min_visits, wants_night_share, share) = each<(Int, Bool, Share)>(
+    (3, true, :percent(100)),
+    (4, true, :too_few_visits),
+    (3, false, :not_asked_for),
+    (4, false, :not_asked_for),
+  )
+  findings =
+    findings_of(daily("Lion", "22:00", 3), settings: Settings { min_visits, wants_night_share })
+  expect findings.whole.species[0].night_share == share
+    and warnings.for_chart_header(findings).is_empty()
 }
 
 // A camera's hours on each of June's first days.
@@ -36,17 +43,18 @@ test "a second camera for a few hours doesn't make them busier" {
   sightings = daily("Kudu", "12:00", 30)
     + daily("Kudu", "20:00", 30)
     + daily("Kudu", time, 30).replace("North", "Hide")
-  expect share_of(sightings, all_june + working("Hide", start, end, 30)) == 50
+  expect share_of(sightings, all_june + working("Hide", start, end, 30)) == :percent(50)
 }
 
 test "an animal that's seen on the few nights that were watched isn't taken for a day animal" {
   cameras = "camera,start,end\nNorth,2026-06-01 00:00,2026-06-04 00:00\n"
     + working("North", "06:00", "18:00", 30)
   once = daily("Kudu", "12:00", 30) + daily("Kudu", "22:00", 3)
-  expect share_of(once + daily("Kudu", "13:00", 30) + daily("Kudu", "23:00", 3), cameras) == 50
+  expect share_of(once + daily("Kudu", "13:00", 30) + daily("Kudu", "23:00", 3), cameras)
+    == :percent(50)
 
   // With half as many visits, each by night goes from 3% of them to 17%.
-  expect share_of(once, cameras) is none
+  expect share_of(once, cameras) is :rests_on_one_visit
 }
 
 test "a corrected share that's on a half is rounded up too" {
@@ -54,14 +62,14 @@ test "a corrected share that's on a half is rounded up too" {
   cameras = "camera,start,end\nNorth,2026-06-01 00:00,2026-06-04 00:00\n"
     + working("North", "06:00", "18:00", 7)
   by_day = List.filled_by(7, index => daily("Kudu", "1{index}:00", 7)).join("")
-  expect share_of(by_day + daily("Kudu", "22:00", 3), cameras) == 13
+  expect share_of(by_day + daily("Kudu", "22:00", 3), cameras) == :percent(13)
 }
 
 test "there's no share if some hours were never watched, and a warning says so" {
   (start, end) = each(("06:00", "18:00"), ("06:00", "18:05"), ("00:05", "23:59"))
   cameras = "camera,start,end\n" + working("North", start, end, 30)
   findings = findings_of(daily("Lion", "07:00", 30), cameras, settings: settings)
-  expect findings.whole.species[0].night is none
+  expect findings.whole.species[0].night_share is :hours_unwatched
   expect warnings.for_chart_header(findings)
     == ["Some hours were never watched, so no night share is given"]
 }
@@ -73,7 +81,8 @@ test "each part goes by its own hours" {
     settings: settings,
     parts: "North,North,,\nHide,Hide,,",
   )
-  expect findings.parts.map(clocks => clocks.species[0].night) == [some(0), none]
+  expect findings.parts.map(clocks => clocks.species[0].night_share)
+    == [:percent(0), :hours_unwatched]
   expect warnings.for_standard_error(findings)
     == ["Hide: Some hours were never watched, so no night share is given"]
 }
@@ -92,7 +101,7 @@ test "a steady animal's share is the night's share of the day, however unevenly 
   source = survey.read_csv("camera,species,time\n{sightings}", sun, cameras)
 
   // 15 of 24 hours is 62.5%.
-  expect activity.analyze(source, settings).whole.species[0].night == 63
+  expect activity.analyze(source, settings).whole.species[0].night_share == :percent(63)
 }
 
 type Dates = Int where 1 <= it <= 12
@@ -121,8 +130,8 @@ test "a lone visit by day costs its own part of the share, and at most ten point
   by_night: [Hour; 2],
 ) {
   lion = lion_in([Hour { dates, visits: 1 }, by_night[0], by_night[1]]).whole.species[0]
-  if lion.night is some(share) {
-    expect F64(100 - share) <= 100.0 / F64(lion.visits.size) + 10.5
+  if lion.night_share is :percent(percent) {
+    expect F64(100 - percent) <= 100.0 / F64(lion.visits.size) + 10.5
   }
 }
 
@@ -136,8 +145,9 @@ test "a share is withheld, with a warning, just when some visit gains more than 
   by_night = weights[hours[0].visits..].sum()
 
   findings = lion_in(hours)
-  share: Int? = if is_withheld { none } else { (200 * by_night + total) / (2 * total) }
-  expect findings.whole.species[0].night == share
+  percent = (200 * by_night + total) / (2 * total)
+  share: Share = if is_withheld { :rests_on_one_visit } else { :percent(percent) }
+  expect findings.whole.species[0].night_share == share
   expect warnings.for_standard_error(findings).filter(line => line.contains("night share"))
     == List.filled(
       Int(is_withheld),
@@ -163,7 +173,8 @@ test "with whole dates, it's a count by each date's own sun, however long a part
       moment % day < sun[moment / day].sunrise or moment % day >= sun[moment / day].sunset
     })
 
-    expect parts[index].species[0].night == (200 * by_night + own.size) / (2 * own.size)
+    expect parts[index].species[0].night_share
+      == :percent((200 * by_night + own.size) / (2 * own.size))
   }
 }
 
@@ -174,20 +185,21 @@ test "a camera may work on the calendar's first and last dates" {
     "date,sunrise,sunset\n{date},06:00,18:00",
     "camera,start,end\nA,{date} 00:00,{date} 23:59:59",
   )
-  expect activity.analyze(source, settings).whole.species[0].night == 50
+  expect activity.analyze(source, settings).whole.species[0].night_share == :percent(50)
 }
 
 // A fourth camera works all three dates, so that there's a share to compare.
-fn shares(sample: Sample, pieces: [Piece], smoothing: Smoothing, only: [Text] = []) -> List<Int?> {
+fn shares(sample: Sample, pieces: [Piece], smoothing: Smoothing, only: [Text] = []) -> List<Share> {
   var findings = activity.analyze(sample.survey(pieces, has_steady_camera: true), Settings {
     ..sample.settings(),
     smoothing,
-    night: true,
+    wants_night_share: true,
   })
 
   if not only.is_empty() { findings.keep_only(only) }
-  findings.shown()
-    .flat_map(clocks => clocks.species.filter(one => one.name == "kudu").map(one => one.night))
+  findings.shown().flat_map(
+    clocks => clocks.species.filter(one => one.name == "kudu").map(one => one.night_share)
+  )
 }
 
 test "neither the smoothing nor the choice of species changes a share" (

@@ -40,7 +40,7 @@ fn about_hours(clocks: Clocks, settings: Settings) -> List<Text> {
     )
   }
 
-  if settings.night and clocks.species.any(one => one.lacks_weights()) {
+  if clocks.species.any(one => one.night_share is :hours_unwatched) {
     lines.push("Some hours were never watched, so no night share is given")
   }
 
@@ -55,7 +55,7 @@ fn about_species(species: [Activity], settings: Settings) -> List<Text> {
       peaks.push("{one.name}'s peak is too near unwatched hours to be timed")
     }
 
-    if one.rests_on_one_visit {
+    if one.night_share is :rests_on_one_visit {
       shares.push("{one.name}'s night share rests too much on one visit, so it isn't given")
     }
 

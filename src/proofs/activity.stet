@@ -59,8 +59,8 @@ proof fn share_is_right(
   watched: Effort,
   settings: Settings,
 ) {
-  require one.is_weighed_by(weights), are_watched(one.visits, watched)
-  require if settings.night {
+  require one.is_weighed_by(weights, settings), are_watched(one.visits, watched)
+  require if settings.wants_night_share {
     any possible: Effort {
       is_possible(possible, schedules, almanac)
         and (weights is none) == night.has_gap(watched, possible)
@@ -76,7 +76,7 @@ proof fn share_is_right(
     prove every possible: Effort {
       if known.are_for(watched, possible, almanac.anchors)
           and not night.has_gap(watched, possible) {
-        night.is_share(one.night, one.visits, watched, possible, almanac.anchors)
+        night.is_share(one.night_share, one.visits, watched, possible, almanac.anchors)
       }
     }
   }
@@ -134,7 +134,7 @@ proof fn shares_are_counts(
   source: Survey,
   settings: Settings,
 ) {
-  require settings.night, are_whole_dates(schedules)
+  require settings.wants_night_share, are_whole_dates(schedules)
   require clocks.are_made_of(firsts, schedules, source, settings)
   claim clocks.have_counted_shares(source.almanac.anchors)
 
@@ -152,12 +152,12 @@ proof fn shares_are_counts(
   prove every one in clocks.species {
     every possible: Effort {
       if is_possible(possible, schedules, source.almanac)
-          and night.is_share(one.night, one.visits, clocks.watched, possible, anchors) {
-        night.is_count(one.night, one.visits, anchors)
+          and night.is_share(one.night_share, one.visits, clocks.watched, possible, anchors) {
+        night.is_count(one.night_share, one.visits, anchors)
       }
     }
   } by {
-    night.full_watching_counts(one.night, one.visits, clocks.watched, possible, anchors)
+    night.full_watching_counts(one.night_share, one.visits, clocks.watched, possible, anchors)
   }
 }
 
@@ -173,7 +173,7 @@ proof fn part_shares_are_counts(
   source: Survey,
   settings: Settings,
 ) {
-  require settings.night, are_whole_dates(source.schedules)
+  require settings.wants_night_share, are_whole_dates(source.schedules)
   require clocks.are_of_part(one, firsts, source, settings)
   claim clocks.have_counted_shares(source.almanac.anchors)
 
