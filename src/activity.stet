@@ -13,6 +13,7 @@ import ./parts { Part }
 import ./rows { Problem }
 import ./sun { Almanac, Daylight, SunTime }
 import ./survey { Survey }
+import ./watching { are_hours_of, are_whole_dates, is_possible, seconds_watched, was_watched }
 
 pub type GapMinutes = u32
 pub type MinVisits = Int where it >= 1
@@ -97,16 +98,17 @@ fn Clocks.new(
   claim result.are_made_of(firsts, schedules, source, settings)
   claim result.have_right_curves(settings) and result.part_name == part_name
 
-  cameras = schedules.map(schedule => add_up_watching(schedule, source.almanac))
+  cameras = schedules.map(schedule => watching.add_up(schedule, source.almanac))
   watched = effort.pool(cameras)
   prove every slot in 0..slot_count {
     (watched.seconds[slot] > 0) == was_watched(slot, schedules, source.almanac)
   } by {
-    watching_shows(slot, schedules, source.almanac)
+    watching.watching_shows(slot, schedules, source.almanac)
   }
 
   weights = if settings.wants_night_share {
-    night.weigh(watched, add_up_whole_dates(schedules, source.almanac), source.almanac.anchors)
+    possible = watching.add_up_whole_dates(schedules, source.almanac)
+    night.weigh(watched, possible, source.almanac.anchors)
   } else {
     none
   }
@@ -291,14 +293,6 @@ pub proof fn whole_dates_give_counts(source: Survey, settings: Settings) {
   }
 }
 
-spec fn are_whole_dates(schedules: [Schedule]) -> Bool {
-  every schedule in schedules {
-    every moment: Int {
-      effort.covers(schedule.periods, moment) == effort.is_on_dates(schedule.periods, moment)
-    }
-  }
-}
-
 spec fn Clocks.have_counted_shares(self, anchors: Daylight) -> Bool {
   every one in @species {
     if one.curve is not none { night.is_count(one.night_share, one.visits, anchors) }
@@ -334,44 +328,6 @@ spec fn Clocks.are_sum_of(self, by_part: [Clocks], names: [Text]) -> Bool {
         by_part.sum(clocks => clocks.count_visits(name, place)) == @count_visits(name, place)
       }
     }
-}
-
-fn add_up_watching(schedule: Schedule, almanac: Almanac) -> Effort {
-  proved require survey.is_known(schedule.periods, almanac)
-  claim every slot in 0..slot_count {
-    result.seconds[slot] == seconds_worked(slot, schedule.periods, almanac)
-  }
-
-  var watched = Effort {}
-  for period in schedule.periods { watched.add(period, almanac) }
-
-  watched
-}
-
-// The watching that there would have been if each camera had worked the whole of its dates.
-fn add_up_whole_dates(schedules: [Schedule], almanac: Almanac) -> Effort {
-  proved require every schedule in schedules { survey.is_known(schedule.periods, almanac) }
-  claim is_possible(result, schedules, almanac)
-
-  effort.pool(schedules.map(schedule => add_up_dates(schedule, almanac)))
-}
-
-fn add_up_dates(schedule: Schedule, almanac: Almanac) -> Effort {
-  proved require survey.is_known(schedule.periods, almanac)
-  claim every slot in 0..slot_count {
-    result.seconds[slot] == seconds_on_dates(slot, schedule.periods, almanac)
-  }
-
-  dates = schedule.whole_dates()
-  proof dates_are_known(schedule.periods, dates.periods, almanac)
-  prove every slot in 0..slot_count {
-    seconds_worked(slot, dates.periods, almanac)
-      == seconds_on_dates(slot, schedule.periods, almanac)
-  } by {
-    periods_add_up(slot, dates.periods, last_moment, almanac)
-  }
-
-  add_up_watching(dates, almanac)
 }
 
 fn place_by_species(
@@ -478,22 +434,6 @@ spec fn Clocks.are_chosen_from(self, all: Clocks, names: [Text]) -> Bool {
     and identical(@species, all.species.filter(one => names.any(name => one.is_named(name))))
 }
 
-spec fn seconds_worked(slot: Int, periods: [Period], almanac: Almanac) -> Int {
-  periods.sum(period => effort.seconds_in(slot, period.start, period.end, almanac))
-}
-
-spec fn seconds_watched(slot: Int, schedules: [Schedule], almanac: Almanac) -> Int {
-  schedules.sum(schedule => seconds_worked(slot, schedule.periods, almanac))
-}
-
-spec fn was_watched(slot: Int, schedules: [Schedule], almanac: Almanac) -> Bool {
-  any schedule in schedules {
-    any period in schedule.periods {
-      any moment in period.start..period.end { effort.is_in_slot(almanac.place_of(moment), slot) }
-    }
-  }
-}
-
 spec fn without_repeats(pictures: [Picture]) -> [Picture] {
   claim every picture: Picture { result.count_of(picture) == Int(pictures.has(picture)) }
 
@@ -532,14 +472,6 @@ spec fn Activity.has_right_curve(self, watched: Effort, settings: Settings) -> B
     and every slot in 0..slot_count { (curve.values[slot] is none) == (watched.seconds[slot] <= 0) }
 }
 
-spec fn are_hours_of(cameras: [Effort], schedules: [Schedule], almanac: Almanac) -> Bool {
-  cameras.size == schedules.size and every camera, own in cameras {
-    every slot in 0..slot_count {
-      own.seconds[slot] == seconds_worked(slot, schedules[camera].periods, almanac)
-    }
-  }
-}
-
 spec fn are_visits_of(counts: VisitsByCamera, species: Int, firsts: [Picture]) -> Bool {
   every camera: Size {
     (counts.get(camera) else 0)
@@ -572,20 +504,6 @@ spec fn Activity.is_judged_as(
       are_hours_of(cameras, schedules, source.almanac)
         and @has_right_doubt(by_camera, cameras, watched, settings)
     }
-  }
-}
-
-spec fn seconds_on_dates(slot: Int, periods: [Period], almanac: Almanac) -> Int {
-  range_list(first_moment, last_moment).count(
-    moment => effort.is_on_dates(periods, moment)
-      and effort.is_in_slot(almanac.place_of(moment), slot)
-  )
-}
-
-spec fn is_possible(possible: Effort, schedules: [Schedule], almanac: Almanac) -> Bool {
-  every slot in 0..slot_count {
-    possible.seconds[slot]
-      == schedules.sum(schedule => seconds_on_dates(slot, schedule.periods, almanac))
   }
 }
 

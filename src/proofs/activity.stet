@@ -1,36 +1,6 @@
 // The lemmas behind the claims on `analyze`.
 part of activity
 
-proof fn watching_shows(slot: Int, schedules: [Schedule], almanac: Almanac) {
-  claim seconds_watched(slot, schedules, almanac) >= 0
-  claim (seconds_watched(slot, schedules, almanac) > 0) == was_watched(slot, schedules, almanac)
-
-  if schedules.last() is some(last) {
-    watching_shows(slot, schedules[..schedules.size - 1], almanac)
-    working_shows(slot, last.periods, almanac)
-  }
-}
-
-proof fn working_shows(slot: Int, periods: [Period], almanac: Almanac) {
-  claim seconds_worked(slot, periods, almanac) >= 0
-  claim (seconds_worked(slot, periods, almanac) > 0) == any period in periods {
-    any moment in period.start..period.end { effort.is_in_slot(almanac.place_of(moment), slot) }
-  }
-
-  if periods.last() is some(last) {
-    working_shows(slot, periods[..periods.size - 1], almanac)
-    seconds_show(slot, last.start, last.end, almanac)
-  }
-}
-
-proof fn seconds_show(slot: Int, start: Int, end: Int, almanac: Almanac) {
-  decreases end - start
-  claim (effort.seconds_in(slot, start, end, almanac) > 0)
-    == any moment in start..end { effort.is_in_slot(almanac.place_of(moment), slot) }
-
-  if start < end { seconds_show(slot, start, end - 1, almanac) }
-}
-
 // A visit's own second was watched.
 proof fn visits_are_watched(
   one: Activity,
@@ -107,26 +77,6 @@ proof fn order_is_ignored(
   }
 }
 
-proof fn dates_are_known(periods: [Period], dates: [Period], almanac: Almanac) {
-  require survey.is_known(periods, almanac)
-  require every moment: Int {
-    if effort.covers(dates, moment) { effort.is_on_dates(periods, moment) }
-  }
-
-  claim survey.is_known(dates, almanac)
-}
-
-proof fn all_is_watched(slot: Int, schedules: [Schedule], almanac: Almanac) {
-  require are_whole_dates(schedules)
-  claim schedules.sum(schedule => seconds_on_dates(slot, schedule.periods, almanac))
-    == seconds_watched(slot, schedules, almanac)
-
-  if schedules.last() is some(last) {
-    all_is_watched(slot, schedules[..schedules.size - 1], almanac)
-    periods_add_up(slot, last.periods, last_moment, almanac)
-  }
-}
-
 proof fn shares_are_counts(
   clocks: Clocks,
   firsts: [Picture],
@@ -146,7 +96,7 @@ proof fn shares_are_counts(
       }
     }
   } by {
-    all_is_watched(slot, schedules, source.almanac)
+    watching.all_is_watched(slot, schedules, source.almanac)
   }
 
   prove every one in clocks.species {

@@ -1,19 +1,6 @@
 // Why parts that divide a survey add up to it.
 part of activity
 
-// Counts the seconds of a slot, from `start` until `end`, that are in one of the periods.
-spec fn seconds_covered(
-  slot: Int,
-  periods: [Period],
-  start: Int,
-  end: Int,
-  almanac: Almanac,
-) -> Int {
-  range_list(start, end).count(
-    moment => effort.covers(periods, moment) and effort.is_in_slot(almanac.place_of(moment), slot)
-  )
-}
-
 // Counts those of a camera's seconds, until `end`, that the part holds.
 spec fn seconds_held_at(
   slot: Int,
@@ -37,25 +24,6 @@ spec fn seconds_held(slot: Int, one: Part, schedules: [Schedule], almanac: Alman
     + seconds_held_at(slot, one, camera, last.periods, last_moment, almanac)
 }
 
-// Periods are apart, so adding them up is the same as going through all time second by second.
-proof fn periods_add_up(slot: Int, periods: [Period], end: Int, almanac: Almanac) {
-  require effort.are_apart(periods), every period in periods { period.end <= end }
-  claim seconds_worked(slot, periods, almanac)
-    == seconds_covered(slot, periods, first_moment, end, almanac)
-
-  if periods.last() is some(last) {
-    before = periods[..periods.size - 1]
-    periods_add_up(slot, before, last.start, almanac)
-    range_list_join(first_moment, last.start, end)
-    range_list_join(last.start, last.end, end)
-    prove seconds_covered(slot, periods, first_moment, last.start, almanac)
-      == seconds_covered(slot, before, first_moment, last.start, almanac)
-    prove seconds_covered(slot, periods, last.start, last.end, almanac)
-      == effort.seconds_in(slot, last.start, last.end, almanac)
-    prove seconds_covered(slot, periods, last.end, end, almanac) == 0
-  }
-}
-
 proof fn cut_hours_are_held(
   slot: Int,
   one: Part,
@@ -69,7 +37,7 @@ proof fn cut_hours_are_held(
   if hours.last() is some(last) {
     camera = hours.size - 1
     cut_hours_are_held(slot, one, hours[..camera], schedules[..camera], almanac)
-    periods_add_up(slot, last.periods, last_moment, almanac)
+    watching.periods_add_up(slot, last.periods, last_moment, almanac)
   }
 }
 
@@ -108,7 +76,7 @@ proof fn camera_adds_up(
 
   decreases end - first_moment
   claim listed.sum(one => seconds_held_at(slot, one, camera, periods, end, almanac))
-    == seconds_covered(slot, periods, first_moment, end, almanac)
+    == watching.seconds_covered(slot, periods, first_moment, end, almanac)
 
   if first_moment < end {
     moment = end - 1
@@ -134,7 +102,7 @@ proof fn hours_add_up(slot: Int, listed: [Part], schedules: [Schedule], almanac:
     camera = schedules.size - 1
     hours_add_up(slot, listed, schedules[..camera], almanac)
     camera_adds_up(slot, listed, camera, last.periods, last_moment, almanac)
-    periods_add_up(slot, last.periods, last_moment, almanac)
+    watching.periods_add_up(slot, last.periods, last_moment, almanac)
   }
 }
 
