@@ -5,7 +5,7 @@ import time
 import ./bursts { Picture, starts_visit, was_working }
 import ./curves { Curve, Smoothing }
 import ./doubt { VisitsByCamera }
-import ./effort { Effort, Period, Schedule, Slot, slot_count, slot_length }
+import ./effort { Effort, Period, Schedule, slot_count, slot_length }
 import ./local_time { first_moment, last_moment, minute }
 import ./names { key_of }
 import ./night { Weights }
@@ -67,11 +67,6 @@ fn night_share_of(visits: [SunTime], weights: Weights?, settings: Settings) -> n
   if visits.size < settings.min_visits { return :too_few_visits }
   known = weights else return :hours_unwatched
   known.share(visits)
-}
-
-// Returns none if there's no curve, or its peak is too near unwatched hours to be timed.
-pub fn Activity.peak_slot(self, settings: Settings) -> Slot? {
-  (try @curve).timed_peak_slot(settings.smoothing)
 }
 
 fn Activity.is_named(self, name: Str) -> Bool { key_of(@name) == key_of(name) }

@@ -144,7 +144,7 @@ fn describe(overlap: Overlap) -> (Text, Text) {
   detail = if percent == "0" {
     "almost no hours in common"
   } else {
-    "most in common around {hours_and_minutes(overlap.common.peak_slot() * slot_length)}"
+    "most in common around {hours_and_minutes(overlap.most_in_common_slot() * slot_length)}"
   }
 
   ("{percent}% overlap", detail)

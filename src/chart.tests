@@ -1,3 +1,4 @@
+import ./figures
 import ./helpers { area_of, daily, findings_of, paths_of }
 
 test "a species with enough visits has a curve and ticks, and one with too few has only ticks" {
@@ -38,6 +39,13 @@ test "a pair has most in common where the lower curve peaks, however little that
     + daily("Kudu", "12:00", 3)
   svg = draw(findings_of(sightings))
   expect svg.contains(">10% overlap<") and svg.contains("most in common around 12:00")
+}
+
+test "where rounding splits a tie, a pair's card has the highest slot, and the table the earliest" {
+  sightings = ["Kudu", "Zebra"].map(name => daily(name, "09:00", 10) + daily(name, "10:05", 10))
+  findings = findings_of(sightings.join(""))
+  expect draw(findings).contains("most in common around 09:35")
+  expect figures.write(findings).contains(",Kudu,,,20,720.0,09:30,")
 }
 
 test "a tick that's shared stands at the earliest of its visits" {

@@ -199,20 +199,17 @@ pub fn Curve.peak(self) -> F64 { @known_values().max() else panic("some slot was
 
 pub fn Curve.lowest(self) -> F64 { @known_values().min() else panic("some slot was watched") }
 
-pub fn Curve.peak_slot(self) -> Slot {
-  @values.find(@peak()) else panic("the peak is one of the values")
-}
-
 // Returns the first of the slots that tie for the peak. Rounding can leave equal values a little
-// apart, so `peak_slot` may be any of them.
+// apart, so those count as tied too.
 pub fn Curve.earliest_peak_slot(self) -> Slot {
   least = @peak() * (1.0 - 1e-12)
   @values.find_where(value => value is some(rate) and rate >= least)
     else panic("the peak is one of the values")
 }
 
-// Returns the peak's slot, unless it's within the smoothing of one that wasn't watched. There the
-// smoothed hours fall away faster than the smoothed visits, and the peak slides toward the edge.
+// Returns the slot for the table's `peak`, unless it's within the smoothing of one that wasn't
+// watched. There the smoothed hours fall away faster than the smoothed visits, and the peak slides
+// toward the edge.
 pub fn Curve.timed_peak_slot(self, smoothing: Smoothing) -> Slot? {
   peak = @earliest_peak_slot()
   reach = smoothing * minute / slot_length
@@ -285,6 +282,12 @@ pub fn overlap(first_rates: Curve, second_rates: Curve) -> Overlap {
 
 // The coefficient of overlap, from 0 for no hours in common to 1 for the same habits.
 pub fn Overlap.coefficient(self) -> F64 { @common.total() }
+
+// Returns the slot for a card's "most in common around". It's the very highest, so where rounding
+// has split a tie it may be later than `earliest_peak_slot`. Using that would change some charts.
+pub fn Overlap.most_in_common_slot(self) -> Slot {
+  @common.values.find(@common.peak()) else panic("the peak is one of the values")
+}
 
 // The figure that's printed, on a card and in the table.
 pub fn Overlap.percentage(self) -> Text { (100.0 * @coefficient()).to_fixed(0) }

@@ -42,12 +42,13 @@ fn as_hours(seconds: Int) -> Text {
 fn add_clocks(edit text: Text, clocks: Clocks, settings: Settings) {
   part = clocks.part_name else ""
   for one in clocks.species {
+    peak_slot = one.curve?.timed_peak_slot(settings.smoothing)
     row = Row {
       part,
       species: one.name,
       visits: "{one.visits.size}",
       hours: as_hours(clocks.watched.total()),
-      peak: one.peak_slot(settings).map(slot => hours_and_minutes(slot * slot_length)) else "",
+      peak: peak_slot.map(slot => hours_and_minutes(slot * slot_length)) else "",
       is_doubtful: one.is_doubtful,
       night_share: one.night_share.percentage().map(percent => "{percent}") else "",
     }

@@ -51,7 +51,7 @@ fn about_hours(clocks: Clocks, settings: Settings) -> List<Text> {
 fn about_species(species: [Activity], settings: Settings) -> List<Text> {
   var peaks = List<Text>(), shares = List<Text>(), doubts = List<Text>()
   for one in species {
-    if one.curve is not none and one.peak_slot(settings) is none {
+    if one.curve is some(curve) and curve.timed_peak_slot(settings.smoothing) is none {
       peaks.push("{one.name}'s peak is too near unwatched hours to be timed")
     }
 
