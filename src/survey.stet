@@ -74,25 +74,25 @@ fn read_sun(text: Str) -> Map<time.Date, Daylight> {
   var daylights = Map<time.Date, Daylight>()
   rows.each_row(:sun, text, ["date", "sunrise", "sunset"], row => {
     date = row.date("date")
-    (sunrise, sunset) = (row.time_of_day("sunrise"), row.time_of_day("sunset"))
-    if sunset < 12 * hour and sunset - sunrise < 6 * hour {
-      mistake = if sunset <= sunrise {
-        "sunset has to come after sunrise"
-      } else {
-        "sunset is before noon and less than six hours after sunrise"
-      }
-
-      fail row.problem("{mistake}: times need a 24-hour clock")
-    }
-
-    if sunset <= sunrise { fail row.problem("sunset has to come after sunrise") }
-    daylight = Daylight { sunrise, sunset }
+    daylight = read_daylight(row)
     if daylights.get_or_insert(date, daylight) != daylight {
       fail row.problem("{date} is already listed with other times")
     }
   })
 
   daylights
+}
+
+fn read_daylight(row: Row) -> Daylight {
+  (sunrise, sunset) = (row.time_of_day("sunrise"), row.time_of_day("sunset"))
+  seems_12_hour = sunset < 12 * hour and sunset - sunrise < 6 * hour
+  hint = if seems_12_hour { ": times need a 24-hour clock" } else { "" }
+  if sunset <= sunrise { fail row.problem("sunset has to come after sunrise{hint}") }
+  if seems_12_hour {
+    fail row.problem("sunset is before noon and less than six hours after sunrise{hint}")
+  }
+
+  Daylight { sunrise, sunset }
 }
 
 // Returns the sunrise and sunset of each date on which a camera worked, in order.
