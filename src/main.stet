@@ -2,7 +2,7 @@
 import cli
 import io
 import system
-import ./activity { GapMinutes, MinVisits, Settings }
+import ./activity { Findings, GapMinutes, MinVisits, Settings }
 import ./chart
 import ./curves { Smoothing }
 import ./figures
@@ -73,7 +73,7 @@ fn report(exit_code: u8, message: Str) -> u8 {
   io.report(exit_code, "waterhole: {system.unquoted_line(message)}")
 }
 
-fn make_chart(options: Options) -> Text {
+fn analyze_files(options: Options) -> Findings {
   source = survey.read_csv(
     io.read_text(options.sightings.path()),
     io.read_text(options.sun.path()),
@@ -89,11 +89,13 @@ fn make_chart(options: Options) -> Text {
 
   var findings = activity.analyze(source, settings)
   if not options.species.is_empty() { findings.keep_only(options.species) }
+  findings
+}
+
+fn print_warnings(findings: Findings) {
   for warning in warnings.for_standard_error(findings) {
     io.print_error("waterhole: {system.unquoted_line(warning)}")
   }
-
-  if options.table { figures.write(findings) } else { chart.draw(findings) }
 }
 
 fn main() -> u8 {
@@ -103,17 +105,20 @@ fn main() -> u8 {
 
   // Only a wrong option or a file that can't be read exits with 2.
   claim if result == 2 {
-    cli.report called or make_chart failed _ or Options.would_overwrite_input returned true
+    cli.report called or analyze_files failed _ or Options.would_overwrite_input returned true
   }
 
   // A repeated option would drop its first file, which --out could then overwrite.
   options = cli.read<Options>("waterhole", reject_repeats: true) catch e { return cli.report(e) }
-  output = make_chart(options) catch e {
+  findings = analyze_files(options) catch e {
     return match e {
       Problem(problem) => report(1, options.describe(problem))
       io.Error(reason) => report(2, "{reason}")
     }
   }
+
+  print_warnings(findings)
+  output = if options.table { figures.write(findings) } else { chart.draw(findings) }
 
   {
     if options.would_overwrite_input() { return report(2, "--out is one of the input files") }
