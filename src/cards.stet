@@ -31,9 +31,9 @@ pub fn Colors.new(findings: Findings) -> Colors {
 
 fn Colors.of(self, name: Str) -> Str { @by_name.get(name) else panic("every species has a color") }
 
-// Cards with the same hatching share a face. The page defines it, and `face` is its number.
+// Cards with the same hatching share a face. The page defines it, and `face` refers to it.
 fn card(
-  face: Size,
+  face: Html,
   heading: Html,
   clock: Html,
   caption: Str,
@@ -56,7 +56,7 @@ fn card(
 
   """
     {heading}
-    <g transform="translate(0,172)">{dial.use_face(face)}
+    <g transform="translate(0,172)">{face}
     {clock}
     </g>
     <text y="324" font-size="14" font-weight="bold">{caption}</text>
@@ -93,7 +93,7 @@ fn title(names: [(Str, Str)]) -> Html {
   "<text y=\"24\" font-size=\"{number(size)}\" fill=\"{faint_ink}\">{spans}</text>"
 }
 
-pub fn hours_watched(watched: Effort, face: Size) -> Html {
+pub fn hours_watched(watched: Effort, face: Html) -> Html {
   var seconds = Curve { values: [none; slot_count] }
   for slot, amount in watched.seconds {
     if watched.is_watched(slot) { seconds.values[slot] = F64(amount) }
@@ -115,7 +115,7 @@ pub fn hours_watched(watched: Effort, face: Size) -> Html {
   )
 }
 
-pub fn species(one: Activity, findings: Findings, colors: Colors, face: Size) -> Html {
+pub fn species(one: Activity, findings: Findings, colors: Colors, face: Html) -> Html {
   Activity { name, visits, curve, is_doubtful, night_share, .. } = one
   color = colors.of(name)
   heading = title([(name, color)])
@@ -150,7 +150,7 @@ fn describe(overlap: Overlap) -> (Text, Text) {
   ("{percent}% overlap", detail)
 }
 
-pub fn pair(compared: Pair, clocks: Clocks, colors: Colors, face: Size) -> Html {
+pub fn pair(compared: Pair, clocks: Clocks, colors: Colors, face: Html) -> Html {
   Pair { first, second, overlap, is_doubtful } = compared
   (first_name, second_name) = (clocks.species[first].name, clocks.species[second].name)
   (first_color, second_color) = (colors.of(first_name), colors.of(second_name))
@@ -183,7 +183,7 @@ fn key(part_names: [Str; 2], color: Str) -> Html {
 }
 
 // Both curves have the species' color, so a key tells them apart. It pushes the clock down.
-pub fn comparison(compared: Comparison, findings: Findings, colors: Colors, face: Size) -> Html {
+pub fn comparison(compared: Comparison, findings: Findings, colors: Colors, face: Html) -> Html {
   name = compared.name(findings)
   color = colors.of(name)
   overlap = compared.overlap(findings)

@@ -17,11 +17,11 @@ const width = 2 * margin + columns * cards.width
 // A page that's filled from the top down.
 type Page { faces: List<Html> = [], elements: List<Html> = [], height: Int = margin }
 
-// Defines a face for cards to use, and returns its number.
-fn Page.add_face(edit self, anchors: Daylight, watched: Effort) -> Size {
-  face = @faces.size
-  @faces.push(dial.define_face(face, anchors, watched))
-  face
+// Defines a face for cards to use, and returns the reference that draws it.
+fn Page.add_face(edit self, anchors: Daylight, watched: Effort) -> Html {
+  face = dial.Face(@faces.size, anchors, watched)
+  @faces.push(face.definition)
+  face.reference
 }
 
 fn Page.add_line(edit self, text: Str, size: Int, color: Str) {
@@ -117,7 +117,7 @@ fn Page.add_clocks(edit self, clocks: Clocks, findings: Findings, colors: Colors
 }
 
 fn Page.add_comparisons(edit self, findings: Findings, colors: Colors) {
-  var faces = Map<(Size, Size), Size>(), drawn = List<Html>()
+  var faces = Map<(Size, Size), Html>(), drawn = List<Html>()
   for one in comparisons.list(findings) {
     face = faces.get_or_insert_by((one.first, one.second), () => {
       @add_face(findings.anchors, one.watched(findings))

@@ -27,14 +27,20 @@ pub fn hatching() -> Html {
     """
 }
 
-// A page defines each face once, and numbers them from 0.
-pub fn define_face(index: Size, anchors: Daylight, watched: Effort) -> Html {
-  id: Text = if index == 0 { "face" } else { "face-{index}" }
-  "<g id=\"{id}\">\n{face(anchors, watched)}\n</g>\n"
-}
+// A page has each face's `definition` once, and a card draws the face with its `reference`.
+pub data Face { definition: Html, reference: Html }
 
-pub fn use_face(index: Size) -> Html {
-  if index == 0 { "<use href=\"#face\"/>" } else { "<use href=\"#face-{index}\"/>" }
+// A page numbers its faces from 0.
+pub fn Face.new(index: Size, anchors: Daylight, watched: Effort) -> Face {
+  // A chart without parts has only the first, so that one's id has no number. Stet doesn't let text
+  // choose what a <use> shows, so each id is spelled twice.
+  (id, reference): (Text, Html) = if index == 0 {
+    ("face", "<use href=\"#face\"/>")
+  } else {
+    ("face-{index}", "<use href=\"#face-{index}\"/>")
+  }
+
+  Face { definition: "<g id=\"{id}\">\n{face(anchors, watched)}\n</g>\n", reference }
 }
 
 // The day and the night, the hours, the two suns, and hatching where no camera ever watched.
