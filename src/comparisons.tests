@@ -35,7 +35,8 @@ test "comparisons are in the whole survey's order of species, and then the parts
     == ["Kudu 0 1", "Kudu 0 2", "Kudu 1 2", "Eland 0 1"]
 }
 
-// Returns the overlap and the doubt by the ticket's words, or none if there's no comparison.
+// A plain model of README.md's rules for a comparison. Returns the overlap and the doubt, or none
+// if there's no comparison.
 fn plain_comparison(findings: Findings, name: Str, parts: [Size; 2]) -> (F64, Bool)? {
   slots = List
     .filled_by(288, slot => slot)
