@@ -15,11 +15,15 @@ fn sightings() -> Text {
     + daily("Lion", "00:00", 3)
 }
 
+fn write_files(seen: [u8], sun: [u8], cameras: [u8]) {
+  write_file("seen.csv", seen)
+  write_file("sun.csv", sun)
+  write_file("cameras.csv", cameras)
+}
+
 fn with_tool(scene: fn()) {
   scenarios.run(main, autostart: false, () => {
-    write_file("seen.csv", sightings())
-    write_file("sun.csv", june_sun(shift: 1))
-    write_file("cameras.csv", all_june)
+    write_files(sightings(), june_sun(shift: 1), all_june)
     scene()
   })
 }
@@ -82,13 +86,9 @@ test "a mistake in a file is reported with its name and line, and nothing is sav
 
 test "a spreadsheet's empty rows are skipped, in all three files" with scenarios {
   with_tool(() => {
-    write_file(
-      "seen.csv",
+    write_files(
       ",,\ncamera,species,time\nPan,Lion,2026-07-01 05:00\n,,\n , ,\nPan,Lion,2026-07-01 21:00\n,,,,\n   \n",
-    )
-    write_file("sun.csv", ";;\r\ndate;sunrise;sunset\r\n;;\r\n2026-07-01;06:00;18:00\r\n;;\r\n")
-    write_file(
-      "cameras.csv",
+      ";;\r\ndate;sunrise;sunset\r\n;;\r\n2026-07-01;06:00;18:00\r\n;;\r\n",
       "camera,start,end\nPan,2026-07-01 00:00,2026-07-01 20:00\n\"\",\"\",\"\"\n,\n",
     )
     result = run_command(inputs)
@@ -209,15 +209,29 @@ const pan_all_day = "Pan,2026-07-01 00:00,2026-07-04 00:00\n"
 const dam_by_night =
   "Dam,2026-07-01 18:00,2026-07-02 06:00\nDam,2026-07-02 18:00,2026-07-03 06:00\n"
 
-// Writes a row for each of the first three dates of July, which stand in for DATE.
-fn in_july(row: Str) -> Text {
-  [1, 2, 3].map(date => row.replace("DATE", "2026-07-0{date}") + "\n").join("")
+// Writes a row for each of so many dates from the first of July, which stand in for DATE.
+fn from_july(row: Str, days: Int = 3) -> Text {
+  dates = List.filled_by(days, index => date_of(at("2026-07-01 00:00") + index * day))
+  dates.map(date => row.replace("DATE", "{date}") + "\n").join("")
 }
 
-fn by_day(camera: Str) -> Text { in_july("{camera},DATE 06:00,DATE 18:00") }
+fn even_days(days: Int = 3) -> Text { from_july("DATE,06:00,18:00", days) }
+
+// Takes each file's rows, without its header.
+fn write_survey(seen: Str, sun: Str = even_days(), cameras: Str = pan_all_day) {
+  write_files(
+    "camera,species,time\n{seen}",
+    "date,sunrise,sunset\n{sun}",
+    "camera,start,end\n{cameras}",
+  )
+}
+
+fn write_parts(rows: Str) { write_file("parts.csv", "part,camera,from,to\n{rows}") }
+
+fn by_day(camera: Str) -> Text { from_july("{camera},DATE 06:00,DATE 18:00") }
 
 fn seen_at(camera: Str, species: Str, times: [Str]) -> Text {
-  times.map(time => in_july("{camera},{species},DATE {time}")).join("")
+  times.map(time => from_july("{camera},{species},DATE {time}")).join("")
 }
 
 fn by_day_at_pan(species: Str) -> Text { seen_at("Pan", species, ["08:00", "12:00", "16:00"]) }
@@ -229,9 +243,7 @@ fn kudu_and_lion() -> Text {
 }
 
 fn run_july(seen: Str, cameras: Str, options: Str = "--min-visits 5") -> CommandResult {
-  write_file("seen.csv", "camera,species,time\n{seen}")
-  write_file("sun.csv", "date,sunrise,sunset\n{in_july("DATE,06:00,18:00")}")
-  write_file("cameras.csv", "camera,start,end\n{cameras}")
+  write_survey(seen, cameras: cameras)
   result = run_command("{inputs} {options}")
   expect result.exit_code == 0 and result.stdout.ends_with("</svg>\n")
   expect result.stdout.contains(mark) == result.stderr.contains(mark)
@@ -303,11 +315,11 @@ test "a doubt is one line, even if the name has a line break" with scenarios {
 const example_sightings: [u8] = embed "../example/sightings.csv"
 const example_sun: [u8] = embed "../example/sun.csv"
 const example_cameras: [u8] = embed "../example/cameras.csv"
+const example_seasons: [u8] = embed "../example/seasons.csv"
 
 fn write_example() {
-  write_file("seen.csv", example_sightings)
-  write_file("sun.csv", example_sun)
-  write_file("cameras.csv", example_cameras)
+  write_files(example_sightings, example_sun, example_cameras)
+  write_file("seasons.csv", example_seasons)
 }
 
 // These digests are of the charts from before there were parts.
@@ -336,23 +348,18 @@ const table_header = "part,species,other_part,other_species,visits,hours,peak,ov
 
 test "--table writes a row for each species and each pair" with scenarios {
   with_tool(() => {
-    write_file(
-      "seen.csv",
+    seen = """
+      Pan,Kudu,2026-07-01 08:10
+      Pan,Kudu,2026-07-01 08:25
+      Pan,Kudu,2026-07-01 17:00
+      Pan,Kudu,2026-07-02 08:40
+      Pan,Kudu,2026-07-03 08:20
+      Pan,Lion,2026-07-01 21:00
+      Pan,Lion,2026-07-02 07:30
+      Pan,Lion,2026-07-02 21:30
+      Pan,"Hyena, spotted",2026-07-03 02:00
       """
-        camera,species,time
-        Pan,Kudu,2026-07-01 08:10
-        Pan,Kudu,2026-07-01 08:25
-        Pan,Kudu,2026-07-01 17:00
-        Pan,Kudu,2026-07-02 08:40
-        Pan,Kudu,2026-07-03 08:20
-        Pan,Lion,2026-07-01 21:00
-        Pan,Lion,2026-07-02 07:30
-        Pan,Lion,2026-07-02 21:30
-        Pan,"Hyena, spotted",2026-07-03 02:00
-        """,
-    )
-    write_file("sun.csv", "date,sunrise,sunset\n{in_july("DATE,06:00,18:00")}")
-    write_file("cameras.csv", "camera,start,end\nPan,2026-07-01 00:00,2026-07-03 22:15\n")
+    write_survey(seen, cameras: "Pan,2026-07-01 00:00,2026-07-03 22:15\n")
     rows = """
       ,Kudu,,,4,70.3,08:25,,no
       ,Lion,,,3,70.3,21:20,,no
@@ -377,10 +384,8 @@ test "--table gives the chart's warnings, and marks the same doubts" with scenar
 }
 
 fn run_parts(seen: Str, cameras: Str, part_rows: Str, options: Str = "--table") -> CommandResult {
-  write_file("seen.csv", "camera,species,time\n{seen}")
-  write_file("sun.csv", "date,sunrise,sunset\n{in_july("DATE,06:00,18:00")}")
-  write_file("cameras.csv", "camera,start,end\n{cameras}")
-  write_file("parts.csv", "part,camera,from,to\n{part_rows}")
+  write_survey(seen, cameras: cameras)
+  write_parts(part_rows)
   run_command("{inputs} --min-visits 3 --parts parts.csv {options}")
 }
 
@@ -442,33 +447,25 @@ fn table_of(rows: Str) -> Text { "{table_header}{rows}\n" }
 
 test "two seasons share their sunrise mark, and a visit across their midnight" with scenarios {
   with_tool(() => {
-    write_file(
-      "seen.csv",
+    seen = """
+      Pan,Kudu,2026-07-01 07:25
+      Pan,Kudu,2026-07-01 16:00
+      Pan,Kudu,2026-07-02 07:50
+      Pan,Kudu,2026-07-02 23:50
+      Pan,Kudu,2026-07-03 00:10
+      Pan,Kudu,2026-07-03 00:35
+      Pan,Kudu,2026-07-03 05:35
+      Pan,Kudu,2026-07-03 12:00
+      Pan,Kudu,2026-07-04 06:10
       """
-        camera,species,time
-        Pan,Kudu,2026-07-01 07:25
-        Pan,Kudu,2026-07-01 16:00
-        Pan,Kudu,2026-07-02 07:50
-        Pan,Kudu,2026-07-02 23:50
-        Pan,Kudu,2026-07-03 00:10
-        Pan,Kudu,2026-07-03 00:35
-        Pan,Kudu,2026-07-03 05:35
-        Pan,Kudu,2026-07-03 12:00
-        Pan,Kudu,2026-07-04 06:10
-        """,
-    )
-    write_file(
-      "sun.csv",
+    sun = """
+      2026-07-01,07:00,17:00
+      2026-07-02,07:00,17:00
+      2026-07-03,05:00,19:00
+      2026-07-04,05:00,19:00
       """
-        date,sunrise,sunset
-        2026-07-01,07:00,17:00
-        2026-07-02,07:00,17:00
-        2026-07-03,05:00,19:00
-        2026-07-04,05:00,19:00
-        """,
-    )
-    write_file("cameras.csv", "camera,start,end\nPan,2026-07-01 00:00,2026-07-04 12:00\n")
-    write_file("parts.csv", "part,camera,from,to\nDry,,,2026-07-02\nWet,,2026-07-03,\n")
+    write_survey(seen, sun, "Pan,2026-07-01 00:00,2026-07-04 12:00\n")
+    write_parts("Dry,,,2026-07-02\nWet,,2026-07-03,\n")
     rows = """
       Dry,Kudu,,,4,48.0,06:50,,no
       Wet,Kudu,,,3,36.0,06:40,,no
@@ -558,33 +555,23 @@ test "a comparison is doubtful if its species is in either part" with scenarios 
 
 test "parts may overlap, and --species applies to the comparisons too" with scenarios {
   with_tool(() => {
-    write_file(
-      "seen.csv",
+    seen = """
+      Pan,Kudu,2026-07-01 08:00
+      Pan,Kudu,2026-07-02 08:20
+      Pan,Kudu,2026-07-03 09:00
+      Pan,Kudu,2026-07-04 00:00
+      Pan,Kudu,2026-07-04 15:00
+      Dam,Kudu,2026-07-01 09:00
+      Dam,Kudu,2026-07-02 15:20
+      Dam,Kudu,2026-07-03 15:00
+      Dam,Kudu,2026-07-04 16:10
+      Dam,Kudu,2026-07-05 01:00
+      Dam,Lion,2026-07-01 21:00
+      Dam,Lion,2026-07-02 21:20
+      Dam,Lion,2026-07-03 04:00
       """
-        camera,species,time
-        Pan,Kudu,2026-07-01 08:00
-        Pan,Kudu,2026-07-02 08:20
-        Pan,Kudu,2026-07-03 09:00
-        Pan,Kudu,2026-07-04 00:00
-        Pan,Kudu,2026-07-04 15:00
-        Dam,Kudu,2026-07-01 09:00
-        Dam,Kudu,2026-07-02 15:20
-        Dam,Kudu,2026-07-03 15:00
-        Dam,Kudu,2026-07-04 16:10
-        Dam,Kudu,2026-07-05 01:00
-        Dam,Lion,2026-07-01 21:00
-        Dam,Lion,2026-07-02 21:20
-        Dam,Lion,2026-07-03 04:00
-        """,
-    )
-    write_file(
-      "sun.csv",
-      "date,sunrise,sunset\n{in_july("DATE,06:00,18:00")}2026-07-04,06:00,18:00",
-    )
-    write_file(
-      "cameras.csv",
-      "camera,start,end\nDam,2026-07-01 00:00,2026-07-05 00:00\nPan,2026-07-01 00:00,2026-07-05 00:00\n",
-    )
+    cameras = "Dam,2026-07-01 00:00,2026-07-05 00:00\nPan,2026-07-01 00:00,2026-07-05 00:00\n"
+    write_survey(seen, even_days(4), cameras)
     write_file(
       "parts.csv",
       """
@@ -612,13 +599,10 @@ test "parts may overlap, and --species applies to the comparisons too" with scen
   })
 }
 
-const example_seasons: [u8] = embed "../example/seasons.csv"
-
 // README.md quotes this table.
 test "the example's two seasons are compared" with scenarios {
   with_tool(() => {
     write_example()
-    write_file("seasons.csv", example_seasons)
     rows = """
       Cool,Elephant,,,43,3402.8,18:05,,no
       Cool,Lion,,,41,3402.8,06:00,,no
@@ -639,7 +623,6 @@ test "without --night, the example's tables and its seasons' chart are as they w
     with scenarios {
   with_tool(() => {
     write_example()
-    write_file("seasons.csv", example_seasons)
     digests = ["--table", "--parts seasons.csv", "--parts seasons.csv --table"].map(
       options => codec.hex(sha256.sha256(run_command("{inputs} {options}").stdout))
     )
@@ -649,12 +632,6 @@ test "without --night, the example's tables and its seasons' chart are as they w
       "3c56737d651bc4c405305518f2d1c64f21bc310d98bf6fd3bb71b5e8779e0e0a",
     ]
   })
-}
-
-fn write_survey(seen: Str, sun: Str = in_july("DATE,06:00,18:00"), cameras: Str = pan_all_day) {
-  write_file("seen.csv", "camera,species,time\n{seen}")
-  write_file("sun.csv", "date,sunrise,sunset\n{sun}")
-  write_file("cameras.csv", "camera,start,end\n{cameras}")
 }
 
 fn night_table_of(rows: Str) -> Text { "{table_header.replace("\n", ",night\n")}{rows}\n" }
@@ -719,7 +696,7 @@ test "night includes sunset and not sunrise, to the second, at any smoothing" wi
       Pan,Kudu,2026-07-02 17:57:29
       Pan,Kudu,2026-07-03 12:00:00
       """
-    write_survey(seen, in_july("DATE,06:02:30,17:57:30"))
+    write_survey(seen, from_july("DATE,06:02:30,17:57:30"))
     rows = """
       ,Kudu,,,4,72.0,17:55,,no,0
       ,Lion,,,4,72.0,17:55,,no,100
@@ -807,10 +784,10 @@ fn write_four_days(part_rows: Str) {
     """
   write_survey(
     seen,
-    in_july("DATE,06:00,18:00") + "2026-07-04,06:00,18:00",
+    even_days(4),
     "Pan,2026-07-01 00:00,2026-07-05 00:00\nDam,2026-07-01 00:00,2026-07-05 00:00",
   )
-  write_file("parts.csv", "part,camera,from,to\n{part_rows}")
+  write_parts(part_rows)
 }
 
 test "a species has its own share by night in each season" with scenarios {
@@ -855,7 +832,6 @@ test "a waterhole that's only watched by day has no share, and standard error sa
 test "the example's two seasons have their shares by night" with scenarios {
   with_tool(() => {
     write_example()
-    write_file("seasons.csv", example_seasons)
     rows = """
       Cool,Elephant,,,43,3402.8,18:05,,no,37
       Cool,Lion,,,41,3402.8,06:00,,no,84
@@ -870,12 +846,6 @@ test "the example's two seasons have their shares by night" with scenarios {
   })
 }
 
-// Writes a row for each of so many dates from the first of July, which stand in for DATE.
-fn from_july(row: Str, days: Int) -> Text {
-  dates = List.filled_by(days, index => date_of(at("2026-07-01 00:00") + index * day))
-  dates.map(date => row.replace("DATE", "{date}") + "\n").join("")
-}
-
 // Pan is off from 12:00 to 12:15 for a change of card, except on its first few dates.
 fn write_card_changes(seen: Str, days: Int, unbroken: Int) {
   cameras = from_july("Pan,DATE 00:00,DATE 12:00", days)
@@ -886,7 +856,7 @@ fn write_card_changes(seen: Str, days: Int, unbroken: Int) {
         "Pan,{stamp(midnight + clock("12:15"))},{stamp(midnight + day)}\n"
       })
       .join("")
-  write_survey(seen, from_july("DATE,06:00,18:00", days), cameras)
+  write_survey(seen, even_days(days), cameras)
 }
 
 fn no_share_for(name: Str) -> Text {
@@ -947,7 +917,7 @@ test "the correction may add exactly ten points to a visit's part, and no more" 
 
 test "two ditto marks get the file refused, and don't lose the rows between them" with scenarios {
   with_tool(() => {
-    write_survey("", from_july("DATE,06:00,18:00", 24), "Pan,2026-07-01 00:00,2026-07-25 00:00")
+    write_survey("", even_days(24), "Pan,2026-07-01 00:00,2026-07-25 00:00")
     seen = from_july("Pan,Lion,DATE 22:00,", 24)
       .replace("01 22:00,", "01 22:00,male")
       .replace("02 22:00,", "02 22:00,\"")
@@ -964,7 +934,7 @@ test "two ditto marks get the file refused, and don't lose the rows between them
 
 test "a note may have a line break, or many separators, or a quote" with scenarios {
   with_tool(() => {
-    write_survey("", from_july("DATE,06:00,18:00", 4), "Pan,2026-07-01 00:00,2026-07-05 00:00")
+    write_survey("", even_days(4), "Pan,2026-07-01 00:00,2026-07-05 00:00")
     write_file(
       "seen.csv",
       """
@@ -992,7 +962,7 @@ fn write_six_nights() {
     + "Pan,Jackal,2026-07-03 18:57\nPan,Jackal,2026-07-04 18:57\n"
     + "Pan,Civet,2026-07-02 05:02\nPan,Civet,2026-07-03 05:02\nPan,Civet,2026-07-04 05:02\n"
   nights = List.filled_by(6, index => "Pan,2026-07-0{index + 1} 18:00,2026-07-0{index + 2} 06:00\n")
-  write_survey(seen, from_july("DATE,06:00,18:00", 7), nights.join(""))
+  write_survey(seen, even_days(7), nights.join(""))
 }
 
 test "a peak that has slid toward the unwatched hours isn't given" with scenarios {
@@ -1039,7 +1009,7 @@ test "a part's peaks are warned of first, then its shares, and then its doubts" 
       "2026-07-01,05:00,19:00\n2026-07-02,07:00,17:00",
       "Pan,2026-07-01 00:00,2026-07-03 00:00\nDam,2026-07-01 18:00,2026-07-02 00:00",
     )
-    write_file("parts.csv", "part,camera,from,to\nFirst,,,2026-07-01\nPan,Pan,,")
+    write_parts("First,,,2026-07-01\nPan,Pan,,")
     names = ["First: Lion", "First: Kudu"]
     lines = names.map(no_peak_for) + names.map(no_share_for) + names.map(doubt_of)
     expect run_command(
@@ -1050,7 +1020,7 @@ test "a part's peaks are warned of first, then its shares, and then its doubts" 
 
 test "sun times from a 12-hour clock are refused" with scenarios {
   with_tool(() => {
-    write_survey(in_july("Pan,Kudu,DATE 12:00"), in_july("DATE,5:42,6:15"))
+    write_survey(from_july("Pan,Kudu,DATE 12:00"), from_july("DATE,5:42,6:15"))
     expect run_command("{inputs} --min-visits 3 --night --table") == CommandResult {
       exit_code: 1,
       stderr: "waterhole: sun.csv, line 2: sunset is before noon and less than six hours after "
@@ -1062,7 +1032,7 @@ test "sun times from a 12-hour clock are refused" with scenarios {
 test "a sunset may be at noon, or earlier if it's six hours after sunrise" with scenarios {
   with_tool(() => {
     write_survey(
-      in_july("Pan,Kudu,DATE 11:00") + "Pan,Kudu,2026-07-01 15:00\n",
+      from_july("Pan,Kudu,DATE 11:00") + "Pan,Kudu,2026-07-01 15:00\n",
       "2026-07-01,05:30,11:30\n2026-07-02,10:00,12:00\n2026-07-03,00:30,11:50\n",
     )
     expect_night_table(",Kudu,,,4,72.0,11:15,,no,25")
@@ -1132,7 +1102,7 @@ test "a pause of just the gap doesn't end a visit, and nor does a break in the c
       Pan,2026-07-01 12:15:00,2026-07-02 00:00:00
       Dam,2026-07-01 00:00:00,2026-07-02 00:00:00
       """
-    write_survey(seen, from_july("DATE,06:00,18:00", 1), cameras)
+    write_survey(seen, even_days(1), cameras)
     expect run_command("{inputs} --gap 10 --table") == CommandResult {
       stdout: table_of(",Kudu,,,3,47.8,,,no\n,Elephant,,,1,47.8,,,no"),
       stderr: "waterhole: Left out: 2 pictures from outside the cameras' working hours\n",
@@ -1155,9 +1125,8 @@ test "case and spacing don't make a new species, but another kind of apostrophe 
       Pan\tGrant's gazelle\t2026-07-01T15:00:00
       Pan\tGrant’s gazelle\t2026-07-01T11:00:00
       """
-    write_survey("", cameras: pan_for_a_day)
-    write_file("seen.csv", seen)
-    write_file("sun.csv", "date|sunrise|sunset\n2026-07-01|06:00:00|18:00:00\n")
+    sun = "date|sunrise|sunset\n2026-07-01|06:00:00|18:00:00\n"
+    write_files(seen, sun, "camera,start,end\n{pan_for_a_day}")
     rows = """
       ,Brown hyena,,,3,24.0,,,no
       ,Grant's gazelle,,,2,24.0,,,no
@@ -1182,8 +1151,8 @@ test "a share that's missing is warned of by its own reason, part by part" with 
       Pan,2026-07-04 12:15,2026-07-05 00:00
       """
     cameras = from_july("Dam,DATE 06:00,DATE 18:00", 4) + at_pan
-    write_survey(seen, from_july("DATE,06:00,18:00", 4), cameras)
-    write_file("parts.csv", "part,camera,from,to\nPan,Pan,,\nDam,Dam,,\n")
+    write_survey(seen, even_days(4), cameras)
+    write_parts("Pan,Pan,,\nDam,Dam,,\n")
     rows = """
       Pan,Lion,,,5,95.3,22:00,,no,
       Pan,Kudu,,,4,95.3,09:00,,no,25
@@ -1227,7 +1196,7 @@ test "a peak that ties is given at its earliest slot, counting from midnight" wi
       Pan,Lion,2026-07-01 23:57:00
       Pan,Lion,2026-07-01 00:02:00
       """
-    write_survey(seen, from_july("DATE,06:00,18:00", 2), "Pan,2026-07-01 00:00,2026-07-03 00:00")
+    write_survey(seen, even_days(2), "Pan,2026-07-01 00:00,2026-07-03 00:00")
     rows = """
       ,Kudu,,,2,48.0,09:00,,no
       ,Lion,,,2,48.0,00:00,,no
@@ -1252,7 +1221,7 @@ test "a sunset before its sunrise is only blamed on the clock if it's before noo
 
 test "a table that can't be saved exits with 3, and isn't called a chart" with scenarios {
   with_tool(() => {
-    write_survey("Pan,Kudu,2026-07-01 12:00:00\n", from_july("DATE,06:00,18:00", 1), pan_for_a_day)
+    write_survey("Pan,Kudu,2026-07-01 12:00:00\n", even_days(1), pan_for_a_day)
     result = run_command("{inputs} --table -o missing/figures.csv")
     expect (result.exit_code, result.stdout) == (3, "")
     expect result.stderr.starts_with("waterhole: couldn't write the table: ")
