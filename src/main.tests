@@ -3,25 +3,30 @@ import codec
 import sha256
 import server/scenarios { CommandResult, check_all_or_nothing, read_file, run_command, write_file }
 import ./helpers { all_june, at, clock, daily, june_sun, paths_of, stamp }
-import ./local_time { date_of, day, hour }
+import ./local_time { day, hour }
 import ./sun { SunTime }
+import ./command/fixtures {
+  by_day, by_day_at_pan, dam_all_day, dam_by_night, doubt_of, even_days, expect_night_table,
+  from_july, kudu_and_lion, mark, night_table_of, no_peak_for, no_share_for, pan_all_day,
+  pan_for_a_day, run_july, run_pan_and_dam, run_parts, seen_at, table_of, write_parts, write_survey,
+}
 
-const inputs = "seen.csv --sun sun.csv --cameras cameras.csv"
+pub const inputs = "seen.csv --sun sun.csv --cameras cameras.csv"
 
-fn sightings() -> Text {
+pub fn sightings() -> Text {
   "camera,species,time\n"
     + daily("Zebra", "12:00", 20)
     + daily("Zebra", "12:20", 20)
     + daily("Lion", "00:00", 3)
 }
 
-fn write_files(seen: [u8], sun: [u8], cameras: [u8]) {
+pub fn write_files(seen: [u8], sun: [u8], cameras: [u8]) {
   write_file("seen.csv", seen)
   write_file("sun.csv", sun)
   write_file("cameras.csv", cameras)
 }
 
-fn with_tool(scene: fn()) {
+pub fn with_tool(scene: fn()) {
   scenarios.run(main, autostart: false, () => {
     write_files(sightings(), june_sun(shift: 1), all_june)
     scene()
@@ -202,58 +207,6 @@ test "what can't be seen in a name changes nothing, wherever it's typed" (
   }
 }
 
-const mark = "may reflect the cameras' hours"
-const dam_all_day = "Dam,2026-07-01 00:00,2026-07-04 00:00\n"
-const pan_all_day = "Pan,2026-07-01 00:00,2026-07-04 00:00\n"
-
-const dam_by_night =
-  "Dam,2026-07-01 18:00,2026-07-02 06:00\nDam,2026-07-02 18:00,2026-07-03 06:00\n"
-
-// Writes a row for each of so many dates from the first of July, which stand in for DATE.
-fn from_july(row: Str, days: Int = 3) -> Text {
-  dates = List.filled_by(days, index => date_of(at("2026-07-01 00:00") + index * day))
-  dates.map(date => row.replace("DATE", "{date}") + "\n").join("")
-}
-
-fn even_days(days: Int = 3) -> Text { from_july("DATE,06:00,18:00", days) }
-
-// Takes each file's rows, without its header.
-fn write_survey(seen: Str, sun: Str = even_days(), cameras: Str = pan_all_day) {
-  write_files(
-    "camera,species,time\n{seen}",
-    "date,sunrise,sunset\n{sun}",
-    "camera,start,end\n{cameras}",
-  )
-}
-
-fn write_parts(rows: Str) { write_file("parts.csv", "part,camera,from,to\n{rows}") }
-
-fn by_day(camera: Str) -> Text { from_july("{camera},DATE 06:00,DATE 18:00") }
-
-fn seen_at(camera: Str, species: Str, times: [Str]) -> Text {
-  times.map(time => from_july("{camera},{species},DATE {time}")).join("")
-}
-
-fn by_day_at_pan(species: Str) -> Text { seen_at("Pan", species, ["08:00", "12:00", "16:00"]) }
-
-fn kudu_and_lion() -> Text {
-  by_day_at_pan("Kudu")
-    + seen_at("Dam", "Lion", ["04:00", "20:00"])
-    + seen_at("Pan", "Lion", ["07:00"])
-}
-
-fn run_july(seen: Str, cameras: Str, options: Str = "--min-visits 5") -> CommandResult {
-  write_survey(seen, cameras: cameras)
-  result = run_command("{inputs} {options}")
-  expect result.exit_code == 0 and result.stdout.ends_with("</svg>\n")
-  expect result.stdout.contains(mark) == result.stderr.contains(mark)
-  result
-}
-
-fn doubt_of(name: Str) -> Text {
-  "waterhole: {name}'s curve may reflect the cameras' hours, and not its habits\n"
-}
-
 test "an animal whose only camera is off at night is doubtful" with scenarios {
   with_tool(() => {
     result = run_july(kudu_and_lion(), by_day("Pan") + dam_all_day)
@@ -322,8 +275,8 @@ fn write_example() {
   write_file("seasons.csv", example_seasons)
 }
 
-// These digests are of the charts from before there were parts.
-test "without parts, the example's charts are byte for byte as they were" with scenarios {
+// These digests catch any change to what's written. Only renew one for a change that's meant.
+test "the example's charts keep their digests" with scenarios {
   with_tool(() => {
     write_example()
     digests = ["", " --species lion --species leopard --min-visits 5"].map(
@@ -343,8 +296,6 @@ test "the example survey has no warnings" with scenarios {
     expect (result.exit_code, result.stderr) == (0, "") and not result.stdout.contains(mark)
   })
 }
-
-const table_header = "part,species,other_part,other_species,visits,hours,peak,overlap,doubtful\n"
 
 test "--table writes a row for each species and each pair" with scenarios {
   with_tool(() => {
@@ -381,12 +332,6 @@ test "--table gives the chart's warnings, and marks the same doubts" with scenar
     expect written.stderr == drawn.stderr and drawn.stderr.lines().size == 2
     expect written.stdout.lines()[1..].map(line => line.ends_with(",yes")) == [true, false, true]
   })
-}
-
-fn run_parts(seen: Str, cameras: Str, part_rows: Str, options: Str = "--table") -> CommandResult {
-  write_survey(seen, cameras: cameras)
-  write_parts(part_rows)
-  run_command("{inputs} --min-visits 3 --parts parts.csv {options}")
 }
 
 test "--parts refuses an unknown camera, and a part in which no camera worked" with scenarios {
@@ -443,8 +388,6 @@ test "warnings go part by part, after the pictures that were left out" with scen
   })
 }
 
-fn table_of(rows: Str) -> Text { "{table_header}{rows}\n" }
-
 test "two seasons share their sunrise mark, and a visit across their midnight" with scenarios {
   with_tool(() => {
     seen = """
@@ -474,30 +417,6 @@ test "two seasons share their sunrise mark, and a visit across their midnight" w
     expect run_command("{inputs} --min-visits 3 --table --parts parts.csv")
       == CommandResult { stdout: table_of(rows) }
   })
-}
-
-// Pan only works by day, when the kudu keeps the same hours at both waterholes.
-fn run_pan_and_dam(options: Str) -> CommandResult {
-  seen = """
-    Pan,Kudu,2026-07-01 10:00
-    Pan,Kudu,2026-07-02 10:20
-    Pan,Kudu,2026-07-03 14:00
-    Dam,Kudu,2026-07-01 10:00
-    Dam,Kudu,2026-07-02 10:20
-    Dam,Kudu,2026-07-03 14:00
-    Dam,Kudu,2026-07-01 23:00
-    Dam,Kudu,2026-07-02 23:10
-    Dam,Kudu,2026-07-02 00:00
-    Dam,Kudu,2026-07-03 23:20
-    Pan,Lion,2026-07-01 07:00
-    Pan,Lion,2026-07-02 07:20
-    Pan,Lion,2026-07-03 16:30
-    Dam,Lion,2026-07-01 21:00
-    Dam,Lion,2026-07-02 21:20
-    Dam,Lion,2026-07-03 07:00
-    Dam,Lion,2026-07-03 04:00
-    """
-  run_parts(seen, dam_all_day + by_day("Pan"), "Pan,Pan,,\nDam,Dam,,\n", options)
 }
 
 test "two waterholes are compared over the hours that both watched" with scenarios {
@@ -618,9 +537,7 @@ test "the example's two seasons are compared" with scenarios {
   })
 }
 
-// These digests are of the output from before there was --night.
-test "without --night, the example's tables and its seasons' chart are as they were"
-    with scenarios {
+test "the example's tables and its seasons' chart keep their digests" with scenarios {
   with_tool(() => {
     write_example()
     digests = ["--table", "--parts seasons.csv", "--parts seasons.csv --table"].map(
@@ -632,13 +549,6 @@ test "without --night, the example's tables and its seasons' chart are as they w
       "3c56737d651bc4c405305518f2d1c64f21bc310d98bf6fd3bb71b5e8779e0e0a",
     ]
   })
-}
-
-fn night_table_of(rows: Str) -> Text { "{table_header.replace("\n", ",night\n")}{rows}\n" }
-
-fn expect_night_table(rows: Str, options: Str = "") {
-  expect run_command("{inputs} --min-visits 3 --night --table {options}")
-    == CommandResult { stdout: night_table_of(rows) }
 }
 
 const lion_kudu_and_hyena = """
@@ -859,10 +769,6 @@ fn write_card_changes(seen: Str, days: Int, unbroken: Int) {
   write_survey(seen, even_days(days), cameras)
 }
 
-fn no_share_for(name: Str) -> Text {
-  "waterhole: {name}'s night share rests too much on one visit, so it isn't given\n"
-}
-
 fn write_lion_at_noon() {
   seen = from_july("Pan,Lion,DATE 22:02", 30)
     + "Pan,Lion,2026-07-01 12:06\n"
@@ -949,10 +855,6 @@ test "a note may have a line break, or many separators, or a quote" with scenari
     expect run_command("{inputs} --table")
       == CommandResult { stdout: table_of(",Lion,,,4,96.0,,,no") }
   })
-}
-
-fn no_peak_for(name: Str) -> Text {
-  "waterhole: {name}'s peak is too near unwatched hours to be timed\n"
 }
 
 fn write_six_nights() {
@@ -1109,8 +1011,6 @@ test "a pause of just the gap doesn't end a visit, and nor does a break in the c
     }
   })
 }
-
-const pan_for_a_day = "Pan,2026-07-01 00:00:00,2026-07-02 00:00:00\n"
 
 // README.md gives the apostrophes as a limit.
 test "case and spacing don't make a new species, but another kind of apostrophe does"
