@@ -8,7 +8,7 @@ import ../rows { Problem, Source }
 import ../sun { SunTime }
 import ../survey
 import ./fixtures {
-  even_days, expect_night_table, from_july, mark, pan_for_a_day, table_of, write_survey,
+  even_days, expect_night_table, from_july, pan_for_a_day, table_of, write_survey,
 }
 
 test "a mistake in a file is reported with its name and line, and nothing is saved" with scenarios {
