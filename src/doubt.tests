@@ -1,9 +1,10 @@
 import math { tau }
 import ./activity { Findings, Settings }
 import ./effort { slot_length }
-import ./helpers { SunRow, daily, findings_of, stamp, sun_file }
-import ./local_time { day, hour }
+import ./helpers { SunRow, daily, findings_of }
+import ./local_time { TimeOfDay, hour }
 import ./bursts
+import ./samples { Animal, Camera, Shift }
 import ./survey { Survey }
 import ./warnings
 
@@ -49,42 +50,34 @@ test "a dip only counts if it's still there after smoothing" {
   expect doubts(seen, smoothing: 5) and not doubts(seen, smoothing: 90)
 }
 
-type Animal = eland | kudu
-type Second = Int where 0 <= it < day
+type Antelope = Animal where it is not :zebra
 
-// A camera works from `start` on the first date, for a second longer than `length`.
-data Shift { start: Second, length: Second }
+// A camera with two shifts. Its pictures are timed from the start of the first, and may be from
+// outside its hours, or in bursts.
+data Site { shifts: [Shift; 2], pictures: List<(Antelope, TimeOfDay)> }
 
-// A camera has its shifts and its pictures. Pictures may be from outside its hours, or in bursts.
-data Site { shifts: [Shift; 2], pictures: List<(Animal, Second)> }
-
-// The first camera always sees both animals.
-fn survey_of(sites: [Site], sun: [SunRow; 2]) -> Survey {
-  var sightings = "camera,species,time\n", cameras = "camera,start,end\n"
-  for name, site in sites {
-    for shift in site.shifts {
-      cameras.add("{name},{stamp(shift.start)},{stamp(shift.start + shift.length + 1)}\n")
-    }
-
-    for (animal, after) in site.pictures {
-      sightings.add("{name},{animal.name},{stamp(site.shifts[0].start + after)}\n")
-    }
+fn Site.as_camera(self) -> Camera {
+  Camera {
+    periods: @shifts.map(shift => shift.period()),
+    pictures: @pictures.map(((animal, after)) => (animal, @shifts[0].start + after)),
   }
+}
 
-  for animal in Animal.all {
-    sightings.add("0,{animal.name},{stamp(sites[0].shifts[0].start)}\n")
-  }
-
-  survey.read_csv(sightings, sun_file(sun), cameras)
+// The first camera always sees both antelopes.
+fn survey_at(sites: [Site], sun: [SunRow; 2]) -> Survey {
+  var cameras = sites.map(site => site.as_camera())
+  start = sites[0].shifts[0].start
+  cameras[0].pictures.append([(:eland, start), (:kudu, start)])
+  samples.survey_of(cameras, sun)
 }
 
 test "when all cameras keep the same hours, no species is doubtful, whichever it prefers" (
   shifts: [Shift; 2],
-  pictures: [List<(Animal, Second)>; 3],
+  pictures: [List<(Antelope, TimeOfDay)>; 3],
   sun: [SunRow; 2],
   smoothing: Smoothing,
 ) {
-  source = survey_of(pictures.map(own => Site { shifts, pictures: own }), sun)
+  source = survey_at(pictures.map(own => Site { shifts, pictures: own }), sun)
   findings = activity.analyze(source, Settings { smoothing, min_visits: 1 })
   expect findings.whole.species.all(one => one.curve is not none and not one.is_doubtful)
 }
@@ -130,7 +123,7 @@ test "a species is doubtful when the plain model says so, with or without --spec
   sun: [SunRow; 2],
   smoothing: Smoothing,
 ) {
-  source = survey_of(sites, sun)
+  source = survey_at(sites, sun)
   findings = activity.analyze(source, Settings { smoothing, min_visits: 1 })
   for index, name in source.species.spellings {
     one = findings.whole.species.first_where(one => one.name == name) else panic("it has a clock")

@@ -5,41 +5,15 @@ import math { tau }
 import ./activity { Clocks, Findings, MinVisits, Settings }
 import ./chart
 import ./comparisons
-import ./curves { Curve, Smoothing }
+import ./curves { Curve }
 import ./effort { slot_count, slot_length }
 import ./figures
-import ./helpers { SunRow, area_of, paths_of, stamp }
+import ./helpers { area_of, paths_of }
 import ./local_time { day, hour, minute }
-import ./samples { Piece }
+import ./samples { PairSample, Pictures, Piece, Sample, Shift }
 import ./sun { Daylight, SunTime }
 import ./survey
 import ./warnings
-
-type Animal = eland | kudu | zebra
-type Seconds = Int where 2 <= it <= day
-
-// A camera of its own, which works once and takes its pictures meanwhile.
-data Shift { start: Seconds, length: Seconds, pictures: List<(Animal, Seconds)> }
-
-data Sample { first: Shift, others: List<Shift>, sun: [SunRow; 2], smoothing: Smoothing }
-
-// The first camera always sees two kudus and two zebras, so there's a pair to measure.
-fn Sample.findings(self, min_visits: MinVisits = 2) -> Findings {
-  var sightings = "camera,species,time\n", cameras = "camera,start,end\n"
-  for camera, shift in [@first] + @others {
-    cameras.add("{camera},{stamp(shift.start)},{stamp(shift.start + shift.length)}\n")
-    for (animal, offset) in shift.pictures {
-      sightings.add("{camera},{animal.name},{stamp(shift.start + offset % shift.length)}\n")
-    }
-  }
-
-  for (name, offset) in [("kudu", 0), ("kudu", 1), ("zebra", 0), ("zebra", @first.length - 1)] {
-    sightings.add("0,{name},{stamp(@first.start + offset)}\n")
-  }
-
-  source = survey.read_csv(sightings, helpers.sun_file(@sun), cameras)
-  activity.analyze(source, Settings { gap: 0, smoothing: @smoothing, min_visits })
-}
 
 data Dot { x: F64, y: F64 }
 
@@ -134,13 +108,13 @@ fn expect_hatching(path: Str, is_unwatched: fn(Int) -> Bool) {
   }
 }
 
-test "exactly the hours that weren't watched are hatched" (sample: Sample) {
+test "exactly the hours that weren't watched are hatched" (sample: PairSample) {
   findings = sample.findings()
   [path] = paths_of(chart.draw(findings), "unwatched") else panic("the cards share one face")
   expect_hatching(path, slot => findings.whole.watched.seconds[slot] == 0)
 }
 
-test "the suns, the day and the night are at the survey's sunrise and sunset" (sample: Sample) {
+test "the suns, the day and the night are at the survey's sunrise and sunset" (sample: PairSample) {
   findings = sample.findings()
   Daylight { sunrise, sunset } = findings.anchors
   face = between(chart.draw(findings), "<g id=\"face\">", "</defs>")[0]
@@ -157,7 +131,7 @@ test "the suns, the day and the night are at the survey's sunrise and sunset" (s
   }
 }
 
-test "every card has the face, and a place of its own on the page" (sample: Sample) {
+test "every card has the face, and a place of its own on the page" (sample: PairSample) {
   svg = chart.draw(sample.findings())
   cards = cards_of(svg)
   expect cards.all(card => card.contains(`<use href="#face"/>`))
@@ -175,7 +149,7 @@ test "every card has the face, and a place of its own on the page" (sample: Samp
   }
 }
 
-test "the first card shows the hours watched" (sample: Sample) {
+test "the first card shows the hours watched" (sample: PairSample) {
   findings = sample.findings()
   var seconds = Curve { values: [none; slot_count] }
   for slot, amount in findings.whole.watched.seconds {
@@ -187,7 +161,7 @@ test "the first card shows the hours watched" (sample: Sample) {
 }
 
 test "each species' card has its own name, count, ticks and curve" (
-  sample: Sample,
+  sample: PairSample,
   min_visits: MinVisits,
 ) {
   findings = sample.findings(min_visits)
@@ -245,7 +219,7 @@ fn expect_pairs_in(svg: Str, clocks: Clocks) {
 }
 
 test "each pair's card has both curves in their colors, and shades the overlap that it prints" (
-  sample: Sample,
+  sample: PairSample,
 ) {
   expect_pairs(sample.findings())
 }
@@ -276,7 +250,9 @@ fn expect_marks(findings: Findings) {
   }
 }
 
-test "exactly the cards with a doubtful species are marked, clear of all else" (sample: Sample) {
+test "exactly the cards with a doubtful species are marked, clear of all else" (
+  sample: PairSample,
+) {
   expect_marks(sample.findings())
 }
 
@@ -304,14 +280,14 @@ test "a pair is marked if its first species is doubtful, or its second, or both"
 
 // With its points rounded to two decimals, this printed 93% and shaded 94.06%.
 test "a curve that's one thin wedge still shades what it prints" {
-  both: List<(Animal, Seconds)> = [(:kudu, 2), (:eland, 2)]
+  both: Pictures = [(:kudu, 2), (:eland, 2)]
   noon = 12 * hour
-  sample = Sample {
-    first: Shift { start: noon + 1799, length: 62, pictures: both },
+  sample = PairSample {
+    first: (Shift { start: noon + 1799, length: 62 }, both),
     others: [
-      Shift { start: noon + 2, length: 8, pictures: [(:kudu, 2), (:kudu, 3)] },
-      Shift { start: noon + 2, length: 996, pictures: both },
-      Shift { start: noon + 12_292, length: 2, pictures: both },
+      (Shift { start: noon + 2, length: 8 }, [(:kudu, 2), (:kudu, 3)]),
+      (Shift { start: noon + 2, length: 996 }, both),
+      (Shift { start: noon + 12_292, length: 2 }, both),
     ],
     sun: [
       Daylight { sunrise: noon + 57, sunset: noon + 58 },
@@ -399,7 +375,7 @@ fn hatching_of(card: Str, svg: Str) -> Text {
 fn colors_on(card: Str) -> List<Text> { between(card, `<tspan font-weight="bold" fill="`, `"`) }
 
 test "each part has its own name, hatching, species, pairs and marks" (
-  sample: samples.Sample,
+  sample: Sample,
   pieces: [Piece; 3],
 ) {
   findings = sample.findings(pieces)
@@ -428,7 +404,7 @@ test "each part has its own name, hatching, species, pairs and marks" (
 }
 
 test "in every part, a species has the color that it has without parts" (
-  sample: samples.Sample,
+  sample: Sample,
   pieces: [Piece; 3],
 ) {
   var colors = Map<Text, Text>()
@@ -441,7 +417,7 @@ test "in every part, a species has the color that it has without parts" (
 }
 
 test "a comparison draws and keys both curves, hatches the rest, and shades what it prints" (
-  sample: samples.Sample,
+  sample: Sample,
   pieces: [Piece; 4],
 ) {
   findings = sample.findings(pieces)
@@ -477,7 +453,7 @@ test "a comparison draws and keys both curves, hatches the rest, and shades what
 }
 
 test "the table has a row for each card, in the same order and with the same figures" (
-  sample: samples.Sample,
+  sample: Sample,
   pieces: List<Piece>,
 ) {
   findings = sample.findings(pieces)
@@ -524,13 +500,13 @@ test "any parts' names stay on their own card, and comparisons don't run into ea
   expect last[4] - last[0] >= 394.0 and page.y - last[5] >= 394.0
 }
 
-fn with_night(sample: samples.Sample, pieces: [Piece], wants_night_share: Bool = true) -> Findings {
+fn with_night(sample: Sample, pieces: [Piece], wants_night_share: Bool = true) -> Findings {
   source = sample.survey(pieces, has_steady_camera: true)
   activity.analyze(source, Settings { ..sample.settings(), wants_night_share })
 }
 
 test "each card has the share by night that's in its row, or neither has one" (
-  sample: samples.Sample,
+  sample: Sample,
   pieces: List<Piece>,
 ) {
   findings = with_night(sample, pieces)
@@ -556,7 +532,7 @@ fn besides_night(card: Str) -> List<Text> {
 }
 
 test "--night changes no other figure, on a card or in the table" (
-  sample: samples.Sample,
+  sample: Sample,
   pieces: [Piece; 2],
 ) {
   (plain, findings) = (with_night(sample, pieces, false), with_night(sample, pieces))

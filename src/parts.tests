@@ -62,13 +62,14 @@ test "a part has the clocks that its own cameras and dates give" (
   for index, clocks in found {
     own = pieces.filter(piece => piece.name == part_names[index])
     var cameras = List.filled(3, Effort {})
-    for camera, shift in sample.shifts {
+    for camera in 0..3 {
+      worked = sample.period(camera)
       for date in 0..3 {
         if not (sample.worked(camera, date) and own.any(one => one.holds(camera, date))) {
           continue
         }
 
-        (start, end) = (max(shift.start(), date * day), min(shift.end(), (date + 1) * day))
+        (start, end) = (max(worked.start, date * day), min(worked.end, (date + 1) * day))
         cameras[camera].add(Period { start, end }, source.almanac)
       }
     }

@@ -1,26 +1,76 @@
-// Generated surveys of three dates and three cameras, with parts.
-import ./activity { Findings, Settings }
+// Generated surveys. Each is a list of cameras, which `survey_of` writes out and reads back.
+//
+// A test draws a Sample or a PairSample, or makes its own cameras from Shifts. Each has its range
+// in its fields' types. Narrowing a wider record by `where` would seldom draw the ends of that
+// range.
+import ./activity { Findings, MinVisits, Settings }
 import ./curves { Smoothing }
+import ./effort { Period }
 import ./helpers { SunRow, stamp, sun_file }
 import ./local_time { day }
-import ./survey
+import ./survey { Survey }
 
 pub type Animal = eland | kudu | zebra
 pub type Index = Int where 0 <= it < 3
 pub type Second = Int where 0 <= it < 3 * day
 pub type Few = Int where 1 <= it <= 3
+pub type Pictures = List<(Animal, Second)>
 
-// A camera works from the earlier of two seconds through the later, and takes its pictures then.
-pub data Shift { a: Second, b: Second, pictures: List<(Animal, Second)> }
+pub data Camera { periods: List<Period>, pictures: List<(Animal, Int)> = [] }
 
-pub fn Shift.start(self) -> Int { min(@a, @b) }
+// Returns a camera that works once. Each picture's time is counted from its start, and wraps round
+// to stay within the period.
+fn Camera.during(period: Period, pictures: Pictures) -> Camera {
+  Period { start, end } = period
+  Camera {
+    periods: [period],
+    pictures: pictures.map(((animal, after)) => (animal, start + after % (end - start))),
+  }
+}
 
-pub fn Shift.end(self) -> Int { max(@a, @b) + 1 }
+// The cameras are named by their positions, and the dates begin at 1970-01-01.
+pub fn survey_of(cameras: [Camera], sun: [SunRow], part_rows: Str? = none) -> Survey {
+  var sightings = "camera,species,time\n", hours = "camera,start,end\n"
+  for name, camera in cameras {
+    for period in camera.periods {
+      hours.add("{name},{stamp(period.start)},{stamp(period.end)}\n")
+    }
 
-// Each shift has a kudu at both its ends, so that there's often something to compare.
-pub fn Shift.seen(self) -> List<(Animal, Int)> {
-  @pictures.map(((animal, after)) => (animal, @start() + after % (@end() - @start())))
-    + [(Animal.kudu, @a), (Animal.kudu, @b)]
+    for (animal, moment) in camera.pictures { sightings.add("{name},{animal},{stamp(moment)}\n") }
+  }
+
+  survey.read_csv(sightings, sun_file(sun), hours, part_rows)
+}
+
+type UpToADay = Int where 0 <= it <= day
+type ShiftLength = Int where 1 <= it <= day
+
+// Up to a day's work, within the first two dates.
+pub data Shift { start: UpToADay, length: ShiftLength }
+
+pub fn Shift.period(self) -> Period { Period { start: @start, end: @start + @length } }
+
+// Two dates, and any number of cameras with one shift each. It always has a pair to measure.
+pub data PairSample {
+  first: (Shift, Pictures),
+  others: List<(Shift, Pictures)>,
+  sun: [SunRow; 2],
+  smoothing: Smoothing,
+} where first.0.length >= 2, "two visits need two seconds"
+
+// The first camera also sees two kudus and two zebras.
+pub fn PairSample.findings(self, min_visits: MinVisits = 2) -> Findings {
+  var cameras =
+    ([@first] + @others).map(((shift, pictures)) => Camera.during(shift.period(), pictures))
+  Period { start, end } = @first.0.period()
+  cameras[0].pictures.append([
+    (:kudu, start),
+    (:kudu, start + 1),
+    (:zebra, start),
+    (:zebra, end - 1),
+  ])
+  settings = Settings { gap: 0, smoothing: @smoothing, min_visits }
+  activity.analyze(survey_of(cameras, @sun), settings)
 }
 
 // A row of the parts file. Its dates may be in either order.
@@ -42,17 +92,31 @@ fn Piece.row(self) -> Text {
   "P{@name},{@camera.map(one => "{one}") else ""},{date_cell(from)},{date_cell(to)}\n"
 }
 
+// Three dates and three cameras, to be cut into parts.
 pub data Sample {
-  shifts: [Shift; 3],
+  ends: [(Second, Second); 3],  // A camera works from the earlier second through the later.
+  pictures: [Pictures; 3],
   sun: [SunRow; 3],
   gap: u16,
   smoothing: Smoothing,
   min_visits: Few,
 }
 
+pub fn Sample.period(self, camera: Int) -> Period {
+  (a, b) = @ends[camera]
+  Period { start: min(a, b), end: max(a, b) + 1 }
+}
+
+// Each camera has a kudu at both its ends, so that there's often something to compare.
+fn Sample.camera(self, index: Int) -> Camera {
+  var camera = Camera.during(@period(index), @pictures[index])
+  camera.pictures.append([(:kudu, @ends[index].0), (:kudu, @ends[index].1)])
+  camera
+}
+
 // Says whether a camera worked on a date.
 pub fn Sample.worked(self, camera: Int, date: Int) -> Bool {
-  @shifts[camera].start() < (date + 1) * day and date * day < @shifts[camera].end()
+  @period(camera).start < (date + 1) * day and date * day < @period(camera).end
 }
 
 fn Sample.has_hours(self, piece: Piece) -> Bool {
@@ -71,18 +135,15 @@ pub fn Sample.settings(self) -> Settings {
 }
 
 // A steady camera works all three dates, and sees nothing.
-pub fn Sample.survey(self, pieces: [Piece], has_steady_camera: Bool = false) -> survey.Survey {
-  var sightings = "camera,species,time\n", cameras = "camera,start,end\n"
-  for camera, shift in @shifts {
-    cameras.add("{camera},{stamp(shift.start())},{stamp(shift.end())}\n")
-    for (animal, moment) in shift.seen() { sightings.add("{camera},{animal},{stamp(moment)}\n") }
+pub fn Sample.survey(self, pieces: [Piece], has_steady_camera: Bool = false) -> Survey {
+  var cameras = List.filled_by(3, index => @camera(index))
+  if has_steady_camera {
+    cameras.push(Camera { periods: [Period { start: 0, end: 3 * day }] })
   }
-
-  if has_steady_camera { cameras.add("Steady,{stamp(0)},{stamp(3 * day)}\n") }
 
   rows = @usable(pieces).map(piece => piece.row()).join("")
   part_rows: Text? = if rows.is_empty() { none } else { "part,camera,from,to\n{rows}" }
-  survey.read_csv(sightings, sun_file(@sun), cameras, part_rows)
+  survey_of(cameras, @sun, part_rows)
 }
 
 pub fn Sample.findings(self, pieces: [Piece]) -> Findings {
