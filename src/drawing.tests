@@ -51,6 +51,18 @@ fn between(text: Str, before: Str, after: Str) -> List<Text> {
   text.split_text(before).list()[1..].map(piece => "{piece.cut_text(after).0}")
 }
 
+// Returns where the first `translate` puts its element.
+fn position_of(element: Str) -> Dot { pieces_of(between(element, "translate(", ")")[0])[0][0] }
+
+// A card hangs from the middle of its top.
+fn card_tops(svg: Str) -> List<Dot> {
+  svg.lines().filter(line => line.ends_with(`text-anchor="middle">`)).map(line => position_of(line))
+}
+
+fn page_size(svg: Str) -> Dot {
+  pieces_of(between(svg, `viewBox="0 0 `, `"`)[0].replace(" ", ","))[0][0]
+}
+
 fn names_on(card: Str) -> List<Text> {
   between(card, "<tspan", "</tspan>").map(span => "{span.cut('>').1 else ""}")
 }
@@ -137,11 +149,9 @@ test "every card has the face, and a place of its own on the page" (sample: Pair
   expect cards.all(card => card.contains(`<use href="#face"/>`))
   for name in between(svg, "url(#", ")") { expect svg.contains(`<pattern id="` + name + `"`) }
 
-  // A card hangs from the middle of its top, and is 300 by 356.
-  page = pieces_of(between(svg, `viewBox="0 0 `, `"`)[0].replace(" ", ","))[0][0]
-  tops = svg.lines()
-    .filter(line => line.ends_with(`text-anchor="middle">`))
-    .map(line => pieces_of(between(line, "translate(", ")")[0])[0][0])
+  // A card is 300 by 356.
+  page = page_size(svg)
+  tops = card_tops(svg)
   expect tops.size == cards.size
   for index, top in tops {
     expect 150.0 <= top.x <= page.x - 150.0 and 0.0 <= top.y <= page.y - 356.0
@@ -160,22 +170,27 @@ test "the first card shows the hours watched" (sample: PairSample) {
   expect_line(paths_of(card, "curve")[0], seconds, seconds.peak())
 }
 
+// Takes the cards of the whole survey, or of one part.
+fn expect_species(cards: [Text], clocks: Clocks, anchors: Daylight, min_visits: MinVisits) {
+  for index, one in clocks.species {
+    card = cards[1 + index]
+    expect names_on(card) == [one.name] and card.contains(">{one.visits.size.with_noun("visit")}<")
+
+    expect_ticks(paths_of(card, "ticks")[0], one.visits, anchors)
+
+    lines = paths_of(card, "curve")
+    expect lines.size == Int(one.visits.size >= min_visits)
+    expect lines.size == Int(one.curve is not none)
+    if one.curve is some(curve) { expect_line(lines[0], curve, curve.peak()) }
+  }
+}
+
 test "each species' card has its own name, count, ticks and curve" (
   sample: PairSample,
   min_visits: MinVisits,
 ) {
   findings = sample.findings(min_visits)
-  cards = cards_of(chart.draw(findings))
-  for index, one in findings.whole.species {
-    card = cards[1 + index]
-    expect names_on(card) == [one.name] and card.contains(">{one.visits.size.with_noun("visit")}<")
-
-    expect_ticks(paths_of(card, "ticks")[0], one.visits, findings.anchors)
-
-    lines = paths_of(card, "curve")
-    expect lines.size == Int(one.visits.size >= min_visits)
-    if one.curve is some(curve) { expect_line(lines[0], curve, curve.peak()) }
-  }
+  expect_species(cards_of(chart.draw(findings)), findings.whole, findings.anchors, min_visits)
 }
 
 fn expect_shading(card: Str) {
@@ -390,15 +405,7 @@ test "each part has its own name, hatching, species, pairs and marks" (
       expect card.contains("may reflect") == names_on(card).any(name => doubtful.has(name))
     }
 
-    for at, one in clocks.species {
-      card = cards[1 + at]
-      expect names_on(card) == [one.name]
-        and card.contains(">{one.visits.size.with_noun("visit")}<")
-      expect_ticks(paths_of(card, "ticks")[0], one.visits, findings.anchors)
-      expect paths_of(card, "curve").size == Int(one.curve is not none)
-      if one.curve is some(curve) { expect_line(paths_of(card, "curve")[0], curve, curve.peak()) }
-    }
-
+    expect_species(cards, clocks, findings.anchors, sample.min_visits)
     expect_pairs_in(sections[index], clocks)
   }
 }
@@ -485,19 +492,17 @@ test "any parts' names stay on their own card, and comparisons don't run into ea
     helpers.findings_of(helpers.daily("Kudu", "12:00", 20), parts: "b,,,\n{name},,,\nc,,,\nd,,,")
   )
   for key in between(svg, `<g class="key"`, "</text>") {
-    start = pieces_of(between(key, "translate(", ")")[0])[0][0].x
+    start = position_of(key).x
     size = between(key, `font-size="`, `"`)[0].to_float() else panic("that's a number")
     expect start - 28.0 >= -145.0
     expect start + 8.0 + size * width_of(key.cut_last('>').1 else "") <= 145.0
   }
 
   // A comparison's card is 394 high, and six of them make two rows.
-  page = pieces_of(between(svg, `viewBox="0 0 `, `"`)[0].replace(" ", ","))[0][0]
-  tops = svg.lines()
-    .filter(line => line.ends_with(`text-anchor="middle">`))
-    .map(line => pieces_of(between(line, "translate(", ")")[0])[0][0].y)
+  page = page_size(svg)
+  tops = card_tops(svg)
   last = tops.last_items(6)
-  expect last[4] - last[0] >= 394.0 and page.y - last[5] >= 394.0
+  expect last[4].y - last[0].y >= 394.0 and page.y - last[5].y >= 394.0
 }
 
 fn with_night(sample: Sample, pieces: [Piece], wants_night_share: Bool = true) -> Findings {
@@ -551,13 +556,11 @@ test "the share by night is clear of the other lines, the mark of doubt and the 
 
   settings = Settings { min_visits: 1, wants_night_share: true }
   svg = chart.draw(helpers.findings_of(sightings, cameras, settings: settings))
-  tops = svg.lines()
-    .filter(line => line.ends_with(`text-anchor="middle">`))
-    .map(line => pieces_of(between(line, "translate(", ")")[0])[0][0].y)
+  tops = card_tops(svg)
   cards = cards_of(svg)[1..8]
   expect cards.all(card => card.contains("% by night"))
     and cards.any(card => card.contains("may reflect"))
 
   // There are four cards to a row.
-  for card in cards { expect_lines_apart(card, height: tops[4] - tops[0]) }
+  for card in cards { expect_lines_apart(card, height: tops[4].y - tops[0].y) }
 }
