@@ -17,30 +17,40 @@
 14. No file that's named as an input is ever overwritten.
 
 ## Other rules
-- A camera's period includes its start and not its end.
-- A picture from outside its camera's hours is left out of the visits, though it still keeps a burst going. The chart and standard error both say how many were left out.
+### Files and options
+- Except for `--species`, an option that's given a value twice is refused, even if it's the same one. `--night` and `--table` may be repeated.
+- Files that aren't UTF-8, or whose lines end in CR alone, are refused. So is a header with a used column twice, and a time with an offset.
+- Semicolons, tabs or bars may separate a file's columns, and a T may separate a date from its time.
+- A row is empty if all its cells are blank, which means that they hold only spaces and characters that can't be seen. Cells are split by the file's own separator, so `,,` in a file of semicolons isn't empty.
+- A mistake in a row is reported with the line on which the row begins. Empty rows count as lines.
 - A picture from a camera that has no hours at all is refused, as a likely typing mistake. So is a blank cell in any column that's used, except for a part's camera and dates.
+- A row's worth of separators, in rule 13, is as many as lie between the header's columns. The check covers the header too, and takes a CR alone for a line break. An empty row is skipped whatever it quotes, because of rule 9.
 - Names of species, cameras, parts and columns ignore case, the amount and kind of space around their words, and characters that can't be seen. The spelling that sorts first is shown.
-- Times have no zone, and one with an offset is refused. Cameras and the sun file have to keep one clock, with no change for summer time.
-- Each date's sunset has to come after its sunrise on that same date, so polar days and nights are refused. A sunset that's before noon and not after its sunrise, as in `7:24,5:56`, is also told that times need a 24-hour clock. Every row is checked, even for a date on which no camera worked. A date may be listed twice only with the same times.
+- Each date's sunset has to come after its sunrise on that same date, so polar days and nights are refused. If a refused sunset is before noon, as in `7:24,5:56`, the message adds that times need a 24-hour clock. Every row is checked, even for a date on which no camera worked. A date may be listed twice only with the same times.
+
+### Visits and hours
+- A camera's period includes its start and not its end.
+- A picture from outside its camera's hours still keeps a burst going. The chart and standard error both say how many such pictures were left out.
 - A night that reaches into a date that isn't listed borrows the times of the date beside it.
-- The average sunrise and sunset are taken over the dates on which any camera worked.
-- The clock has 5-minute slots, and a slot is hatched only if none of it was ever watched.
-- If part of the clock, after smoothing, was watched less than a tenth as long as the best part, the chart and standard error warn of it.
-- After the other warnings (of their part, if there are parts) come the lines about peaks that can't be timed, then shares that rest on one visit, and then doubtful species. Each kind is in the order of the cards, and only for species that are drawn and have a curve. They aren't repeated at the top of the chart or under a part's name. A line break or other control character in a name is escaped there.
-- Visits in the same minute of the clock share a tick mark, which stands at the earliest of them, unless the sun rose or set between them.
+- The average sunrise and sunset are taken over the whole survey's dates on which any camera worked, and every part uses them.
+- Parts divide hours at midnight. A visit's date is that of the picture that times it, so one that runs out of one part and into another is only in the first.
+- For a doubt, a species' rate at a camera is its visits there over all the hours that camera worked. The imagined animal's curve has the same smoothing and correction, and hatched hours play no part.
+- For the share by night, the weights go by 5-minute slots, and whole dates are each camera's own. A slot only counts as never watched if it came round on those dates. No visit is weighed then, so no share is said to rest on one. A doubtful species still has its share.
+
+### The chart and the table
 - Species are ordered by their visits, and pairs by their overlap, most first.
 - With `--species`, the totals at the top still describe the whole survey.
-- A row is empty if all its cells are blank, which means that they hold only spaces and characters that can't be seen. Cells are split by the file's own separator, so `,,` in a file of semicolons isn't empty. Line numbers in messages count empty rows.
-- The check for stray quotes covers the header too, and takes a CR alone for a line break. An empty row is skipped whatever it quotes, even a line break and a row's worth of tabs, because of rule 9.
-- Files that aren't UTF-8, or whose lines end in CR alone, are refused.
-- A column that's used can't be in the header twice.
-- Semicolons, tabs or bars may separate a file's columns, and a T may separate a date from its time.
-- A visit's date is that of the picture that times it. So one that runs past midnight, out of one part and into another, is only in the first.
-- With parts, only parts are warned of for thin hours and doubts. The whole survey isn't, since its curves aren't drawn.
-- In a comparison both curves have the species' color, and the later part's is dashed.
-- For the table's `peak`, slots are tied if they differ by less than one part in a million million, which rounding alone can cause. The earliest is the one that has to be clear of the hatching, and that distance is on the stretched clock.
+- The first clock shows the hours watched before smoothing.
+- A tick that several visits share stands at the earliest of them.
+- On a card, the share by night comes after the peak and before the mark of doubt.
+- A species keeps its color in every part. In a comparison both curves have that color, the later part's is dashed, and the hours that only one part watched are hatched.
+- If slots tie for the table's `peak`, it's the earliest. They're tied if they differ by less than one part in a million million, which rounding alone can cause. A card's "most in common around" takes the very highest slot, so on such a tie it may be a later one.
+- A peak's distance from the hatching is between the slots' starts, either way round the stretched clock, and exactly `--smoothing` minutes is too near. A blank peak changes no curve, card, overlap or share.
+- The table's `hours` has one decimal, with halves rounded up. Without `--parts` both part cells are blank, and without `--night` there's no `night` column.
 - The table's lines end in LF, and its names are written as they were read, even if a spreadsheet would take one for a formula.
-- For the share by night, a visit's weight is how long its 5-minute slot would have been watched if each camera had worked the whole of its dates, over how long it was.
-- If a slot came round on those dates and was never watched, no species has a share by night, and `--night` warns of that, after any warning of thin hours. No visit is weighed then, so no share is said to rest on one.
-- A doubtful species still has its share by night. On a card, the share comes after the peak and before the mark of doubt.
+
+### Warnings
+- Hours are thin if part of the clock, after smoothing, was watched less than a tenth as long as the best part.
+- Standard error has the same warnings for a chart as for a table, in this order: pictures left out, thin hours, unwatched hours that rule out a share, peaks that can't be timed, shares that rest on one visit, and doubtful species. The first three are also written on the chart.
+- The last three are each in the order of the cards, and only for species that are drawn and have a curve. A control character in a name, such as a line break, is escaped there.
+- With parts, all but the first come part by part, and begin with the part's name. On the chart they stand under that name. The whole survey gets only the first, since its curves aren't drawn.

@@ -51,7 +51,6 @@ test "the example's tables and its seasons' chart keep their digests" with scena
   })
 }
 
-// README.md quotes this table.
 test "the example's two seasons are compared" with scenarios {
   with_tool(() => {
     write_example()
